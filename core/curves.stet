@@ -1,0 +1,104 @@
+// Turns a pixel's samples into a curve, which gives its accumulated color at every depth.
+
+import ./colors { Color, full, max_level }
+import ./depths { Key }
+
+// One layer of a pixel. The color is premultiplied by alpha, and may be brighter than 1.
+pub data Sample { depth: F32, red: F32, green: F32, blue: F32, alpha: F32 }
+
+// A curve is a list of steps. It starts out clear, and has a step's color from that step's depth
+// on.
+pub data Step { depth: Key, color: Color }
+
+// A sample is identified by its position in the list that the caller gave.
+pub type BadPixel = bad_depth(Size) | bad_alpha(Size) | bad_color(Size) | too_bright
+
+BadPixel is Shown {
+  fn text(self) -> Text {
+    match self {
+      :bad_depth(at) => "the depth of sample {at} isn't a number"
+      :bad_alpha(at) => "the alpha of sample {at} isn't between 0 and 1"
+      :bad_color(at) => "the color of sample {at} isn't finite"
+      :too_bright => "the color adds up to more than a million times white"
+    }
+  }
+}
+
+// Whether `back` can be the next step after `front`.
+pub fn can_follow(front: Step, back: Step) -> Bool {
+  front.depth < back.depth
+    and front.color.opacity <= back.color.opacity
+    and not front.color.is_solid()
+}
+
+pub spec fn is_curve(steps: [Step]) -> Bool {
+  every i in 1..steps.size { can_follow(steps[i - 1], steps[i]) }
+}
+
+// The color of a whole curve, flattened.
+pub fn total(curve: [Step]) -> Color { curve.last()?.color else Color {} }
+
+// What has been composited so far, in a Color's units but not yet rounded.
+type Light { red: F64 = 0.0, green: F64 = 0.0, blue: F64 = 0.0, unblocked: F64 = F64(full) }
+
+fn Light.add_behind(edit self, sample: Sample) {
+  @red += @unblocked * F64(sample.red)
+  @green += @unblocked * F64(sample.green)
+  @blue += @unblocked * F64(sample.blue)
+  @unblocked *= 1.0 - F64(sample.alpha)
+}
+
+fn Light.rounded(self, is_solid: Bool) -> Color fails BadPixel {
+  // Thick smoke stops one short of solid, so that a surface behind it still has a step of its own.
+  opacity = if is_solid { full } else { min(full - rounded_level(@unblocked), full - 1) }
+  Color {
+    red: rounded_level(@red),
+    green: rounded_level(@green),
+    blue: rounded_level(@blue),
+    opacity,
+  }
+}
+
+fn rounded_level(amount: F64) -> Int fails BadPixel {
+  amount.round_half_even().to_int(-max_level, max_level) else fail :too_bright
+}
+
+// Replaces `curve` with one that has a step for each depth, up to the first solid sample. Samples
+// at the same depth are composited in the order given.
+pub fn accumulate(samples: [Sample], edit curve: List<Step>) fails BadPixel {
+  tested claim if succeeds { is_curve(curve) }
+
+  var is_sorted = true, previous = -F32.infinity()
+  for at, sample in samples {
+    if sample.depth.is_nan() { fail :bad_depth(at) }
+    if not (0.0 <= sample.alpha <= 1.0) { fail :bad_alpha(at) }
+    if not (sample.red.is_finite() and sample.green.is_finite() and sample.blue.is_finite()) {
+      fail :bad_color(at)
+    }
+
+    if sample.depth < previous { is_sorted = false }
+    previous = sample.depth
+  }
+
+  if is_sorted {
+    accumulate_sorted(samples, edit curve)
+  } else {
+    var sorted = copy samples
+    sorted.sort_with((a, b) => a.depth < b.depth)
+    accumulate_sorted(sorted, edit curve)
+  }
+}
+
+fn accumulate_sorted(samples: [Sample], edit curve: List<Step>) fails BadPixel {
+  curve.clear()
+  var light = Light {}
+  for at, sample in samples {
+    light.add_behind(sample)
+    is_solid = sample.alpha == 1.0
+    if not is_solid and at + 1 < samples.size and samples[at + 1].depth == sample.depth { continue }
+
+    depth = depths.key_of(sample.depth) else panic("accumulate has checked the depths")
+    curve.push(Step { depth, color: light.rounded(is_solid) })
+    if is_solid { return }
+  }
+}
