@@ -5,6 +5,8 @@ pub module
 import ./core/colors
 import ./core/curves
 
+pub type Limits = colors.Limits
+
 pub type Opacity = colors.Opacity
 
 pub type Level = colors.Level

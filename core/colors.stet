@@ -16,3 +16,14 @@ pub type Opacity = Int where 0 <= it <= full
 pub data Color { red: Level = 0, green: Level = 0, blue: Level = 0, opacity: Opacity = 0 }
 
 pub fn Color.is_solid(self) -> Bool { @opacity == full }
+
+// How far each of red, green and blue may be from its true value, and how far the opacity may be.
+// With both at 0, nothing is lost.
+pub data Limits { color: Int where 0 <= it <= max_level, opacity: Opacity }
+
+pub fn Color.is_within(self, limits: Limits, other: Color) -> Bool {
+  (@red - other.red).abs() <= limits.color
+    and (@green - other.green).abs() <= limits.color
+    and (@blue - other.blue).abs() <= limits.color
+    and (@opacity - other.opacity).abs() <= limits.opacity
+}

@@ -35,6 +35,11 @@ pub spec fn is_curve(steps: [Step]) -> Bool {
   every i in 1..steps.size { can_follow(steps[i - 1], steps[i]) }
 }
 
+// The color that has accumulated up to a depth, and at it.
+pub fn color_at(curve: [Step], depth: Key) -> Color {
+  total(curve[..curve.partition_point(step => step.depth <= depth)])
+}
+
 // The color of a whole curve, flattened.
 pub fn total(curve: [Step]) -> Color { curve.last()?.color else Color {} }
 

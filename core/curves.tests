@@ -1,12 +1,4 @@
-fn gray(depth: F32, level: F32, alpha: F32) -> Sample {
-  Sample { depth, red: level, green: level, blue: level, alpha }
-}
-
-fn curve_of(samples: [Sample]) -> List<Step> {
-  var curve = List<Step>()
-  accumulate(samples, edit curve)
-  curve
-}
+import ./fixtures { curve_of, gray }
 
 // The depth, green and opacity of each step.
 fn outline(samples: [Sample]) -> List<(F32, Int, Int)> {

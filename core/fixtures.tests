@@ -1,0 +1,45 @@
+// Makes pixels for the tests.
+
+import random
+import ./colors { Limits }
+import ./curves { Sample, Step }
+
+pub fn gray(depth: F32, level: F32, alpha: F32) -> Sample {
+  Sample { depth, red: level, green: level, blue: level, alpha }
+}
+
+pub fn curve_of(samples: [Sample]) -> List<Step> {
+  var curve = List<Step>()
+  curves.accumulate(samples, edit curve)
+  curve
+}
+
+// Returns valid samples that are unsorted and often tied. A pixel may be faint or thick, very
+// bright or negative, and have several solid samples or none.
+pub fn any_pixel(edit rng: random.Rng, max_samples: Int = 40) -> List<Sample> {
+  thickness = [0.0, 0.0001, 0.01, 0.1, 0.999][rng.below(5)]
+  brightness = [0.0, 0.0001, 0.01, 0.1, 1.0, 10_000.0][rng.below(6)]
+  offset = if rng.chance(0.2) { 0.5 } else { 0.0 }
+  solid_share = [0.0, 0.05][rng.below(2)]
+  List.filled_by(rng.below(max_samples + 1), _ => Sample {
+    depth: any_depth(edit rng),
+    red: F32((rng.float() - offset) * brightness),
+    green: F32((rng.float() - offset) * brightness),
+    blue: F32((rng.float() - offset) * brightness),
+    alpha: if rng.chance(solid_share) { 1.0 } else { F32(rng.float() * thickness) },
+  })
+}
+
+fn any_depth(edit rng: random.Rng) -> F32 {
+  match rng.below(20) {
+    0 => [-F32.infinity(), F32.infinity(), F32.max_value(), -0.0][rng.below(4)]
+    1..=6 => F32(rng.between(-2, 5))
+    else => F32(rng.float() * 100.0)
+  }
+}
+
+pub fn any_limits(edit rng: random.Rng) -> Limits {
+  Limits { color: any_limit(edit rng, 20), opacity: any_limit(edit rng, 16) }
+}
+
+fn any_limit(edit rng: random.Rng, max_bits: Int) -> Int { rng.below(1 << rng.below(max_bits + 1)) }
