@@ -102,7 +102,7 @@ fn accumulate_sorted(samples: [Sample], edit curve: List<Step>) fails BadPixel {
     is_solid = sample.alpha == 1.0
     if not is_solid and at + 1 < samples.size and samples[at + 1].depth == sample.depth { continue }
 
-    depth = depths.key_of(sample.depth) else panic("accumulate has checked the depths")
+    depth = depths.key_of(sample.depth)
     curve.push(Step { depth, color: light.rounded(is_solid) })
     if is_solid { return }
   }

@@ -9,11 +9,10 @@ pub const max_key = 0x7f80_0000
 // Keys are in the same order as their depths, and adjacent floats have adjacent keys.
 pub type Key = Int where -max_key <= it <= max_key
 
-// Returns none if the float isn't a number. 0 and -0 are the same depth, so they have the same key.
-pub fn key_of(depth: F32) -> Key? {
+// 0 and -0 are the same depth, so they have the same key.
+pub fn key_of(depth: Depth) -> Key {
   bits = depth.bits()
   magnitude = Int(bits & 0x7fff_ffff)
-  if magnitude > max_key { return none }
   if bits >> 31 == 1 { -magnitude } else { magnitude }
 }
 

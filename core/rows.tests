@@ -1,0 +1,72 @@
+import random
+import ./fixtures { any_limits, any_pixel, gray }
+
+const percent = Limits { color: 655, opacity: 655 }
+
+fn packed(pixels: [List<Sample>], limits: Limits) -> List<u8> {
+  var packer = RowPacker.new(limits)
+  for samples in pixels { packer.add_pixel(samples) }
+  packer.finish()
+}
+
+fn sealed(body: [u8]) -> List<u8> {
+  var row = copy body
+  add_checksum(edit row)
+  row
+}
+
+fn sample_row() -> List<u8> {
+  smoke = List.filled_by(30, i => gray(1.0 + F32(i) / 8.0, 0.004, 0.005))
+  packed([smoke, [], smoke + [gray(9.0, 0.5, 1.0)], [gray(9.1, 0.5, 1.0)]], percent)
+}
+
+test "a row knows its width and its limits" {
+  row = Row.unpack(sample_row())
+  expect row.width() == 4 and row.limits == percent
+  expect Row.unpack(packed([], percent)).width() == 0
+}
+
+test "a refused pixel leaves the row as it was" {
+  var packer = RowPacker.new(percent)
+  packer.add_pixel([gray(1.0, 0.2, 0.5)])
+  expect packer.add_pixel([gray(1.0, 0.2, 0.5), gray(2.0, 1e30, 0.5)]) fails :too_bright
+  packer.add_pixel([])
+  expect packer.finish() == packed([[gray(1.0, 0.2, 0.5)], []], percent)
+}
+
+test "a row with a flipped bit, or that's cut short, is refused" {
+  row = sample_row()
+  for bit in 0..8 * row.size {
+    var damaged = copy row
+    damaged[bit / 8] ^= u8(1 << (bit % 8))
+    expect flatten_row(damaged) fails :bad_checksum
+  }
+
+  for size in 0..row.size { expect Row.unpack(row[..size]) fails _ }
+}
+
+test "a row that has a good checksum is still checked" {
+  expect flatten_row(sealed([1, 1, 0, 0, 1])) == [Color {}]
+  expect flatten_row(sealed([])) fails :truncated
+  expect flatten_row(sealed([2, 1, 0, 0, 1])) fails :unknown_version(2)
+  expect flatten_row(sealed([1, 1, 0])) fails :malformed  // The header is cut short.
+  expect flatten_row(sealed([1, 2, 0, 0, 1])) fails :malformed  // A pixel is missing.
+  expect flatten_row(sealed([1, 1, 0, 0, 3])) fails :malformed  // The padding isn't zero.
+  expect flatten_row(sealed([1, 1, 0, 0, 1, 0])) fails :malformed  // There's a byte too many.
+  expect flatten_row(sealed([1, 1, 0, 0x80, 0x80, 4, 1])) fails :malformed  // The limit is 65536.
+  expect flatten_row(sealed([1, 0xff, 0xff, 0xff, 0xff, 0xff, 0x7f, 0, 0])) fails :malformed
+}
+
+test "a forged row is refused, or else holds curves" (seed: u64) {
+  var rng = random.new(seed)
+  good = packed(List.filled_by(3, _ => any_pixel(edit rng, max_samples: 8)), any_limits(edit rng))
+  for _ in 0..20 {
+    var body = copy checked(good)
+    body[rng.below(body.size)] ^= u8(rng.between(1, 255))
+    row = Row.unpack(sealed(body)) catch _ { continue }
+    for x in 0..row.width() {
+      curve = row.curve(x)
+      for i in 1..curve.size { expect curves.can_follow(curve[i - 1], curve[i]) }
+    }
+  }
+}

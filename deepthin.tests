@@ -1,0 +1,80 @@
+// Compares what a compositor gets with a plain model of the spec, which calls none of the package.
+
+import random
+import ./core/fixtures { any_limits, any_pixel }
+
+// Composites the samples up to a depth, by picking the nearest one that's left each time.
+fn true_color(samples: [Sample], up_to: F32) -> Color {
+  var left = samples.filter(sample => sample.depth <= up_to)
+  var red = 0.0, green = 0.0, blue = 0.0, light = 65_535.0, is_solid = false
+  while not left.is_empty() {
+    var nearest = 0
+    for i, sample in left {
+      if sample.depth < left[nearest].depth { nearest = i }
+    }
+
+    sample = left.remove(nearest)
+    red += light * F64(sample.red)
+    green += light * F64(sample.green)
+    blue += light * F64(sample.blue)
+    light *= 1.0 - F64(sample.alpha)
+    if sample.alpha == 1.0 { is_solid = true }
+  }
+
+  opacity = if is_solid { 65_535 } else { 65_535 - max(whole(light), 1) }
+  Color { red: whole(red), green: whole(green), blue: whole(blue), opacity }
+}
+
+fn whole(x: F64) -> Int {
+  x.round_half_even().to_int() else panic("test colors are finite")
+}
+
+fn packed(pixels: [List<Sample>], limits: Limits) -> List<u8> {
+  var packer = RowPacker.new(limits)
+  for samples in pixels { packer.add_pixel(samples) }
+  packer.finish()
+}
+
+// Each sample's depth, the floats on both sides of it, and the two ends of space.
+fn depths_to_try(samples: [Sample]) -> List<F32> {
+  far = F32.infinity()
+  var depths: List<F32> = [-far, far]
+  for sample in samples {
+    depths.extend([sample.depth.nextafter(-far), sample.depth, sample.depth.nextafter(far)])
+  }
+
+  depths
+}
+
+test "at every depth, the color is within the limits, and solid just where it was" (seed: u64) {
+  var rng = random.new(seed)
+  limits = any_limits(edit rng)
+  pixels = List.filled_by(3, _ => any_pixel(edit rng, max_samples: 24))
+  row = Row.unpack(packed(pixels, limits))
+  for x, samples in pixels {
+    for depth in depths_to_try(samples) {
+      found = row.flatten(x, depth)
+      truth = true_color(samples, depth)
+      expect (found.red - truth.red).abs() <= limits.color
+      expect (found.green - truth.green).abs() <= limits.color
+      expect (found.blue - truth.blue).abs() <= limits.color
+      expect (found.opacity - truth.opacity).abs() <= limits.opacity
+      expect (found.opacity == full) == samples.any(s => s.alpha == 1.0 and s.depth <= depth)
+    }
+  }
+}
+
+test "the flattened color is unchanged" (seed: u64) {
+  var rng = random.new(seed)
+  pixels = List.filled_by(8, _ => any_pixel(edit rng))
+  expect flatten_row(packed(pixels, any_limits(edit rng)))
+    == pixels.map(samples => true_color(samples, F32.infinity()))
+}
+
+test "a packed row flattens as an unpacked one does" (seed: u64) {
+  var rng = random.new(seed)
+  bytes = packed(List.filled_by(8, _ => any_pixel(edit rng)), any_limits(edit rng))
+  row = Row.unpack(bytes)
+  depth = F32(rng.between(-2, 20))
+  expect flatten_row(bytes, depth) == List.filled_by(8, x => row.flatten(x, depth))
+}
