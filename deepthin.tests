@@ -78,3 +78,27 @@ test "a packed row flattens as an unpacked one does" (seed: u64) {
   depth = F32(rng.between(-2, 20))
   expect flatten_row(bytes, depth) == List.filled_by(8, x => row.flatten(x, depth))
 }
+
+test "an inserted object looks as it would among the original samples" (seed: u64) {
+  var rng = random.new(seed)
+  limits = any_limits(edit rng)
+  samples = any_pixel(edit rng, max_samples: 24)
+  row = Row.unpack(packed([samples], limits))
+  for depth in depths_to_try(samples) {
+    // The object is solid or only glows, since no other alpha is exact both as a float and in
+    // 65535ths.
+    alpha = rng.below(2)
+    object = Color { red: 2 * full, green: full, blue: 0, opacity: alpha * full }
+    as_sample = Sample { depth, red: 2.0, green: 1.0, blue: 0.0, alpha: F32(alpha) }
+    truth = true_color(samples + [as_sample], F32.infinity())
+    found = row.flatten_with(0, object, depth)
+
+    // The model rounds once, at the end. The package has already rounded the color and the opacity.
+    color_error = alpha * limits.color + 1
+    opacity_error = limits.opacity + 1
+    expect (found.red - truth.red).abs() <= color_error + 2 * opacity_error
+    expect (found.green - truth.green).abs() <= color_error + opacity_error
+    expect (found.blue - truth.blue).abs() <= color_error
+    expect found.opacity == truth.opacity
+  }
+}

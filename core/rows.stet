@@ -13,6 +13,7 @@ import cursor/low_bits { Reader, Writer }
 import ./colors { Color, Limits, full, max_level }
 import ./curves { BadPixel, Sample, Step }
 import ./depths { Depth }
+import ./inserting
 import ./pixels { PixelCoder }
 import ./thinning
 
@@ -146,6 +147,13 @@ pub fn Row.flatten(self, x: Int, up_to: Depth = F32.infinity()) -> Color {
   require 0 <= x < @width()
 
   curves.color_at(@curve(x), depths.key_of(up_to))
+}
+
+// Returns a pixel's flattened color with an object in it, just behind any samples at that depth.
+pub fn Row.flatten_with(self, x: Int, object: Color, depth: Depth) -> Color fails BadPixel {
+  require 0 <= x < @width()
+
+  inserting.insert(@flatten(x, depth), curves.total(@curve(x)), object)
 }
 
 fn Row.curve(self, x: Int) -> [Step] {
