@@ -1,7 +1,7 @@
 // Compares what a compositor gets with a plain model of the spec, which calls none of the package.
 
 import random
-import ./core/fixtures { any_limits, any_pixel }
+import ./core/fixtures { any_limits, any_pixel, gray }
 
 // Composites the samples up to a depth, by picking the nearest one that's left each time.
 fn true_color(samples: [Sample], up_to: F32) -> Color {
@@ -101,4 +101,52 @@ test "an inserted object looks as it would among the original samples" (seed: u6
     expect (found.blue - truth.blue).abs() <= color_error
     expect found.opacity == truth.opacity
   }
+}
+
+test "the samples are in depth order, and end at the first solid surface" (seed: u64) {
+  var rng = random.new(seed)
+  pixels = List.filled_by(8, _ => any_pixel(edit rng))
+  row = Row.unpack(packed(pixels, any_limits(edit rng)))
+  for x, samples in pixels {
+    kept = row.samples(x)
+    for i in 1..kept.size {
+      expect kept[i - 1].depth < kept[i].depth and kept[i - 1].alpha < 1.0
+    }
+
+    expect kept.all(k => 0.0 <= k.alpha <= 1.0 and samples.any(s => s.depth == k.depth))
+
+    surface = samples.filter(s => s.alpha == 1.0).min_by(s => s.depth)?.depth
+    expect kept.first_where(k => k.alpha == 1.0)?.depth == surface
+  }
+}
+
+test "compositing the samples gives the row's colors" (seed: u64) {
+  var rng = random.new(seed)
+  pixels = List.filled_by(4, _ => any_pixel(edit rng))
+  row = Row.unpack(packed(pixels, any_limits(edit rng)))
+  for x in 0..row.width() {
+    kept = row.samples(x)
+    var before = Color {}
+    for sample in kept {
+      found = true_color(kept, sample.depth)
+      color = row.flatten(x, sample.depth)
+      expect is_near_as_float(found.red, color.red, before.red)
+      expect is_near_as_float(found.green, color.green, before.green)
+      expect is_near_as_float(found.blue, color.blue, before.blue)
+      expect found.opacity == color.opacity
+      before = found
+    }
+  }
+}
+
+// It has to be exact unless the step is 128 times white or more.
+fn is_near_as_float(found: Int, level: Int, before: Int) -> Bool {
+  (found - level).abs() <= (level - before).abs() >> 23
+}
+
+test "a bright surface behind the thickest smoke keeps its color" {
+  smoke = List.filled_by(120, i => gray(F32(i), 0.01, 0.1))
+  samples = smoke + [gray(300.0, 50_000.0, 1.0)]
+  kept = Row.unpack(packed([samples], Limits { color: 0, opacity: 0 })).samples(0)
+  expect true_color(kept, 300.0) == true_color(samples, 300.0)
 }

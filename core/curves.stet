@@ -1,6 +1,6 @@
 // Turns a pixel's samples into a curve, which gives its accumulated color at every depth.
 
-import ./colors { Color, full, max_level }
+import ./colors { Color, Level, full, max_level }
 import ./depths { Key }
 
 // One layer of a pixel. The color is premultiplied by alpha, and may be brighter than 1.
@@ -106,4 +106,37 @@ fn accumulate_sorted(samples: [Sample], edit curve: List<Step>) fails BadPixel {
     curve.push(Step { depth, color: light.rounded(is_solid) })
     if is_solid { return }
   }
+}
+
+// Returns a sample for each step, such that compositing them gives the curve again. A float only
+// has 24 bits, so that's exact for steps of less than 128 times white.
+pub fn samples_of(curve: [Step]) -> List<Sample> {
+  // Each sample is worked out from what the ones before it really give, so no error builds up.
+  var samples = List<Sample>(), light = Light {}
+  for step in curve {
+    color = step.color
+    sample = Sample {
+      depth: depths.depth_of(step.depth),
+      red: light.needed_for(color.red, light.red),
+      green: light.needed_for(color.green, light.green),
+      blue: light.needed_for(color.blue, light.blue),
+      alpha: if color.is_solid() {
+        1.0
+      } else {
+        light.needed_for(color.opacity, F64(full) - light.unblocked)
+      },
+    }
+
+    light.add_behind(sample)
+    samples.push(sample)
+  }
+
+  samples
+}
+
+// What a sample has to hold to bring a channel from `amount` to `level`. If the channel already
+// rounds to it, that's 0, and not a tiny correction that might be negative.
+fn Light.needed_for(self, level: Level, amount: F64) -> F32 {
+  missing = F64(level) - amount
+  if missing.abs() < 0.5 { 0.0 } else { F32(missing / @unblocked) }
 }

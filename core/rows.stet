@@ -156,6 +156,13 @@ pub fn Row.flatten_with(self, x: Int, object: Color, depth: Depth) -> Color fail
   inserting.insert(@flatten(x, depth), curves.total(@curve(x)), object)
 }
 
+// Returns the samples that a pixel has been thinned to, from front to back.
+pub fn Row.samples(self, x: Int) -> List<Sample> {
+  require 0 <= x < @width()
+
+  curves.samples_of(@curve(x))
+}
+
 fn Row.curve(self, x: Int) -> [Step] {
   require 0 <= x < @width()
 
