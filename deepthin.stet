@@ -5,9 +5,11 @@ pub module
 import ./core/colors
 import ./core/curves
 import ./core/depths
+import ./core/pictures
 import ./core/rows
 
 pub const full = colors.full
+pub const header_size = pictures.header_size
 
 pub type Level = colors.Level
 pub type Opacity = colors.Opacity
@@ -19,6 +21,7 @@ pub type BadPixel = curves.BadPixel
 
 pub type RowPacker = rows.RowPacker
 pub type Row = rows.Row
+pub type Index = pictures.Index
 pub type Damaged = rows.Damaged
 
 // Returns the color of each pixel in a packed row up to a depth, including the samples at that
@@ -26,3 +29,11 @@ pub type Damaged = rows.Damaged
 pub fn flatten_row(row: [u8], up_to: Depth = F32.infinity()) -> List<Color> fails Damaged {
   rows.flatten_row(row, up_to)
 }
+
+// Joins packed rows into a picture. It fails if one is damaged, or isn't as wide as the first.
+pub fn join_rows(packed_rows: [List<u8>]) -> List<u8> fails Damaged {
+  pictures.join_rows(packed_rows)
+}
+
+// Says how many bytes `Index.read` needs, given at least the first `header_size` of a picture.
+pub fn index_size(picture: [u8]) -> Size fails Damaged { pictures.index_size(picture) }

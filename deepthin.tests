@@ -1,7 +1,7 @@
 // Compares what a compositor gets with a plain model of the spec, which calls none of the package.
 
 import random
-import ./core/fixtures { any_limits, any_pixel, gray }
+import ./core/fixtures { any_limits, any_pixel, gray, packed }
 
 // Composites the samples up to a depth, by picking the nearest one that's left each time.
 fn true_color(samples: [Sample], up_to: F32) -> Color {
@@ -27,12 +27,6 @@ fn true_color(samples: [Sample], up_to: F32) -> Color {
 
 fn whole(x: F64) -> Int {
   x.round_half_even().to_int() else panic("test colors are finite")
-}
-
-fn packed(pixels: [List<Sample>], limits: Limits) -> List<u8> {
-  var packer = RowPacker.new(limits)
-  for samples in pixels { packer.add_pixel(samples) }
-  packer.finish()
 }
 
 // Each sample's depth, the floats on both sides of it, and the two ends of space.

@@ -19,7 +19,7 @@ import ./thinning
 
 const version = 1
 
-pub type Damaged = truncated | bad_checksum | unknown_version(u8) | malformed
+pub type Damaged = truncated | bad_checksum | unknown_version(u8) | wrong_width | malformed
 
 Damaged is Shown {
   fn text(self) -> Text {
@@ -27,6 +27,7 @@ Damaged is Shown {
       :truncated => "the data ends too soon"
       :bad_checksum => "the data doesn't match its checksum"
       :unknown_version(number) => "the data is in version {number} of the format, not {version}"
+      :wrong_width => "a row isn't as wide as its picture"
       :malformed => "the data wasn't written by this package"
     }
   }
@@ -90,6 +91,8 @@ fn PackedRow.read(row: [u8]) -> PackedRow fails Damaged {
   opacity = read_number(body, edit at, full)
   PackedRow { width, limits: Limits { color, opacity }, pixels: body[at..] }
 }
+
+pub fn width_of(row: [u8]) -> Size fails Damaged { PackedRow.read(row).width }
 
 fn read_number(bytes: [u8], edit at: Int, largest: Size) -> Size fails Damaged {
   number = leb128.read(bytes, edit at) else fail :malformed

@@ -1,13 +1,7 @@
 import random
-import ./fixtures { any_limits, any_pixel, gray }
+import ./fixtures { any_limits, any_pixel, gray, packed }
 
 const percent = Limits { color: 655, opacity: 655 }
-
-fn packed(pixels: [List<Sample>], limits: Limits) -> List<u8> {
-  var packer = RowPacker.new(limits)
-  for samples in pixels { packer.add_pixel(samples) }
-  packer.finish()
-}
 
 fn sealed(body: [u8]) -> List<u8> {
   var row = copy body
