@@ -1,0 +1,80 @@
+// Times a full HD frame of the demo's scene on one core, and measures its errors.
+// With an argument N, it only does every Nth row.
+
+import deepthin { Color, Limits, Row, RowPacker, Sample, full }
+import ../demo/scene { Frame }
+
+const frame = Frame { width: 1920, height: 1080 }
+
+type Usage {}
+
+Usage is Shown {
+  fn text(self) -> Text { "the argument has to be a positive number" }
+}
+
+type Tally {
+  limit: Int,
+  steps: Int = 0,
+  bytes: Int = 0,
+  worst_error: Int = 0,
+  packing: Duration = 0s,
+  flattening: Duration = 0s,
+}
+
+fn pack(pixels: [List<Sample>], limit: Int) -> List<u8> {
+  var packer = RowPacker.new(Limits { color: limit, opacity: limit })
+  for samples in pixels { packer.add_pixel(samples) }
+  packer.finish()
+}
+
+// `exact` holds the same pixels, packed with limits of 0.
+fn Tally.add_row(edit self, pixels: [List<Sample>], exact: Row) {
+  start = Clock.monotonic()
+  packed = pack(pixels, @limit)
+  packed_at = Clock.monotonic()
+  flat = deepthin.flatten_row(packed)
+  @flattening += Clock.monotonic() - packed_at
+  @packing += packed_at - start
+  @bytes += packed.size
+
+  row = Row.unpack(packed)
+  for x, samples in pixels {
+    if flat[x] != exact.flatten(x) { panic("a flattened color changed") }
+    @steps += row.samples(x).size
+    for sample in samples {
+      error = distance(row.flatten(x, sample.depth), exact.flatten(x, sample.depth))
+      @worst_error = max(@worst_error, error)
+    }
+  }
+}
+
+fn distance(a: Color, b: Color) -> Int {
+  max(
+    max((a.red - b.red).abs(), (a.green - b.green).abs()),
+    max((a.blue - b.blue).abs(), (a.opacity - b.opacity).abs()),
+  )
+}
+
+fn main() {
+  stride = if Env.args().first() is some(arg) { arg.to_int() else fail Usage {} } else { 1 }
+  if stride < 1 { fail Usage {} }
+
+  var tallies = [0, full / 255, full / 100, full / 20].map(limit => Tally { limit })
+  var sample_count = 0
+  for y in 0..frame.height by stride {
+    pixels = frame.render_row(y)
+    sample_count += pixels.sum(samples => samples.size)
+    exact = Row.unpack(pack(pixels, 0))
+    for edit tally in tallies { tally.add_row(pixels, exact) }
+  }
+
+  Console.print(
+    "{sample_count.with_commas()} samples, in {(20 * sample_count).with_commas()} bytes"
+  )
+  for tally in tallies {
+    Console.print(
+      "limit {tally.limit}: worst error {tally.worst_error}, {tally.steps.with_commas()} steps, {tally.bytes.with_commas()} bytes"
+    )
+    Console.print("  packed in {tally.packing.ms()} ms, flattened in {tally.flattening.ms()} ms")
+  }
+}
