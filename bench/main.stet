@@ -5,6 +5,7 @@ import deepthin { Color, Limits, Row, RowPacker, Sample, full }
 import ../demo/scene { Frame }
 
 const frame = Frame { width: 1920, height: 1080 }
+const cut_depth = F32(6)  // This is in the middle of the smoke.
 
 type Usage {}
 
@@ -19,6 +20,7 @@ type Tally {
   worst_error: Int = 0,
   packing: Duration = 0s,
   flattening: Duration = 0s,
+  cutting: Duration = 0s,
 }
 
 fn pack(pixels: [List<Sample>], limit: Int) -> List<u8> {
@@ -33,13 +35,17 @@ fn Tally.add_row(edit self, pixels: [List<Sample>], exact: Row) {
   packed = pack(pixels, @limit)
   packed_at = Clock.monotonic()
   flat = deepthin.flatten_row(packed)
-  @flattening += Clock.monotonic() - packed_at
+  flattened_at = Clock.monotonic()
+  front = deepthin.flatten_row(packed, up_to: cut_depth)
+  @cutting += Clock.monotonic() - flattened_at
+  @flattening += flattened_at - packed_at
   @packing += packed_at - start
   @bytes += packed.size
 
   row = Row.unpack(packed)
   for x, samples in pixels {
     if flat[x] != exact.flatten(x) { panic("a flattened color changed") }
+    if front[x] != row.flatten(x, cut_depth) { panic("the two ways to flatten disagree") }
     @steps += row.samples(x).size
     for sample in samples {
       error = distance(row.flatten(x, sample.depth), exact.flatten(x, sample.depth))
@@ -75,6 +81,8 @@ fn main() {
     Console.print(
       "limit {tally.limit}: worst error {tally.worst_error}, {tally.steps.with_commas()} steps, {tally.bytes.with_commas()} bytes"
     )
-    Console.print("  packed in {tally.packing.ms()} ms, flattened in {tally.flattening.ms()} ms")
+    Console.print(
+      "  packed in {tally.packing.ms()} ms, flattened in {tally.flattening.ms()} ms, or to a depth in {tally.cutting.ms()} ms"
+    )
   }
 }

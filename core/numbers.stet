@@ -6,7 +6,7 @@
 
 import cursor/low_bits { Reader, Writer }
 
-const max_width = 44
+pub const max_width = 44
 
 pub type Number = Int where 0 <= it < 1 << max_width
 pub type Difference = Int where -(1 << (max_width - 1)) <= it < 1 << (max_width - 1)
@@ -33,16 +33,19 @@ pub inline fn Code.put(edit self, edit bits: Writer, number: Number) {
   if zeros + 1 + top <= 32 {
     bits.put(((word << 1) | 1) << zeros, zeros + 1 + top)
   } else {
-    put_long(edit bits, word, zeros, top)
+    bits.unary(u32(zeros))
+    put_wide(edit bits, word, top)
   }
 
   @learn(number)
 }
 
-fn put_long(edit bits: Writer, word: Int, zeros: Int, top: Int) {
-  bits.unary(u32(zeros))
-  bits.put(word, min(top, 32))
-  if top > 32 { bits.put(word >> 32, top - 32) }
+// Writes the lowest `width` bits of a value. A Writer only takes 32 at a time.
+pub inline fn put_wide(edit bits: Writer, value: Int, width: Int) {
+  require 0 <= width <= 64
+
+  bits.put(value, min(width, 32))
+  if width > 32 { bits.put(value >> 32, width - 32) }
 }
 
 pub inline fn Code.get(edit self, edit bits: Reader) -> Number fails BadNumber {
@@ -58,12 +61,15 @@ pub inline fn Code.get(edit self, edit bits: Reader) -> Number fails BadNumber {
   number
 }
 
-// The differences 0, -1, 1, -2, 2… are written as the numbers 0, 1, 2, 3, 4…
-pub inline fn Code.put_signed(edit self, edit bits: Writer, difference: Difference) {
-  @put(edit bits, (difference << 1) ^ (difference >> 63))
+pub fn Code.put_signed(edit self, edit bits: Writer, difference: Difference) {
+  @put(edit bits, zigzag(difference))
 }
 
 pub inline fn Code.get_signed(edit self, edit bits: Reader) -> Difference fails BadNumber {
-  number = @get(edit bits)
-  (number >> 1) ^ -(number & 1)
+  from_zigzag(@get(edit bits))
 }
+
+// The differences 0, -1, 1, -2, 2… are written as the numbers 0, 1, 2, 3, 4…
+pub inline fn zigzag(difference: Difference) -> Number { (difference << 1) ^ (difference >> 63) }
+
+pub inline fn from_zigzag(number: Number) -> Difference { (number >> 1) ^ -(number & 1) }

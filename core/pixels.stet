@@ -1,39 +1,40 @@
 // Writes a row's pixels as bits, and reads them back.
 //
-// A pixel is its number of steps, less that of the pixel before, and then the steps from front to
-// back. Each number is in the code of numbers.stet. A step has:
+// A pixel has three parts. "Coded" numbers are in the code of numbers.stet.
+//
+//   count    coded: how many steps it has, less the count of the pixel before
+//   rounded  if it has any steps but the last, a block of them, as blocks.stet describes
+//   last     if it has any steps, the five fields of the last one, each coded
+//
+// A step's fields are:
 //
 //   opacity  what it adds, in units of the grid. For the last step, the error of its guess
 //   green    the error of its guess, in units of the grid, or for the last step exactly
 //   red      the same, less green's error, since the two are usually wrong together
 //   blue     the same as red
-//   depth    a 1 bit if the guess is right, or else a 0 bit and the error of the guessed key
+//   depth    the error of its guessed key
 
 import cursor/low_bits { Reader, Writer }
+import ./blocks { BlockCoder, Fields }
 import ./colors { Color, Level, Opacity }
 import ./curves { Step, can_follow }
 import ./depths { Key }
-import ./numbers { BadNumber, Code }
+import ./numbers { BadNumber, Code, Difference, from_zigzag, zigzag }
 import ./prediction { Predictor }
 import ./thinning { Grid, Shift }
 
-// A writer and a reader that have handled the same pixels have equal coders.
+// A writer and a reader that have handled the same pixels make the same guesses.
 pub type PixelCoder {
   grid: Grid,
   predictor: Predictor = Predictor.new(),
   previous_count: Size = 0,
   count: Code = Code.new(),
-  rounded: StepCodes = StepCodes {},
-  last: StepCodes = StepCodes {},
+  blocks: BlockCoder = BlockCoder.new(),
+  last_color: [Code; 4] = [Code.new(); 4],
+  last_depth: Code = Code.new(),
   solid_depth: Code = Code.new(),
-}
-
-type StepCodes {
-  opacity: Code = Code.new(),
-  green: Code = Code.new(),
-  red: Code = Code.new(),
-  blue: Code = Code.new(),
-  depth: Code = Code.new(),
+  // This is only here so that each pixel can reuse its memory.
+  block: List<Fields> = [],
 }
 
 pub fn PixelCoder.new(grid: Grid) -> PixelCoder { PixelCoder { grid } }
@@ -43,27 +44,17 @@ pub fn PixelCoder.put(edit self, edit bits: Writer, steps: [Step]) {
   @count.put_signed(edit bits, steps.size - @previous_count)
   @previous_count = steps.size
   last = steps.last() else return
-
-  var front = Color {}, position: Size = 0
-  for step in steps[..steps.size - 1] {
-    opacity = step.color.opacity
-    @rounded.opacity.put(edit bits, (opacity - front.opacity) >> @grid.opacity_shift)
-    @rounded.put_color(edit bits, step.color, @predictor.color(front, opacity), @grid.color_shift)
-    put_depth(edit @rounded.depth, edit bits, step.depth, @predictor.depth(edit position, opacity))
-    front = step.color
-  }
-
-  guess = @predictor.total()
-  @last.opacity.put_signed(edit bits, last.color.opacity - guess.opacity)
-  @last.put_color(edit bits, last.color, guess, 0)
-  is_solid = last.color.is_solid()
-  edit code = if is_solid { @solid_depth } else { @last.depth }
-  put_depth(edit code, edit bits, last.depth, @predictor.last_depth(is_solid))
+  if steps.size > 1 { @put_rounded(edit bits, steps[..steps.size - 1]) }
+  @put_last(edit bits, last)
   @predictor.learn(steps)
 }
 
 // Replaces `steps` with the next pixel's. It fails unless they make a curve.
-pub fn PixelCoder.get(edit self, edit bits: Reader, edit steps: List<Step>) fails BadNumber {
+//
+// A reader that only wants each pixel's last step can skip the others, since they play no part in
+// guessing it. It then has to skip them in every pixel.
+pub fn PixelCoder.get(edit self, edit bits: Reader, edit steps: List<Step>, only_last: Bool = false)
+    fails BadNumber {
   tested claim if succeeds { curves.is_curve(steps) }
 
   steps.clear()
@@ -71,24 +62,72 @@ pub fn PixelCoder.get(edit self, edit bits: Reader, edit steps: List<Step>) fail
   @previous_count = count
   if count == 0 { return }
 
-  var front = Color {}, position: Size = 0
-  for _ in 1..count {
-    blocked = @rounded.opacity.get(edit bits) << @grid.opacity_shift
-    opacity = Opacity.of(front.opacity + blocked) else fail BadNumber {}
-    guess = @predictor.color(front, opacity)
-    color = @rounded.get_color(edit bits, opacity, guess, @grid.color_shift)
-    depth = get_depth(edit @rounded.depth, edit bits, @predictor.depth(edit position, opacity))
-    push_behind(edit steps, Step { depth, color })
-    front = color
+  if count > 1 {
+    if only_last {
+      @blocks.skip(edit bits, count - 1)
+    } else {
+      @get_rounded(edit bits, count - 1, edit steps)
+    }
   }
 
-  guess = @predictor.total()
-  opacity = Opacity.of(guess.opacity + @last.opacity.get_signed(edit bits)) else fail BadNumber {}
-  color = @last.get_color(edit bits, opacity, guess, 0)
-  edit code = if color.is_solid() { @solid_depth } else { @last.depth }
-  depth = get_depth(edit code, edit bits, @predictor.last_depth(color.is_solid()))
-  push_behind(edit steps, Step { depth, color })
+  push_behind(edit steps, @get_last(edit bits))
   @predictor.learn(steps)
+}
+
+simd fn PixelCoder.put_rounded(edit self, edit bits: Writer, steps: [Step]) {
+  @block.clear()
+  var front = Color {}, position: Size = 0
+  for step in steps {
+    opacity = step.color.opacity
+    blocked = (opacity - front.opacity) >> @grid.opacity_shift
+    (green, red, blue) = errors(step.color, @predictor.color(front, opacity), @grid.color_shift)
+    depth = step.depth - @predictor.depth(edit position, opacity)
+    @block.push([blocked, zigzag(green), zigzag(red), zigzag(blue), zigzag(depth)])
+    front = step.color
+  }
+
+  @blocks.put(edit bits, @block)
+}
+
+simd fn PixelCoder.get_rounded(edit self, edit bits: Reader, count: Size, edit steps: List<Step>)
+    fails BadNumber {
+  @blocks.get(edit bits, count, edit @block)
+  var front = Color {}, position: Size = 0
+  for fields in @block {
+    [blocked, green, red, blue, depth_error] = fields
+    opacity = Opacity.of(front.opacity + (blocked << @grid.opacity_shift)) else fail BadNumber {}
+    guess = @predictor.color(front, opacity)
+    color =
+      corrected(guess, (from_zigzag(green), from_zigzag(red), from_zigzag(blue)), @grid.color_shift)
+    depth = @predictor.depth(edit position, opacity) + from_zigzag(depth_error)
+    push_behind(edit steps, Step { depth: Key.of(depth) else fail BadNumber {}, color })
+    front = color
+  }
+}
+
+fn PixelCoder.put_last(edit self, edit bits: Writer, last: Step) {
+  guess = @predictor.total()
+  (green, red, blue) = errors(last.color, guess, 0)
+  for i, error in [last.color.opacity - guess.opacity, green, red, blue] {
+    @last_color[i].put_signed(edit bits, error)
+  }
+
+  is_solid = last.color.is_solid()
+  edit code = if is_solid { @solid_depth } else { @last_depth }
+  code.put_signed(edit bits, last.depth - @predictor.last_depth(is_solid))
+}
+
+fn PixelCoder.get_last(edit self, edit bits: Reader) -> Step fails BadNumber {
+  guess = @predictor.total()
+  opacity = Opacity.of(guess.opacity + @last_color[0].get_signed(edit bits)) else fail BadNumber {}
+  green = @last_color[1].get_signed(edit bits)
+  red = @last_color[2].get_signed(edit bits)
+  blue = @last_color[3].get_signed(edit bits)
+  color = corrected(Color { ..guess, opacity }, (green, red, blue), 0)
+
+  edit code = if color.is_solid() { @solid_depth } else { @last_depth }
+  depth = @predictor.last_depth(color.is_solid()) + code.get_signed(edit bits)
+  Step { depth: Key.of(depth) else fail BadNumber {}, color }
 }
 
 inline fn push_behind(edit steps: List<Step>, step: Step) fails BadNumber {
@@ -96,34 +135,23 @@ inline fn push_behind(edit steps: List<Step>, step: Step) fails BadNumber {
   steps.push(step)
 }
 
-inline fn StepCodes.put_color(
-  edit self,
-  edit bits: Writer,
-  color: Color,
-  guess: Color,
-  shift: Shift,
-) {
-  green_error = (color.green >> shift) - in_units(guess.green, shift)
-  @green.put_signed(edit bits, green_error)
-  @red.put_signed(edit bits, (color.red >> shift) - in_units(guess.red, shift) - green_error)
-  @blue.put_signed(edit bits, (color.blue >> shift) - in_units(guess.blue, shift) - green_error)
+// The fields for green, red and blue.
+type Errors = (Difference, Difference, Difference)
+
+inline fn errors(color: Color, guess: Color, shift: Shift) -> Errors {
+  green = (color.green >> shift) - in_units(guess.green, shift)
+  red = (color.red >> shift) - in_units(guess.red, shift)
+  blue = (color.blue >> shift) - in_units(guess.blue, shift)
+  (green, red - green, blue - green)
 }
 
-inline fn StepCodes.get_color(
-  edit self,
-  edit bits: Reader,
-  opacity: Opacity,
-  guess: Color,
-  shift: Shift,
-) -> Color fails BadNumber {
-  green_error = @green.get_signed(edit bits)
-  red_error = @red.get_signed(edit bits) + green_error
-  blue_error = @blue.get_signed(edit bits) + green_error
+inline fn corrected(guess: Color, by: Errors, shift: Shift) -> Color fails BadNumber {
+  (green, red, blue) = by
   Color {
-    red: from_units(in_units(guess.red, shift) + red_error, shift),
-    green: from_units(in_units(guess.green, shift) + green_error, shift),
-    blue: from_units(in_units(guess.blue, shift) + blue_error, shift),
-    opacity,
+    red: from_units(in_units(guess.red, shift) + red + green, shift),
+    green: from_units(in_units(guess.green, shift) + green, shift),
+    blue: from_units(in_units(guess.blue, shift) + blue + green, shift),
+    opacity: guess.opacity,
   }
 }
 
@@ -134,16 +162,4 @@ inline fn from_units(units: Int, shift: Shift) -> Level fails BadNumber {
   largest = colors.max_level >> shift
   if not (-largest <= units <= largest) { fail BadNumber {} }
   units << shift
-}
-
-// Neighbors often share a depth exactly, as they do in a volume that was rendered in slices.
-inline fn put_depth(edit code: Code, edit bits: Writer, depth: Key, guess: Key) {
-  bits.put(Int(depth == guess), 1)
-  if depth != guess { code.put_signed(edit bits, depth - guess) }
-}
-
-inline fn get_depth(edit code: Code, edit bits: Reader, guess: Key) -> Key fails BadNumber {
-  is_right = bits.unsigned(1) catch _ { fail BadNumber {} }
-  if is_right == 1 { return guess }
-  Key.of(guess + code.get_signed(edit bits)) else fail BadNumber {}
 }

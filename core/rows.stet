@@ -100,13 +100,13 @@ fn read_number(bytes: [u8], edit at: Int, largest: Size) -> Size fails Damaged {
   Int(number)
 }
 
-// Unpacks one pixel at a time, and calls `visit` with its position and its steps.
-fn PackedRow.each_pixel(self, visit: fn(Size, [Step])) fails Damaged {
+// Unpacks one pixel at a time, and calls `visit` with its steps, or only the last of them.
+fn PackedRow.each_pixel(self, only_last: Bool, visit: fn([Step])) fails Damaged {
   var coder = PixelCoder.new(thinning.grid_for(@limits)), bits = low_bits.reader(@pixels)
   var steps = List<Step>()
-  for x in 0..@width {
-    coder.get(edit bits, edit steps) catch _ { fail :malformed }
-    visit(x, steps)
+  for _ in 0..@width {
+    coder.get(edit bits, edit steps, only_last) catch _ { fail :malformed }
+    visit(steps)
   }
 
   if bits.align() != 0 or bits.remaining() > 0 { fail :malformed }
@@ -119,7 +119,8 @@ pub fn flatten_row(row: [u8], up_to: Depth = F32.infinity()) -> List<Color> fail
   depth = depths.key_of(up_to)
   var flat = List<Color>()
   flat.reserve(packed.width)
-  packed.each_pixel((_, steps) => flat.push(curves.color_at(steps, depth)))
+  only_last = depth == depths.max_key
+  packed.each_pixel(only_last, steps => flat.push(curves.color_at(steps, depth)))
   flat
 }
 
@@ -135,7 +136,7 @@ pub type Row {
 pub fn Row.unpack(row: [u8]) -> Row fails Damaged {
   packed = PackedRow.read(row)
   var all_steps = List<Step>(), ends = List<Size>()
-  packed.each_pixel((_, steps) => {
+  packed.each_pixel(only_last: false, steps => {
     all_steps.extend(steps)
     ends.push(all_steps.size)
   })
