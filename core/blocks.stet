@@ -55,9 +55,11 @@ pub inline fn BlockCoder.get(edit self, edit bits: Reader, count: Size, edit blo
   @get_widths(edit bits, count)
   widths = @widths
   step_width = @step_width()
-  block.clear()
-  for _ in 0..count {
-    var fields: Fields = [0; field_count]
+
+  // Filling the fields in place is much faster than pushing each array as soon as it's made.
+  block.truncate(count)
+  block.grow_to(count, [0; field_count])
+  for edit fields in block {
     if step_width <= max_word {
       var word = bits.unsigned(step_width) catch _ { fail BadNumber {} }
       for i in 0..field_count {
@@ -69,8 +71,6 @@ pub inline fn BlockCoder.get(edit self, edit bits: Reader, count: Size, edit blo
         fields[i] = bits.unsigned(widths[i]) catch _ { fail BadNumber {} }
       }
     }
-
-    block.push(fields)
   }
 }
 
