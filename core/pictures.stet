@@ -49,7 +49,11 @@ fn Header.read(picture: [u8]) -> Header fails Damaged {
 }
 
 // Says how many bytes `Index.read` needs, given at least the first `header_size` of a picture.
-pub fn index_size(picture: [u8]) -> Size fails Damaged { Header.read(picture).index_size }
+pub fn index_size(picture: [u8]) -> Size fails Damaged {
+  claim never panics
+
+  Header.read(picture).index_size
+}
 
 pub type Index {
   pub readonly width: Size,
@@ -59,6 +63,8 @@ pub type Index {
 
 // Reads the start of a picture. The rows needn't be there.
 pub fn Index.read(picture: [u8]) -> Index fails Damaged {
+  claim never panics
+
   header = Header.read(picture)
   ends = checked(picture.slice(header_size, header.index_size) else fail :truncated)
   var offsets: List<Size> = [header.index_size]
@@ -85,6 +91,8 @@ pub fn Index.row_range(self, y: Int) -> (Size, Size) {
 pub fn Index.row(self, picture: [u8], y: Int) -> [u8] fails Damaged {
   from picture
   require 0 <= y < @height()
+
+  claim never panics
 
   (start, end) = @row_range(y)
   row = picture.slice(start, end) else fail :truncated

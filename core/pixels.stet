@@ -55,7 +55,7 @@ pub fn PixelCoder.put(edit self, edit bits: Writer, steps: [Step]) {
 // guessing it. It then has to skip them in every pixel.
 pub fn PixelCoder.get(edit self, edit bits: Reader, edit steps: List<Step>, only_last: Bool = false)
     fails BadNumber {
-  tested claim if succeeds { curves.is_curve(steps) }
+  claim if succeeds { curves.is_curve(steps) }
 
   steps.clear()
   count = Size.of(@previous_count + @count.get_signed(edit bits)) else fail BadNumber {}
@@ -91,9 +91,13 @@ simd fn PixelCoder.put_rounded(edit self, edit bits: Writer, steps: [Step]) {
 
 simd fn PixelCoder.get_rounded(edit self, edit bits: Reader, count: Size, edit steps: List<Step>)
     fails BadNumber {
+  claim if curves.is_curve(old steps) { curves.is_curve(steps) }
+
   @blocks.get(edit bits, count, edit @block)
   var front = Color {}, position: Size = 0
   for fields in @block {
+    invariant if curves.is_curve(old steps) { curves.is_curve(steps) }
+
     [blocked, green, red, blue, depth_error] = fields
     opacity = Opacity.of(front.opacity + (blocked << @grid.opacity_shift)) else fail BadNumber {}
     guess = @predictor.color(front, opacity)
@@ -131,6 +135,8 @@ fn PixelCoder.get_last(edit self, edit bits: Reader) -> Step fails BadNumber {
 }
 
 inline fn push_behind(edit steps: List<Step>, step: Step) fails BadNumber {
+  claim if curves.is_curve(old steps) { curves.is_curve(steps) }
+
   if steps.last() is some(front) and not can_follow(front, step) { fail BadNumber {} }
   steps.push(step)
 }

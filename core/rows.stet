@@ -115,6 +115,8 @@ fn PackedRow.each_pixel(self, only_last: Bool, visit: fn([Step])) fails Damaged 
 // Returns each pixel's color up to a depth, including the samples at that depth. It only keeps two
 // pixels' steps at a time.
 pub fn flatten_row(row: [u8], up_to: Depth = F32.infinity()) -> List<Color> fails Damaged {
+  claim never panics
+
   packed = PackedRow.read(row)
   depth = depths.key_of(up_to)
   var flat = List<Color>()
@@ -134,6 +136,8 @@ pub type Row {
 }
 
 pub fn Row.unpack(row: [u8]) -> Row fails Damaged {
+  claim never panics
+
   packed = PackedRow.read(row)
   var all_steps = List<Step>(), ends = List<Size>()
   packed.each_pixel(only_last: false, steps => {

@@ -10,7 +10,7 @@ import ./curves { Step, color_at, is_curve, total }
 pub type Shift = Int where 0 <= it <= 36
 
 // A rounded color's channels are multiples of 1 << shift.
-pub data Grid { color_shift: Shift, opacity_shift: Shift }
+pub data Grid { color_shift: Shift, opacity_shift: Shift where it <= 14 }
 
 // The spacing is at most half of the limit. A coarser grid needs more steps, and a finer one needs
 // more bits for each. This is part of the format, since a row only stores its limits.
