@@ -31,17 +31,62 @@ pub fn can_follow(front: Step, back: Step) -> Bool {
     and not front.color.is_solid()
 }
 
+// The steps are in depth order, their opacity never falls, and only the last can be solid.
 pub spec fn is_curve(steps: [Step]) -> Bool {
-  every i in 1..steps.size { can_follow(steps[i - 1], steps[i]) }
+  every i in 1..steps.size {
+    steps[i - 1].depth < steps[i].depth
+      and steps[i - 1].color.opacity <= steps[i].color.opacity
+      and steps[i - 1].color.opacity < full
+  }
+}
+
+// The color of the last step that isn't behind `depth`.
+pub spec fn color_up_to(curve: [Step], depth: Int) -> Color {
+  last = curve.last() else return Color {}
+  if last.depth <= depth { last.color } else { color_up_to(curve[..curve.size - 1], depth) }
+}
+
+pub proof fn is_ordered(curve: [Step], front: Int, back: Int) {
+  require is_curve(curve), 0 <= front < back < curve.size
+
+  claim curve[front].depth < curve[back].depth
+  claim curve[front].color.opacity <= curve[back].color.opacity
+
+  if front + 1 < back { is_ordered(curve, front, back - 1) }
+}
+
+// Between two steps, a curve has the color of the one in front.
+pub proof fn color_between(curve: [Step], count: Int, depth: Int) {
+  require is_curve(curve), 0 <= count <= curve.size
+  require count == 0 or curve[count - 1].depth <= depth
+  require count == curve.size or depth < curve[count].depth
+
+  claim color_up_to(curve, depth) == if count == 0 { Color {} } else { curve[count - 1].color }
+
+  if count < curve.size {
+    if count < curve.size - 1 { is_ordered(curve, count, curve.size - 1) }
+    color_between(curve[..curve.size - 1], count, depth)
+  }
 }
 
 // The color that has accumulated up to a depth, and at it.
 pub fn color_at(curve: [Step], depth: Key) -> Color {
-  total(curve[..curve.partition_point(step => step.depth <= depth)])
+  claim if is_curve(curve) { result == color_up_to(curve, depth) }
+
+  count = curve.partition_point(step => step.depth <= depth)
+  prove if is_curve(curve) { total(curve[..count]) == color_up_to(curve, depth) } by {
+    color_between(curve, count, depth)
+  }
+
+  total(curve[..count])
 }
 
 // The color of a whole curve, flattened.
-pub fn total(curve: [Step]) -> Color { curve.last()?.color else Color {} }
+pub fn total(curve: [Step]) -> Color {
+  claim result == color_up_to(curve, depths.max_key)
+
+  curve.last()?.color else Color {}
+}
 
 // What has been composited so far, in a Color's units but not yet rounded.
 type Light { red: F64 = 0.0, green: F64 = 0.0, blue: F64 = 0.0, unblocked: F64 = F64(full) }

@@ -4,8 +4,10 @@
 // few bits to store. Each of those stands for the longest run of the curve that one color on the
 // grid can. Any part of such a run is one too, so no other choice of runs has fewer.
 
-import ./colors { Color, Level, Limits, full, max_level }
-import ./curves { Step, color_at, is_curve, total }
+part proofs/thinning
+
+import ./colors { Color, Level, Limits, full }
+import ./curves { Step, color_between, color_up_to, is_ordered, is_curve, total }
 
 pub type Shift = Int where 0 <= it <= 36
 
@@ -21,45 +23,101 @@ pub fn grid_for(limits: Limits) -> Grid {
   }
 }
 
+// Each channel differs by no more than its limit.
+pub spec fn is_close(a: Color, b: Color, limits: Limits) -> Bool {
+  -limits.color <= a.red - b.red <= limits.color
+    and -limits.color <= a.green - b.green <= limits.color
+    and -limits.color <= a.blue - b.blue <= limits.color
+    and -limits.opacity <= a.opacity - b.opacity <= limits.opacity
+}
+
 // Replaces `kept` with the steps that follow `curve`.
 pub fn thin(curve: [Step], limits: Limits, edit kept: List<Step>) {
-  tested claim if is_curve(curve) {
-    is_curve(kept)
-      and total(kept) == total(curve)
-      and curve.all(step => color_at(kept, step.depth).is_within(limits, step.color))
+  claim if is_curve(curve) {
+    every depth: Int {
+      is_close(color_up_to(kept, depth), color_up_to(curve, depth), limits)
+    }
   }
+
+  claim total(kept) == total(curve)
+  claim if is_curve(curve) { is_curve(kept) }
+  claim if is_curve(curve) and total(curve).opacity == full { kept.last() == curve.last() }
+  claim kept.size <= curve.size
+  claim never panics
 
   kept.clear()
   last = curve.last() else return
   grid = grid_for(limits)
-
-  // The exact last step covers all that it can, unless it's solid and so can't move.
-  var end = curve.size - 1
-  if not last.color.is_solid() {
-    while end > 0 and last.color.is_within(limits, curve[end - 1].color) { end -= 1 }
-  }
+  end = last_step_position(curve, limits)
 
   // A faint start needs no step.
   var at = 0
-  while at < end and Color {}.is_within(limits, curve[at].color) { at += 1 }
+  while at < end and Color {}.is_within(limits, curve[at].color) {
+    invariant 0 <= at <= end
+    invariant every i in 0..at { is_close(Color {}, curve[i].color, limits) }
 
-  while at < end {
-    depth = curve[at].depth
-    var run = Run.of(curve[at].color)
     at += 1
-    while at < end {
-      longer = run.including(curve[at].color)
-      if not longer.fits(limits, grid) { break }
-      run = longer
-      at += 1
-    }
-
-    kept.push(Step { depth, color: run.rounded(grid, last.color) })
   }
 
-  if total(kept) != last.color {
-    kept.push(Step { depth: curve[end].depth, color: last.color })
+  proof faint_start_follows(curve, at, limits)
+  while at < end {
+    invariant 0 <= at <= end and kept.size <= at
+    invariant if is_curve(curve) { follows_until(kept, curve, at, limits) }
+    invariant if is_curve(curve) { leaves_room(total(kept), curve[at].color, last.color, grid) }
+
+    (run, next) = longest_run(curve, at, end, limits, grid)
+    step = Step { depth: curve[at].depth, color: run.rounded(grid, last.color) }
+    proof run_is_close(run, curve, at, next, limits, grid, last.color)
+    proof opacity_keeps_rising(total(kept), run, curve, at, next, grid)
+    proof next_step_follows(kept, step, curve, at, next, limits)
+    kept.push(step)
+    at = next
   }
+
+  step = Step { depth: curve[end].depth, color: last.color }
+  proof next_step_follows(kept, step, curve, end, curve.size, limits)
+  if total(kept) != last.color { kept.push(step) }
+}
+
+// The exact last step moves forward to cover all that it can, unless it's solid.
+inline fn last_step_position(curve: [Step], limits: Limits) -> Int {
+  require curve.size > 0
+
+  claim 0 <= result < curve.size
+  claim every i in result..curve.size { is_close(total(curve), curve[i].color, limits) }
+  claim if total(curve).is_solid() { result == curve.size - 1 }
+
+  flattened = total(curve)
+  var at = curve.size - 1
+  if flattened.is_solid() { return at }
+  while at > 0 and flattened.is_within(limits, curve[at - 1].color) { at -= 1 }
+  at
+}
+
+// Returns the longest run from `start` that fits and stops by `end`, and the position after it.
+inline fn longest_run(
+  curve: [Step],
+  start: Int,
+  end: Int,
+  limits: Limits,
+  grid: Grid,
+) -> (Run, Int) {
+  require 0 <= start < end <= curve.size, grid == grid_for(limits)
+
+  claim start < result.1 <= end
+  claim result.0.fits(limits, grid) and result.0.spans(curve, start, result.1)
+
+  var run = Run.of(curve[start].color)
+  proof one_color_fits(curve[start].color, limits)
+  for at in start + 1..end {
+    invariant run.fits(limits, grid) and run.spans(curve, start, at)
+
+    longer = run.including(curve[at].color)
+    if not longer.fits(limits, grid) { return (run, at) }
+    run = longer
+  }
+
+  (run, end)
 }
 
 // The lowest and highest values of each channel, over some consecutive steps.

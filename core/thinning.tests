@@ -1,4 +1,5 @@
 import random
+import ./colors { max_level }
 import ./fixtures { any_limits, any_pixel, curve_of }
 
 fn thinned(curve: [Step], limits: Limits) -> List<Step> {
