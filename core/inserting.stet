@@ -1,7 +1,8 @@
 // Puts an object between a pixel's layers.
 
-import ./colors { Color, Level, Opacity, full }
+import ./colors { Color, Level, Limits, Opacity, full }
 import ./curves { BadPixel }
+import ./thinning { is_close }
 
 // Returns a pixel's flattened color with `object` in it. `front` is the pixel's color up to the
 // object's depth, and `total` is its whole color without the object.
@@ -31,3 +32,56 @@ fn channel(
 
 // Rounds to the nearest integer.
 fn divide_by_full(product: Int) -> Int { (product + full / 2).floor_div(full) }
+
+// The harm that thinning can do. An error in the color in front counts as far as the object is
+// opaque, and an error in the opacity in front counts as far as the object is bright. Rounding adds
+// less than 1.
+pub proof fn error_is_bounded(
+  front: Color,
+  thinned: Color,
+  total: Color,
+  object: Color,
+  limits: Limits,
+) {
+  require is_close(thinned, front, limits)
+
+  claim if insert(front, total, object) returns truth
+      and insert(thinned, total, object) returns found {
+    is_bounded(found.red - truth.red, object.red, object.opacity, limits)
+      and is_bounded(found.green - truth.green, object.green, object.opacity, limits)
+      and is_bounded(found.blue - truth.blue, object.blue, object.opacity, limits)
+      and found.opacity == truth.opacity
+  }
+
+  spec opacities = (front.opacity, thinned.opacity, object.opacity)
+  channel_is_bounded(front.red, thinned.red, total.red, object.red, opacities, limits)
+  channel_is_bounded(front.green, thinned.green, total.green, object.green, opacities, limits)
+  channel_is_bounded(front.blue, thinned.blue, total.blue, object.blue, opacities, limits)
+}
+
+pub spec fn is_bounded(error: Int, level: Int, opacity: Int, limits: Limits) -> Bool {
+  full * error.abs() < opacity * limits.color + level.abs() * limits.opacity + full
+}
+
+// The opacities are those of the true front, the thinned front and the object.
+proof fn channel_is_bounded(
+  front: Level,
+  thinned: Level,
+  total: Level,
+  object: Level,
+  opacities: (Opacity, Opacity, Opacity),
+  limits: Limits,
+) {
+  require (thinned - front).abs() <= limits.color,
+    (opacities.1 - opacities.0).abs() <= limits.opacity
+
+  spec error = channel(thinned, total, object, opacities.1, opacities.2)
+    - channel(front, total, object, opacities.0, opacities.2)
+  claim is_bounded(error, object, opacities.2, limits)
+
+  spec from_color = opacities.2 * (thinned - front)
+  spec from_opacity = object * (opacities.0 - opacities.1)
+  prove (full * error - from_color - from_opacity).abs() < full
+  prove from_color.abs() <= opacities.2 * limits.color
+  prove from_opacity.abs() <= object.abs() * limits.opacity
+}
