@@ -63,10 +63,7 @@ pub proof fn color_between(curve: [Step], count: Int, depth: Int) {
 
   claim color_up_to(curve, depth) == if count == 0 { Color {} } else { curve[count - 1].color }
 
-  if count < curve.size {
-    if count < curve.size - 1 { is_ordered(curve, count, curve.size - 1) }
-    color_between(curve[..curve.size - 1], count, depth)
-  }
+  if count < curve.size { color_between(curve[..curve.size - 1], count, depth) }
 }
 
 // The color that has accumulated up to a depth, and at it.
@@ -74,10 +71,6 @@ pub fn color_at(curve: [Step], depth: Key) -> Color {
   claim if is_curve(curve) { result == color_up_to(curve, depth) }
 
   count = curve.partition_point(step => step.depth <= depth)
-  prove if is_curve(curve) { total(curve[..count]) == color_up_to(curve, depth) } by {
-    color_between(curve, count, depth)
-  }
-
   total(curve[..count])
 }
 

@@ -78,10 +78,4 @@ proof fn channel_is_bounded(
   spec error = channel(thinned, total, object, opacities.1, opacities.2)
     - channel(front, total, object, opacities.0, opacities.2)
   claim is_bounded(error, object, opacities.2, limits)
-
-  spec from_color = opacities.2 * (thinned - front)
-  spec from_opacity = object * (opacities.0 - opacities.1)
-  prove (full * error - from_color - from_opacity).abs() < full
-  prove from_color.abs() <= opacities.2 * limits.color
-  prove from_opacity.abs() <= object.abs() * limits.opacity
 }

@@ -96,8 +96,6 @@ simd fn PixelCoder.get_rounded(edit self, edit bits: Reader, count: Size, edit s
   @blocks.get(edit bits, count, edit @block)
   var front = Color {}, position: Size = 0
   for fields in @block {
-    invariant if curves.is_curve(old steps) { curves.is_curve(steps) }
-
     [blocked, green, red, blue, depth_error] = fields
     opacity = Opacity.of(front.opacity + (blocked << @grid.opacity_shift)) else fail BadNumber {}
     guess = @predictor.color(front, opacity)

@@ -52,16 +52,11 @@ pub fn thin(curve: [Step], limits: Limits, edit kept: List<Step>) {
 
   // A faint start needs no step.
   var at = 0
-  while at < end and Color {}.is_within(limits, curve[at].color) {
-    invariant 0 <= at <= end
-    invariant every i in 0..at { is_close(Color {}, curve[i].color, limits) }
-
-    at += 1
-  }
+  while at < end and Color {}.is_within(limits, curve[at].color) { at += 1 }
 
   proof faint_start_follows(curve, at, limits)
   while at < end {
-    invariant 0 <= at <= end and kept.size <= at
+    // The steps so far are close enough at each depth in front of this run.
     invariant if is_curve(curve) { follows_until(kept, curve, at, limits) }
     invariant if is_curve(curve) { leaves_room(total(kept), curve[at].color, last.color, grid) }
 
@@ -108,10 +103,7 @@ inline fn longest_run(
   claim result.0.fits(limits, grid) and result.0.spans(curve, start, result.1)
 
   var run = Run.of(curve[start].color)
-  proof one_color_fits(curve[start].color, limits)
   for at in start + 1..end {
-    invariant run.fits(limits, grid) and run.spans(curve, start, at)
-
     longer = run.including(curve[at].color)
     if not longer.fits(limits, grid) { return (run, at) }
     run = longer

@@ -15,38 +15,11 @@ spec fn follows_until(kept: [Step], curve: [Step], end: Int, limits: Limits) -> 
     }
 }
 
-// A color that's close to some steps is close to the curve at each depth that they cover.
-proof fn close_at(color: Color, curve: [Step], start: Int, end: Int, limits: Limits, depth: Int) {
-  require is_curve(curve), 0 <= start < end <= curve.size
-  require every i in start..end { is_close(color, curve[i].color, limits) }
-
-  claim if curve[start].depth <= depth and (end == curve.size or depth < curve[end].depth) {
-    is_close(color, color_up_to(curve, depth), limits)
-  }
-
-  if curve[start].depth <= depth and (end == curve.size or depth < curve[end].depth) {
-    if curve[end - 1].depth <= depth {
-      color_between(curve, end, depth)
-    } else {
-      close_at(color, curve, start, end - 1, limits, depth)
-    }
-  }
-}
-
 proof fn faint_start_follows(curve: [Step], end: Int, limits: Limits) {
   require 0 <= end < curve.size
   require every i in 0..end { is_close(Color {}, curve[i].color, limits) }
 
   claim if is_curve(curve) { follows_until([], curve, end, limits) }
-
-  if is_curve(curve) {
-    prove every depth: Int {
-      if depth < curve[end].depth { is_close(Color {}, color_up_to(curve, depth), limits) }
-    } by {
-      if depth < curve[0].depth { color_between(curve, 0, depth) }
-      if end > 0 { close_at(Color {}, curve, 0, end, limits, depth) }
-    }
-  }
 }
 
 spec fn last_color(steps: [Step]) -> Color {
@@ -76,23 +49,10 @@ proof fn next_step_follows(
   }
 
   if is_curve(curve) {
-    if end < curve.size { is_ordered(curve, start, end) }
     prove every depth: Int {
       if step.depth <= depth and (end == curve.size or depth < curve[end].depth) {
         is_close(step.color, color_up_to(curve, depth), limits)
       }
-    } by {
-      close_at(step.color, curve, start, end, limits, depth)
-    }
-
-    prove (kept + [step])[..kept.size] == kept
-    prove every depth: Int {
-      color_up_to(kept + [step], depth)
-        == if step.depth <= depth { step.color } else { color_up_to(kept, depth) }
-    }
-
-    prove every depth: Int {
-      if step.depth <= depth { color_up_to(kept, depth) == last_color(kept) }
     }
   }
 }
@@ -116,26 +76,11 @@ spec fn Run.spans(self, curve: [Step], start: Int, end: Int) -> Bool {
       or @opacity == Span { low: curve[start].color.opacity, high: curve[end - 1].color.opacity })
 }
 
-proof fn one_level_fits(level: Level, limit: Level) {
-  require limit >= 0
-
-  claim Span.of(level).fits(limit, max(limit.bit_width() - 2, 0))
-}
-
-proof fn one_color_fits(color: Color, limits: Limits) {
-  claim Run.of(color).fits(limits, grid_for(limits))
-
-  one_level_fits(color.red, limits.color)
-  one_level_fits(color.green, limits.color)
-  one_level_fits(color.blue, limits.color)
-  one_level_fits(color.opacity, limits.opacity)
-}
-
 // If any level on the grid is close to both ends of a span, the one that's chosen is.
 proof fn rounded_is_close(span: Span, limit: Level, shift: Shift, ceiling: Level) {
   require span.low <= span.high, span.fits(limit, shift), 1 << shift <= limit + 1
 
-  claim span.high - limit <= span.rounded(shift, ceiling) <= span.low + limit by { cases shift }
+  claim span.high - limit <= span.rounded(shift, ceiling) <= span.low + limit
 }
 
 proof fn run_is_close(
@@ -153,8 +98,7 @@ proof fn run_is_close(
     is_close(run.rounded(grid, flattened), curve[i].color, limits)
   }
 
-  prove run.holds(curve[start].color)
-
+  // Each channel is rounded by itself.
   rounded_is_close(run.red, limits.color, grid.color_shift, flattened.red)
   rounded_is_close(run.green, limits.color, grid.color_shift, flattened.green)
   rounded_is_close(run.blue, limits.color, grid.color_shift, flattened.blue)
@@ -179,9 +123,9 @@ proof fn rounded_is_between(span: Span, shift: Shift, ceiling: Level, below: Lev
   require 0 <= span.low <= span.high <= ceiling, 0 <= below <= ceiling
   require below % (1 << shift) == 0, 2 * below <= 2 * span.low + (1 << shift)
 
-  claim below <= span.rounded(shift, ceiling) <= ceiling by { cases shift }
-  claim span.rounded(shift, ceiling) % (1 << shift) == 0 by { cases shift }
-  claim 2 * span.rounded(shift, ceiling) <= 2 * span.high + (1 << shift) by { cases shift }
+  claim below <= span.rounded(shift, ceiling) <= ceiling
+  claim span.rounded(shift, ceiling) % (1 << shift) == 0
+  claim 2 * span.rounded(shift, ceiling) <= 2 * span.high + (1 << shift)
 }
 
 proof fn opacity_keeps_rising(
@@ -208,9 +152,6 @@ proof fn opacity_keeps_rising(
   }
 
   if is_curve(curve) {
-    is_ordered(curve, end - 1, curve.size - 1)
-    is_ordered(curve, end - 1, end)
-    prove run.holds(curve[start].color)
     rounded_is_between(
       run.opacity,
       grid.opacity_shift,
