@@ -1,5 +1,6 @@
 // Compares what a compositor gets with a plain model of the spec, which calls none of the package.
 
+import codec
 import random
 import ./core/fixtures { any_limits, any_pixel, gray, packed }
 
@@ -143,4 +144,30 @@ test "a bright surface behind the thickest smoke keeps its color" {
   samples = smoke + [gray(300.0, 50_000.0, 1.0)]
   kept = Row.unpack(packed([samples], Limits { color: 0, opacity: 0 })).samples(0)
   expect true_color(kept, 300.0) == true_color(samples, 300.0)
+}
+
+// Pictures outlive the code that wrote them, so a change that alters these bytes needs a new
+// version of the format.
+const saved_picture = "44504c3105000000000000000100000000000000663e297f8100000000000000c95915f1"
+  + "0105e807d00f588ec1706050c4010000fc59b10000407f460e0000e05fd50a0000fc57d4"
+  + "010000000200961800c0d40a00a6560048ad0000008001002000243621a1140000003401"
+  + "0000e8240000b016000060110000200040ee3c00a0b90fc0ed01ba070000000c000011a0"
+  + "0220df0030ba0190dd00803c334b881800fa52f8be"
+
+test "a saved picture has the same bytes, and the same meaning" {
+  smoke = List.filled_by(12, i => {
+    Sample { depth: 1.0 + F32(i) / 8.0, red: 0.02, green: 0.01, blue: 0.005, alpha: 0.025 }
+  })
+
+  pixels: List<List<Sample>> = [
+    smoke,
+    [],
+    smoke[2..] + [gray(9.0, 0.5, 1.0)],
+    [gray(9.1, 0.5, 1.0)],
+    [gray(9.2, 0.5, 1.0)],
+  ]
+  saved = codec.from_hex(saved_picture) else panic("it's written in hex")
+  expect codec.hex(join_rows([packed(pixels, Limits { color: 1000, opacity: 2000 })]))
+    == saved_picture
+  expect flatten_row(Index.read(saved).row(saved, 0)) == pixels.map(p => true_color(p, 10.0))
 }

@@ -1,0 +1,59 @@
+// Runs inputs that are far larger than the generated tests make.
+
+import deepthin { Color, Index, Limits, Row, RowPacker, Sample, full }
+import ../demo/scene { Frame }
+
+fn packed(pixels: [List<Sample>], limit: Int) -> List<u8> {
+  var packer = RowPacker.new(Limits { color: limit, opacity: limit })
+  for samples in pixels { packer.add_pixel(samples) }
+  packer.finish()
+}
+
+fn check(is_true: Bool, rule: Str) {
+  if not is_true { panic("it isn't true that {rule}") }
+}
+
+fn distance(a: Color, b: Color) -> Int {
+  color = max((a.red - b.red).abs(), max((a.green - b.green).abs(), (a.blue - b.blue).abs()))
+  max(color, (a.opacity - b.opacity).abs())
+}
+
+// Compares a thinned row with an exact one, at each sample's depth.
+fn check_row(pixels: [List<Sample>], bytes: [u8], limit: Int) {
+  row = Row.unpack(bytes)
+  exact = Row.unpack(packed(pixels, 0))
+  flat = deepthin.flatten_row(bytes)
+  for x, samples in pixels {
+    check(flat[x] == exact.flatten(x), "the flattened color is unchanged")
+    for sample in samples {
+      error = distance(row.flatten(x, sample.depth), exact.flatten(x, sample.depth))
+      check(error <= limit, "each depth is within the limit")
+    }
+  }
+}
+
+fn a_million_samples_from_back_to_front() {
+  faint = Sample { depth: 0.0, red: 1e-6, green: 1e-6, blue: 1e-6, alpha: 1e-6 }
+  pixel = List.filled_by(1_000_000, i => Sample { ..faint, depth: F32(1_000_000 - i) })
+  bytes = packed([pixel], 655)
+  check_row([pixel], bytes, 655)
+  check(deepthin.flatten_row(bytes)[0].opacity == 41_426, "the opacity is 1 - 1/e")
+  check(bytes.size < 200, "a smooth curve takes few bytes")
+}
+
+fn rows_of_an_8k_frame() {
+  frame = Frame { width: 7680, height: 4320 }
+  limit = full / 100
+  rows = [0, 2000, 4319].map(y => frame.render_row(y))
+  picture = deepthin.join_rows(rows.map(pixels => packed(pixels, limit)))
+  index = Index.read(picture)
+  for y, pixels in rows { check_row(pixels, index.row(picture, y), limit) }
+
+  raw_size = 20 * rows.sum(pixels => pixels.sum(samples => samples.size))
+  check(picture.size < raw_size / 10, "the scene shrinks to a tenth")
+}
+
+fn main() {
+  a_million_samples_from_back_to_front()
+  rows_of_an_8k_frame()
+}
