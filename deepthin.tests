@@ -171,3 +171,11 @@ test "a saved picture has the same bytes, and the same meaning" {
     == saved_picture
   expect flatten_row(Index.read(saved).row(saved, 0)) == pixels.map(p => true_color(p, 10.0))
 }
+
+test "a row can be read from a file a piece at a time" {
+  limits = Limits { color: 0, opacity: 0 }
+  file = join_rows([packed([[]], limits), packed([[gray(1.0, 0.2, 1.0)]], limits)])
+  (start, end) = Index.read(file[..index_size(file[..header_size])]).row_range(1)
+  expect flatten_row(file[start..end])
+    == [Color { red: 13_107, green: 13_107, blue: 13_107, opacity: full }]
+}
