@@ -59,7 +59,7 @@ Given a pixel's integer curve, for any limits:
 - At every depth, the kept steps' color and opacity are within the limits of the curve's.
 - They flatten to exactly the same color and opacity.
 - They're in depth order, and there are no more of them than before. A solid surface keeps its exact depth, and nothing else turns solid.
-- So an inserted object's pixel has the right opacity. Each of its color channels is off by less than the color limit times the object's opacity, plus the opacity limit times the object's brightness, plus 1/65535.
+- So a pixel with an object inserted has the same opacity as it would without thinning. Each of its color channels is off by less than the color limit times the object's opacity, plus the opacity limit times the object's brightness, plus 1/65535.
 
 For any bytes:
 - `flatten_row`, `Row.unpack`, `index_size`, `Index.read` and `index.row` don't panic. An `x` or `y` outside the picture is the caller's mistake, and does.
@@ -67,7 +67,8 @@ For any bytes:
 
 ## What's only tested
 The proofs cover the thinning in the middle, and not the way in or out. These are tested on generated pixels:
-- Sorting and compositing float samples gives the right integer curve.
+- Sorting and compositing float samples gives the right integer curve, and depths convert to integers and back exactly.
+- The formula for inserting an object is right.
 - Packed rows and pictures read back exactly, and damaged ones are refused.
 - From samples to packed bytes and back, the rules above hold, as judged by a plain compositor.
 - No choice of steps on the same rounding grid is shorter, as judged by trying them all.
