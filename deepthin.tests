@@ -41,11 +41,9 @@ fn depths_to_try(samples: [Sample]) -> List<F32> {
   depths
 }
 
-test "at every depth, the color is within the limits, and solid just where it was" (seed: u64) {
-  var rng = random.new(seed)
-  limits = any_limits(edit rng)
-  pixels = List.filled_by(3, _ => any_pixel(edit rng, max_samples: 24))
+fn expect_within_limits(pixels: [List<Sample>], limits: Limits) {
   row = Row.unpack(packed(pixels, limits))
+  expect row.limits == limits and row.width() == pixels.size
   for x, samples in pixels {
     for depth in depths_to_try(samples) {
       found = row.flatten(x, depth)
@@ -57,6 +55,20 @@ test "at every depth, the color is within the limits, and solid just where it wa
       expect (found.opacity == full) == samples.any(s => s.alpha == 1.0 and s.depth <= depth)
     }
   }
+}
+
+test "at every depth, the color is within the limits, and solid just where it was" (seed: u64) {
+  var rng = random.new(seed)
+  limits = any_limits(edit rng)
+  expect_within_limits(List.filled_by(3, _ => any_pixel(edit rng, max_samples: 24)), limits)
+}
+
+test "a row reads back on every grid, up to the largest limits" {
+  // The color swings from a million times white to its negative, so any limit leaves rounded steps.
+  swings = [gray(1.0, 1e6, 0.0), gray(2.0, -2e6, 0.25), gray(3.0, 2.6e6, 0.5), gray(4.0, -3.0, 1.0)]
+  smoke = List.filled_by(6, i => gray(F32(i), 0.1, 0.3))
+  limit = (1 << each(0..=36)) - each(0, 1)
+  expect_within_limits([swings, smoke, swings], Limits { color: limit, opacity: min(limit, full) })
 }
 
 test "the flattened color is unchanged" (seed: u64) {

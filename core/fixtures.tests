@@ -45,8 +45,10 @@ fn any_depth(edit rng: random.Rng) -> F32 {
   }
 }
 
+// Most color limits are near the colors of an ordinary pixel, and the rest go up to the largest.
 pub fn any_limits(edit rng: random.Rng) -> Limits {
-  Limits { color: any_limit(edit rng, 20), opacity: any_limit(edit rng, 16) }
+  color_bits = if rng.chance(0.75) { 20 } else { 36 }
+  Limits { color: any_limit(edit rng, color_bits), opacity: any_limit(edit rng, 16) }
 }
 
 fn any_limit(edit rng: random.Rng, max_bits: Int) -> Int { rng.below(1 << rng.below(max_bits + 1)) }
