@@ -1,25 +1,44 @@
 // Compares what a compositor gets with a plain model of the spec, which calls none of the package.
 
+import arrays
 import codec
 import random
 import ./core/fixtures { any_limits, any_pixel, gray, packed }
 
-// Composites the samples up to a depth, by picking the nearest one that's left each time.
+// A sample or an object, in floats that are precise enough for either.
+data Layer { depth: F32, red: F64, green: F64, blue: F64, alpha: F64 }
+
+fn layer_of(sample: Sample) -> Layer {
+  Sample { depth, red, green, blue, alpha } = sample
+  Layer { depth, red, green, blue, alpha }
+}
+
 fn true_color(samples: [Sample], up_to: F32) -> Color {
-  var left = samples.filter(sample => sample.depth <= up_to)
+  composited(samples.filter(sample => sample.depth <= up_to).map(layer_of))
+}
+
+fn true_color_with(samples: [Sample], object: Color, depth: F32) -> Color {
+  [red, green, blue, alpha] =
+    arrays.map([object.red, object.green, object.blue, object.opacity], n => F64(n) / 65_535.0)
+  composited(samples.map(layer_of) + [Layer { depth, red, green, blue, alpha }])
+}
+
+// Picks the nearest layer that's left each time.
+fn composited(take layers: List<Layer>) -> Color {
+  var left = layers
   var red = 0.0, green = 0.0, blue = 0.0, light = 65_535.0, is_solid = false
   while not left.is_empty() {
     var nearest = 0
-    for i, sample in left {
-      if sample.depth < left[nearest].depth { nearest = i }
+    for i, layer in left {
+      if layer.depth < left[nearest].depth { nearest = i }
     }
 
-    sample = left.remove(nearest)
-    red += light * F64(sample.red)
-    green += light * F64(sample.green)
-    blue += light * F64(sample.blue)
-    light *= 1.0 - F64(sample.alpha)
-    if sample.alpha == 1.0 { is_solid = true }
+    layer = left.remove(nearest)
+    red += light * layer.red
+    green += light * layer.green
+    blue += light * layer.blue
+    light *= 1.0 - layer.alpha
+    if layer.alpha == 1.0 { is_solid = true }
   }
 
   opacity = if is_solid { 65_535 } else { 65_535 - max(whole(light), 1) }
@@ -108,6 +127,48 @@ test "an inserted object looks as it would among the original samples" (seed: u6
     expect (found.blue - truth.blue).abs() <= color_error
     expect found.opacity == truth.opacity
   }
+}
+
+fn any_object(edit rng: random.Rng) -> Color {
+  brightest = [0, 100, full, 1000 * full][rng.below(4)]
+  Color {
+    red: rng.between(-brightest, brightest),
+    green: rng.between(-brightest, brightest),
+    blue: rng.between(-brightest, brightest),
+    opacity: if rng.chance(0.25) { [0, 1, full - 1, full][rng.below(4)] } else { rng.below(full) },
+  }
+}
+
+test "an object of any color and opacity looks as it would among the original samples" (seed: u64) {
+  var rng = random.new(seed)
+  limits = if rng.chance(0.5) { Limits { color: 0, opacity: 0 } } else { any_limits(edit rng) }
+  pixels = List.filled_by(2, _ => any_pixel(edit rng, max_samples: 24))
+  row = Row.unpack(packed(pixels, limits))
+  for x, samples in pixels {
+    for depth in depths_to_try(samples) {
+      object = any_object(edit rng)
+      truth = true_color_with(samples, object, depth)
+      found = row.flatten_with(x, object, depth)
+      expect is_near_with(found.red - truth.red, object.red, object.opacity, limits)
+      expect is_near_with(found.green - truth.green, object.green, object.opacity, limits)
+      expect is_near_with(found.blue - truth.blue, object.blue, object.opacity, limits)
+      expect (found.opacity - truth.opacity).abs() <= 1
+      expect (found.opacity == full) == (truth.opacity == full)
+    }
+  }
+}
+
+// The limits count as the README says. Besides them, the package's curve has rounded the opacity
+// by up to 1, and there are three roundings of the color: the curve's and the two answers'.
+fn is_near_with(error: Int, level: Int, opacity: Int, limits: Limits) -> Bool {
+  full * error.abs() <= opacity * limits.color + level.abs() * (limits.opacity + 1) + 3 * full / 2
+}
+
+test "a soft edge doesn't turn thick smoke solid" {
+  smoke = List.filled_by(40, i => gray(F32(i), 0.1, 0.5))
+  row = Row.unpack(packed([smoke], Limits { color: 0, opacity: 0 }))
+  expect row.flatten_with(0, Color { opacity: each(40_000, full - 1) }, 5.0).opacity == full - 1
+  expect row.flatten_with(0, Color { opacity: full }, 5.0).opacity == full
 }
 
 test "the samples are in depth order, and end at the first solid surface" (seed: u64) {

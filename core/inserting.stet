@@ -7,6 +7,14 @@ import ./thinning { is_close }
 // Returns a pixel's flattened color with `object` in it. `front` is the pixel's color up to the
 // object's depth, and `total` is its whole color without the object.
 pub fn insert(front: Color, total: Color, object: Color) -> Color fails BadPixel {
+  claim if succeeds {
+    (result.opacity == full) == (total.opacity == full or object.opacity == full)
+  }
+
+  claim if succeeds { result.opacity >= max(total.opacity, object.opacity) }
+  claim if object == Color {} { succeeds and result == total }
+  claim never panics
+
   red = channel(front.red, total.red, object.red, front.opacity, object.opacity)
   green = channel(front.green, total.green, object.green, front.opacity, object.opacity)
   blue = channel(front.blue, total.blue, object.blue, front.opacity, object.opacity)
@@ -14,8 +22,14 @@ pub fn insert(front: Color, total: Color, object: Color) -> Color fails BadPixel
     red: Level.of(red) else fail :too_bright,
     green: Level.of(green) else fail :too_bright,
     blue: Level.of(blue) else fail :too_bright,
-    opacity: total.opacity + divide_by_full((full - total.opacity) * object.opacity),
+    opacity: combined_opacity(total, object),
   }
+}
+
+// As in a curve, layers that aren't solid stop one short of it, however little light they leave.
+fn combined_opacity(total: Color, object: Color) -> Opacity {
+  if total.is_solid() or object.is_solid() { return full }
+  min(total.opacity + divide_by_full((full - total.opacity) * object.opacity), full - 1)
 }
 
 // The layers in front dim the object, and the object dims the layers behind.
