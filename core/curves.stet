@@ -1,5 +1,7 @@
 // Turns a pixel's samples into a curve, which gives its accumulated color at every depth.
 
+part proofs/curves
+
 import ./colors { Color, Level, full, max_level }
 import ./depths { Key }
 
@@ -106,13 +108,44 @@ fn rounded_level(amount: F64) -> Int fails BadPixel {
   amount.round_half_even().to_int(-max_level, max_level) else fail :too_bright
 }
 
+pub spec fn is_valid(sample: Sample) -> Bool {
+  not sample.depth.is_nan()
+    and 0.0 <= sample.alpha <= 1.0
+    and sample.red.is_finite()
+    and sample.green.is_finite()
+    and sample.blue.is_finite()
+}
+
+// The curve is solid just if a sample is, and then it ends at the depth of the nearest such sample.
+pub spec fn ends_at_surface(curve: [Step], samples: [Sample]) -> Bool {
+  if curve.last() is some(last) and last.color.opacity == full {
+    depth = depths.depth_of(last.depth)
+    (any sample in samples { sample.alpha == 1.0 and sample.depth == depth })
+      and every sample in samples { sample.alpha != 1.0 or sample.depth >= depth }
+  } else {
+    every sample in samples { sample.alpha != 1.0 }
+  }
+}
+
 // Replaces `curve` with one that has a step for each depth, up to the first solid sample. Samples
 // at the same depth are composited in the order given.
 pub fn accumulate(samples: [Sample], edit curve: List<Step>) fails BadPixel {
-  tested claim if succeeds { is_curve(curve) }
+  claim if succeeds { is_curve(curve) and curve.size <= samples.size }
+  claim if succeeds { ends_at_surface(curve, samples) }
+  claim if every sample in samples { is_valid(sample) } {
+    succeeds or fails :too_bright
+  } else {
+    fails
+  }
+
+  claim never panics
 
   var is_sorted = true, previous = -F32.infinity()
   for at, sample in samples {
+    invariant every i in 0..at { is_valid(samples[i]) }
+    invariant at == 0 or previous == samples[at - 1].depth
+    invariant if is_sorted { is_front_to_back(samples[..at]) }
+
     if sample.depth.is_nan() { fail :bad_depth(at) }
     if not (0.0 <= sample.alpha <= 1.0) { fail :bad_alpha(at) }
     if not (sample.red.is_finite() and sample.green.is_finite() and sample.blue.is_finite()) {
@@ -132,10 +165,30 @@ pub fn accumulate(samples: [Sample], edit curve: List<Step>) fails BadPixel {
   }
 }
 
+spec fn is_front_to_back(samples: [Sample]) -> Bool {
+  every i in 1..samples.size { samples[i - 1].depth <= samples[i].depth }
+}
+
 fn accumulate_sorted(samples: [Sample], edit curve: List<Step>) fails BadPixel {
+  proved require is_front_to_back(samples), every sample in samples { is_valid(sample) }
+
+  claim if succeeds { is_curve(curve) and curve.size <= samples.size }
+  claim if succeeds { ends_at_surface(curve, samples) }
+  claim succeeds or fails :too_bright
+  claim never panics
+
   curve.clear()
   var light = Light {}
   for at, sample in samples {
+    invariant is_curve(curve) and curve.size <= at
+    invariant 0.0 <= light.unblocked <= F64(full)
+    invariant every i in 0..at { samples[i].alpha != 1.0 }
+    invariant if curve.last() is some(last) {
+      last.color.opacity <= smoke_opacity(light.unblocked)
+        and (at == samples.size or last.depth < depths.key_of(samples[at].depth))
+    }
+
+    proof less_light_is_left(light.unblocked, sample.alpha)
     light.add_behind(sample)
     is_solid = sample.alpha == 1.0
     if not is_solid and at + 1 < samples.size and samples[at + 1].depth == sample.depth { continue }

@@ -19,3 +19,9 @@ pub fn key_of(depth: Depth) -> Key {
 pub fn depth_of(key: Key) -> F32 {
   F32.from_bits(if key < 0 { u32(-key) | 0x8000_0000 } else { u32(key) })
 }
+
+// Nothing is lost by working with keys in place of depths.
+pub proof fn keys_stand_for_depths(a: Depth, b: Depth) {
+  claim (key_of(a) < key_of(b)) == (a < b)
+  claim depth_of(key_of(a)) == a
+}
