@@ -25,7 +25,7 @@ import ./thinning { Grid, Shift }
 
 // A writer and a reader that have handled the same pixels make the same guesses.
 pub type PixelCoder {
-  grid: Grid,
+  pub readonly grid: Grid,
   predictor: Predictor = Predictor.new(),
   previous_count: Size = 0,
   count: Code = Code.new(),
@@ -39,8 +39,11 @@ pub type PixelCoder {
 
 pub fn PixelCoder.new(grid: Grid) -> PixelCoder { PixelCoder { grid } }
 
-// The steps have to be a curve, with all but the last on the grid.
 pub fn PixelCoder.put(edit self, edit bits: Writer, steps: [Step]) {
+  proved require @grid.can_pack(steps)
+
+  claim @grid == old @grid
+
   @count.put_signed(edit bits, steps.size - @previous_count)
   @previous_count = steps.size
   last = steps.last() else return

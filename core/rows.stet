@@ -43,6 +43,7 @@ pub type RowPacker {
   curve: List<Step> = [],
   kept: List<Step> = [],
 }
+  claim @coder.grid == thinning.grid_for(@limits)
 
 pub fn RowPacker.new(limits: Limits) -> RowPacker {
   RowPacker { limits, coder: PixelCoder.new(thinning.grid_for(limits)) }

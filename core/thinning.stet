@@ -31,6 +31,19 @@ pub spec fn is_close(a: Color, b: Color, limits: Limits) -> Bool {
     and -limits.opacity <= a.opacity - b.opacity <= limits.opacity
 }
 
+// Each channel is a multiple of the grid's spacing.
+pub spec fn Grid.has(self, color: Color) -> Bool {
+  color.red % (1 << @color_shift) == 0
+    and color.green % (1 << @color_shift) == 0
+    and color.blue % (1 << @color_shift) == 0
+    and color.opacity % (1 << @opacity_shift) == 0
+}
+
+// Whether steps can be packed without loss: they're a curve, with all but the last on the grid.
+pub spec fn Grid.can_pack(self, steps: [Step]) -> Bool {
+  is_curve(steps) and every i in 0..steps.size - 1 { @has(steps[i].color) }
+}
+
 // Replaces `kept` with the steps that follow `curve`.
 pub fn thin(curve: [Step], limits: Limits, edit kept: List<Step>) {
   claim if is_curve(curve) {
@@ -40,9 +53,13 @@ pub fn thin(curve: [Step], limits: Limits, edit kept: List<Step>) {
   }
 
   claim total(kept) == total(curve)
-  claim if is_curve(curve) { is_curve(kept) }
+  claim if is_curve(curve) { grid_for(limits).can_pack(kept) }
   claim if is_curve(curve) and total(curve).opacity == full { kept.last() == curve.last() }
   claim kept.size <= curve.size
+  claim every step in kept {
+    any original in curve { step.depth == original.depth }
+  }
+
   claim never panics
 
   kept.clear()
@@ -59,12 +76,14 @@ pub fn thin(curve: [Step], limits: Limits, edit kept: List<Step>) {
     // The steps so far are close enough at each depth in front of this run.
     invariant if is_curve(curve) { follows_until(kept, curve, at, limits) }
     invariant if is_curve(curve) { leaves_room(total(kept), curve[at].color, last.color, grid) }
+    invariant every step in kept { grid.has(step.color) }
 
     (run, next) = longest_run(curve, at, end, limits, grid)
     step = Step { depth: curve[at].depth, color: run.rounded(grid, last.color) }
     proof run_is_close(run, curve, at, next, limits, grid, last.color)
     proof opacity_keeps_rising(total(kept), run, curve, at, next, grid)
     proof next_step_follows(kept, step, curve, at, next, limits)
+    proof rounded_is_on_grid(run, grid, last.color)
     kept.push(step)
     at = next
   }

@@ -160,3 +160,9 @@ proof fn opacity_keeps_rising(
     )
   }
 }
+
+proof fn rounded_is_on_grid(run: Run, grid: Grid, flattened: Color) {
+  require 0 <= run.opacity.low, 0 <= run.opacity.high <= full
+
+  claim grid.has(run.rounded(grid, flattened))
+}
