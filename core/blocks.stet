@@ -6,6 +6,7 @@
 
 import cursor/low_bits { Reader, Writer }
 import ./numbers { BadNumber, Code, Number, max_width }
+import ./streams
 
 const field_count = 5
 
@@ -42,9 +43,9 @@ pub inline fn BlockCoder.put(edit self, edit bits: Writer, block: [Fields]) {
     if step_width <= max_word {
       var word = u64(0)
       for i in reverse 0..field_count { word = (word <<% widths[i]) | u64(fields[i]) }
-      numbers.put_wide(edit bits, Int(word), step_width)
+      streams.put_wide(edit bits, Int(word), step_width)
     } else {
-      for i in 0..field_count { numbers.put_wide(edit bits, fields[i], widths[i]) }
+      for i in 0..field_count { streams.put_wide(edit bits, fields[i], widths[i]) }
     }
   }
 }

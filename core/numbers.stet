@@ -5,6 +5,7 @@
 // w below its top one, lowest first. The order follows the average width of recent numbers.
 
 import cursor/low_bits { Reader, Writer }
+import ./streams { bits_of, unread, written }
 
 pub const max_width = 44
 
@@ -25,47 +26,91 @@ inline fn Code.learn(edit self, number: Number) {
   @average_width = @average_width - (@average_width >> 3) + 2 * number.bit_width()
 }
 
+// The bits of a number.
+pub spec fn Code.encoding(self, number: Number) -> [Int] {
+  opaque
+
+  claim result.size > 0
+
+  order = @order()
+  word = number + (1 << order)
+  top = word.bit_width() - 1
+  bits_of(1 << (top - order), top - order + 1) + bits_of(word - (1 << top), top)
+}
+
+// The code for the number after this one.
+pub spec fn Code.after(self, number: Number) -> Code {
+  opaque
+
+  var next = self
+  next.learn(number)
+  next
+}
+
 pub inline fn Code.put(edit self, edit bits: Writer, number: Number) {
+  claim written(bits) == written(old bits) + (old self).encoding(number)
+  claim self == (old self).after(number)
+
   order = @order()
   word = number + (1 << order)
   top = word.bit_width() - 1
   zeros = top - order
+  proof streams.high_bits_are_ignored(word - (1 << top), 1, top)
   if zeros + 1 + top <= 32 {
-    bits.put(((word << 1) | 1) << zeros, zeros + 1 + top)
+    proof streams.bits_join(1 << zeros, zeros + 1, word, top)
+    prove ((word << 1) | 1) << zeros == (1 << zeros) + (word << (zeros + 1))
+    streams.put(edit bits, ((word << 1) | 1) << zeros, zeros + 1 + top)
   } else {
-    bits.unary(u32(zeros))
-    put_wide(edit bits, word, top)
+    streams.put_wide(edit bits, 1 << zeros, zeros + 1)
+    streams.put_wide(edit bits, word, top)
   }
 
   @learn(number)
 }
 
-// Writes the lowest `width` bits of a value. A Writer only takes 32 at a time.
-pub inline fn put_wide(edit bits: Writer, value: Int, width: Int) {
-  require 0 <= width <= 64
-
-  bits.put(value, min(width, 32))
-  if width > 32 { bits.put(value >> 32, width - 32) }
-}
-
 pub inline fn Code.get(edit self, edit bits: Reader) -> Number fails BadNumber {
+  claim every sent: Number {
+    if (old self).encoding(sent).is_prefix_of(unread(old bits)) {
+      succeeds
+        and result == sent
+        and self == (old self).after(sent)
+        and unread(old bits) == (old self).encoding(sent) + unread(bits)
+    }
+  } by {
+    unfold (old self).encoding(sent)
+  }
+
   order = @order()
-  zeros = bits.peek().trailing_zeros()
+  zeros = streams.count_zeros(bits)
   top = order + zeros
   if top > max_width { fail BadNumber {} }
 
-  bits.skip(zeros + 1) catch _ { fail BadNumber {} }
-  low = bits.unsigned(top) catch _ { fail BadNumber {} }
+  streams.skip(edit bits, zeros + 1) catch _ { fail BadNumber {} }
+  low = streams.get(edit bits, top) catch _ { fail BadNumber {} }
   number = Number.of(low + (1 << top) - (1 << order)) else fail BadNumber {}
   @learn(number)
   number
 }
 
 pub fn Code.put_signed(edit self, edit bits: Writer, difference: Difference) {
+  claim written(bits) == written(old bits) + (old self).encoding(zigzag(difference))
+  claim self == (old self).after(zigzag(difference))
+
   @put(edit bits, zigzag(difference))
 }
 
 pub inline fn Code.get_signed(edit self, edit bits: Reader) -> Difference fails BadNumber {
+  claim every sent: Difference {
+    if (old self).encoding(zigzag(sent)).is_prefix_of(unread(old bits)) {
+      succeeds
+        and result == sent
+        and self == (old self).after(zigzag(sent))
+        and unread(old bits) == (old self).encoding(zigzag(sent)) + unread(bits)
+    }
+  } by {
+    zigzag_reads_back(sent)
+  }
+
   from_zigzag(@get(edit bits))
 }
 
@@ -73,3 +118,7 @@ pub inline fn Code.get_signed(edit self, edit bits: Reader) -> Difference fails 
 pub inline fn zigzag(difference: Difference) -> Number { (difference << 1) ^ (difference >> 63) }
 
 pub inline fn from_zigzag(number: Number) -> Difference { (number >> 1) ^ -(number & 1) }
+
+pub proof fn zigzag_reads_back(difference: Difference) {
+  claim from_zigzag(zigzag(difference)) == difference
+}

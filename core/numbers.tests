@@ -1,4 +1,4 @@
-fn written(differences: [Difference]) -> List<u8> {
+fn encoded(differences: [Difference]) -> List<u8> {
   var code = Code.new(), bits = Writer.new()
   for difference in differences { code.put_signed(edit bits, difference) }
   bits.finish()
@@ -10,7 +10,7 @@ fn read_back(bytes: [u8], count: Size) -> List<Difference> {
 }
 
 test "numbers read back" (differences: List<Difference>) {
-  expect read_back(written(differences), differences.size) == differences
+  expect read_back(encoded(differences), differences.size) == differences
 }
 
 test "a number of any width reads back after a long run of any other" {
@@ -22,18 +22,18 @@ test "a number of any width reads back after a long run of any other" {
         else => -(1 << usual)
       })
 
-      expect read_back(written(differences), differences.size) == differences
+      expect read_back(encoded(differences), differences.size) == differences
     }
   }
 }
 
 test "numbers of a steady size take little more than their own width" {
-  expect written(List.filled(800, Difference(0))).size == 100
-  expect written(List.filled(800, Difference(300))).size < 1250
+  expect encoded(List.filled(800, Difference(0))).size == 100
+  expect encoded(List.filled(800, Difference(300))).size < 1250
 }
 
 test "a number that's cut off or too large is refused" {
-  expect read_back(written([1000])[..2], 1) fails BadNumber {}
+  expect read_back(encoded([1000])[..2], 1) fails BadNumber {}
   expect read_back(List.filled(20, u8(0)), 1) fails BadNumber {}
   expect read_back(concat([[0, 0, 0, 0, 0, 0xf0], List.filled(8, u8(0xff))]), 1) fails BadNumber {}
 }

@@ -9,12 +9,13 @@
 
 import crc
 import leb128
-import cursor/low_bits { Reader, Writer }
+import cursor/low_bits { Writer }
 import ./colors { Color, Limits, full, max_level }
 import ./curves { BadPixel, Sample, Step }
 import ./depths { Depth }
 import ./inserting
 import ./pixels { PixelCoder }
+import ./streams
 import ./thinning
 
 const version = 1
@@ -62,7 +63,7 @@ pub fn RowPacker.finish(take self) -> List<u8> {
   leb128.put(edit row, u64(@width))
   leb128.put(edit row, u64(@limits.color))
   leb128.put(edit row, u64(@limits.opacity))
-  row.append(@bits.finish())
+  row.append(streams.finish(@bits))
   add_checksum(edit row)
   row
 }
@@ -103,14 +104,14 @@ fn read_number(bytes: [u8], edit at: Int, largest: Size) -> Size fails Damaged {
 
 // Unpacks one pixel at a time, and calls `visit` with its steps, or only the last of them.
 fn PackedRow.each_pixel(self, only_last: Bool, visit: fn([Step])) fails Damaged {
-  var coder = PixelCoder.new(thinning.grid_for(@limits)), bits = low_bits.reader(@pixels)
+  var coder = PixelCoder.new(thinning.grid_for(@limits)), bits = streams.reader(@pixels)
   var steps = List<Step>()
   for _ in 0..@width {
     coder.get(edit bits, edit steps, only_last) catch _ { fail :malformed }
     visit(steps)
   }
 
-  if bits.align() != 0 or bits.remaining() > 0 { fail :malformed }
+  if not streams.is_at_end(edit bits) { fail :malformed }
 }
 
 // Returns each pixel's color up to a depth, including the samples at that depth. It only keeps two
