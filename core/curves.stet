@@ -57,6 +57,17 @@ pub proof fn is_ordered(curve: [Step], front: Int, back: Int) {
   if front + 1 < back { is_ordered(curve, front, back - 1) }
 }
 
+// A curve has at most one step for each depth.
+pub const max_steps = 2 * depths.max_key + 1
+
+pub proof fn has_room(curve: [Step]) {
+  require is_curve(curve)
+
+  claim curve.size <= max_steps
+
+  prove every i in 0..curve.size { curve[i].depth >= i - depths.max_key }
+}
+
 // Between two steps, a curve has the color of the one in front.
 pub proof fn color_between(curve: [Step], count: Int, depth: Int) {
   require is_curve(curve), 0 <= count <= curve.size

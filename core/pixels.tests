@@ -5,7 +5,7 @@ import ./fixtures { any_limits, any_pixel, curve_of }
 
 const exact = Grid { color_shift: 0, opacity_shift: 0 }
 
-fn written(pixels: [List<Step>], grid: Grid) -> List<u8> {
+fn encoded(pixels: [List<Step>], grid: Grid) -> List<u8> {
   var coder = PixelCoder.new(grid), bits = Writer.new()
   for steps in pixels { coder.put(edit bits, steps) }
   bits.finish()
@@ -30,7 +30,7 @@ test "thinned pixels read back exactly" (seed: u64) {
   })
 
   grid = thinning.grid_for(limits)
-  expect read_back(written(pixels, grid), pixels.size, grid) == pixels
+  expect read_back(encoded(pixels, grid), pixels.size, grid) == pixels
 }
 
 fn extreme(depth: Key, sign: Int, opacity: Opacity) -> Step {
@@ -47,19 +47,19 @@ test "the wildest swings read back" {
     [extreme(-max_key, -1, full)],
   ]
 
-  expect read_back(written(pixels, grid), pixels.size, grid) == pixels
+  expect read_back(encoded(pixels, grid), pixels.size, grid) == pixels
 }
 
 test "an empty pixel takes a bit, and one on a sloping wall takes six" {
-  expect written(List.filled(800, List<Step>()), exact).size == 100
+  expect encoded(List.filled(800, List<Step>()), exact).size == 100
   wall: List<List<Step>> = List.filled_by(800, x => [extreme(1_000_000 + 777 * x, 0, full)])
-  expect written(wall, exact).size < 640
+  expect encoded(wall, exact).size < 640
 }
 
 test "steps that aren't a curve are refused" {
   front = extreme(5, 0, 10)
   back = each(extreme(5, 0, 20), extreme(4, 0, 20), extreme(6, 0, 9))
-  expect read_back(written([[front, back]], exact), 1, exact) fails BadNumber {}
-  behind_wall = written([[extreme(1, 0, full), extreme(2, 0, full)]], exact)
+  expect read_back(encoded([[front, back]], exact), 1, exact) fails BadNumber {}
+  behind_wall = encoded([[extreme(1, 0, full), extreme(2, 0, full)]], exact)
   expect read_back(behind_wall, 1, exact) fails BadNumber {}
 }

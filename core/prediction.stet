@@ -24,6 +24,31 @@ pub type Predictor {
 
 pub fn Predictor.new() -> Predictor { Predictor {} }
 
+// The predictor for the pixel after one that has these steps.
+pub spec fn Predictor.after(self, steps: [Step]) -> Predictor {
+  opaque
+
+  var next = self
+  next.learn(steps)
+  next
+}
+
+// Whether two predictors make the same guesses about a last step, now and in later pixels.
+pub spec fn Predictor.agrees_on_last(self, other: Predictor) -> Bool {
+  @neighbor.last() == other.neighbor.last()
+    and @surface == other.surface
+    and @earlier_surface == other.earlier_surface
+}
+
+// Only the last steps of earlier pixels play a part in guessing a last step.
+pub proof fn last_steps_are_enough(a: Predictor, b: Predictor, a_steps: [Step], b_steps: [Step]) {
+  require a.agrees_on_last(b), a_steps.last() == b_steps.last()
+
+  claim a.total() == b.total()
+  claim a.last_depth(true) == b.last_depth(true) and a.last_depth(false) == b.last_depth(false)
+  claim a.after(a_steps).agrees_on_last(b.after(b_steps))
+}
+
 // Moves on from a pixel that has these steps.
 pub fn Predictor.learn(edit self, steps: [Step]) {
   last = steps.last() else return
@@ -66,6 +91,9 @@ inline fn tinted(level: Level, tint: Tint, blocked: Int) -> Level {
 // Guesses that a step is at the depth where the neighbor was nearest to the same opacity. The
 // search resumes at `position`, which starts at 0 for each pixel.
 pub inline fn Predictor.depth(self, edit position: Size, opacity: Opacity) -> Key {
+  claim never panics
+  claim terminates
+
   if position >= @neighbor.size { return @last_depth(is_solid: false) }
 
   while position + 1 < @neighbor.size
@@ -75,6 +103,13 @@ pub inline fn Predictor.depth(self, edit position: Size, opacity: Opacity) -> Ke
 
   position += 1
   @neighbor[position - 1].depth
+}
+
+// The guess that `depth` makes, and the position that it leaves.
+pub spec fn Predictor.depth_from(self, position: Size, opacity: Opacity) -> (Key, Size) {
+  var next = position
+  depth = @depth(edit next, opacity)
+  (depth, next)
 }
 
 // Guesses that a solid surface keeps its slope, and that anything else ends where its neighbor did.

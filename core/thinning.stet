@@ -41,6 +41,8 @@ pub spec fn Grid.has(self, color: Color) -> Bool {
 
 // Whether steps can be packed without loss: they're a curve, with all but the last on the grid.
 pub spec fn Grid.can_pack(self, steps: [Step]) -> Bool {
+  claim if result { steps.size <= curves.max_steps } by { curves.has_room(steps) }
+
   is_curve(steps) and every i in 0..steps.size - 1 { @has(steps[i].color) }
 }
 
