@@ -7,16 +7,18 @@
 //   bits      the pixels, as pixels.stet describes, padded with zeros to a whole byte
 //   4 bytes   the CRC-32C of all the bytes before, little-endian
 
+part proofs/rows
+
 import crc
 import leb128
-import cursor/low_bits { Writer }
+import cursor/low_bits { Reader, Writer }
 import ./colors { Color, Limits, full, max_level }
-import ./curves { BadPixel, Sample, Step }
+import ./curves { BadPixel, Sample, Step, color_up_to, is_curve }
 import ./depths { Depth }
 import ./inserting
-import ./pixels { PixelCoder }
-import ./streams
-import ./thinning
+import ./pixels { PixelCoder, wanted }
+import ./streams { unread, written }
+import ./thinning { Grid, grid_for }
 
 const version = 1
 
@@ -34,6 +36,23 @@ Damaged is Shown {
   }
 }
 
+// Whether `row` is these limits and these pixels' steps, in the format above.
+pub spec fn is_packing_of(row: [u8], limits: Limits, pixels: [List<Step>]) -> Bool {
+  opaque
+
+  header = header_for(pixels.size, limits)
+  end = row.size - 4
+  header.size <= end
+    and row.size <= Size.max_items()
+    and row[..header.size] == header
+    and can_pack_all(grid_for(limits), pixels)
+    and streams.is_padded(
+      row[header.size..end],
+      encoding_before(grid_for(limits), pixels, pixels.size),
+    )
+    and has_checksum(row)
+}
+
 // Thins and packs a row's pixels as they're added, from left to right.
 pub type RowPacker {
   limits: Limits,
@@ -43,11 +62,15 @@ pub type RowPacker {
   // These two are only here so that each pixel can reuse their memory.
   curve: List<Step> = [],
   kept: List<Step> = [],
+  // The steps that were kept of each pixel so far.
+  pixels: ProofOnly<List<List<Step>>> = proof_only([]),
 }
-  claim @coder.grid == thinning.grid_for(@limits)
+  claim @width == @pixels.size and can_pack_all(grid_for(@limits), @pixels)
+  claim @coder.keeps_up_with(coder_before(grid_for(@limits), @pixels, @width), only_last: false)
+  claim written(@bits) == encoding_before(grid_for(@limits), @pixels, @width)
 
 pub fn RowPacker.new(limits: Limits) -> RowPacker {
-  RowPacker { limits, coder: PixelCoder.new(thinning.grid_for(limits)) }
+  RowPacker { limits, coder: PixelCoder.new(grid_for(limits)) }
 }
 
 // The samples may be in any order. If this fails, no pixel is added.
@@ -55,10 +78,14 @@ pub fn RowPacker.add_pixel(edit self, samples: [Sample]) fails BadPixel {
   curves.accumulate(samples, edit @curve)
   thinning.thin(@curve, @limits, edit @kept)
   @coder.put(edit @bits, @kept)
+  proof later_pixels_are_ignored(grid_for(@limits), @pixels, @kept, @width)
+  @pixels = proof_only(@pixels + [@kept])
   @width += 1
 }
 
 pub fn RowPacker.finish(take self) -> List<u8> {
+  claim is_packing_of(result, (old self).limits, (old self).pixels)
+
   var row: List<u8> = [version]
   leb128.put(edit row, u64(@width))
   leb128.put(edit row, u64(@limits.color))
@@ -68,10 +95,25 @@ pub fn RowPacker.finish(take self) -> List<u8> {
   row
 }
 
-pub fn add_checksum(edit bytes: List<u8>) { bytes.put_le32(crc.crc32c(0, bytes)) }
+// The last four bytes are the checksum of the others.
+pub spec fn has_checksum(bytes: [u8]) -> Bool {
+  end = bytes.size - 4
+  0 <= end
+    and bytes.size <= Size.max_items()
+    and crc.crc32c(0, bytes[..end]) == bytes.load_le32(end)
+}
+
+pub fn add_checksum(edit bytes: List<u8>) {
+  claim has_checksum(bytes) and bytes[..bytes.size - 4] == old bytes
+
+  bytes.put_le32(crc.crc32c(0, bytes))
+}
 
 // Returns the bytes that come before their checksum.
 pub fn checked(bytes: [u8]) -> [u8] fails Damaged {
+  claim succeeds == has_checksum(bytes)
+  claim if succeeds { result == bytes[..bytes.size - 4] }
+
   end = bytes.size - 4
   if end < 0 { fail :truncated }
   if crc.crc32c(0, bytes[..end]) != bytes.load_le32(end) { fail :bad_checksum }
@@ -82,6 +124,17 @@ pub fn checked(bytes: [u8]) -> [u8] fails Damaged {
 type PackedRow { width: Size, limits: Limits, pixels: [u8] }
 
 fn PackedRow.read(row: [u8]) -> PackedRow fails Damaged {
+  claim if succeeds { has_checksum(row) }
+  claim every limits: Limits {
+    every pixels: List<List<Step>> {
+      if is_packing_of(row, limits, pixels) {
+        succeeds and result.limits == limits and result.holds(pixels)
+      }
+    }
+  } by {
+    unfold is_packing_of(row, limits, pixels)
+  }
+
   body = checked(row)
   found = body.first() else fail :truncated
   if found != version { fail :unknown_version(found) }
@@ -97,34 +150,97 @@ fn PackedRow.read(row: [u8]) -> PackedRow fails Damaged {
 pub fn width_of(row: [u8]) -> Size fails Damaged { PackedRow.read(row).width }
 
 fn read_number(bytes: [u8], edit at: Int, largest: Size) -> Size fails Damaged {
+  claim every sent in 0..largest + 1 {
+    spec encoding = leb128.encoding(sent)
+    if appears_at(bytes, encoding, old at) {
+      succeeds and result == sent and at == old at + encoding.size
+    }
+  } by {
+    if appears_at(bytes, leb128.encoding(sent), old at) {
+      leb128.reads_back(bytes[old at..], u64(sent))
+    }
+  }
+
   number = leb128.read(bytes, edit at) else fail :malformed
   if number > u64(largest) { fail :malformed }
   Int(number)
 }
 
-// Unpacks one pixel at a time, and calls `visit` with its steps, or only the last of them.
-fn PackedRow.each_pixel(self, only_last: Bool, visit: fn([Step])) fails Damaged {
-  var coder = PixelCoder.new(thinning.grid_for(@limits)), bits = streams.reader(@pixels)
-  var steps = List<Step>()
-  for _ in 0..@width {
-    coder.get(edit bits, edit steps, only_last) catch _ { fail :malformed }
-    visit(steps)
+// Unpacks a row one pixel at a time.
+type PixelReader { only_last: Bool, coder: PixelCoder, bits: Reader }
+
+fn PackedRow.reader(self, only_last: Bool) -> PixelReader {
+  claim result.only_last == only_last
+  claim every pixels: List<List<Step>> {
+    if @holds(pixels) { result.is_at(grid_for(@limits), pixels, 0) }
   }
 
-  if not streams.is_at_end(edit bits) { fail :malformed }
+  PixelReader { only_last, coder: PixelCoder.new(grid_for(@limits)), bits: streams.reader(@pixels) }
+}
+
+// Replaces `steps` with the next pixel's, or only the last of them.
+inline fn PixelReader.next(edit self, edit steps: List<Step>) fails Damaged {
+  claim @only_last == old @only_last
+  claim if succeeds { is_curve(steps) }
+  claim every pixels: List<List<Step>> {
+    every x in 0..pixels.size {
+      if (old self).is_at((old @coder).grid, pixels, x) {
+        succeeds
+          and steps == wanted(pixels[x], @only_last)
+          and @is_at((old @coder).grid, pixels, x + 1)
+      }
+    }
+  } by {
+    pixel_is_next(old self, pixels, x)
+  }
+
+  @coder.get(edit @bits, edit steps, @only_last) catch _ { fail :malformed }
+}
+
+inline fn PixelReader.finish(edit self) fails Damaged {
+  claim every pixels: List<List<Step>> {
+    if (old self).is_at((old @coder).grid, pixels, pixels.size) { succeeds }
+  } by {
+    unfold (old self).is_at((old @coder).grid, pixels, pixels.size)
+  }
+
+  if not streams.is_at_end(edit @bits) { fail :malformed }
 }
 
 // Returns each pixel's color up to a depth, including the samples at that depth. It only keeps two
 // pixels' steps at a time.
 pub fn flatten_row(row: [u8], up_to: Depth = F32.infinity()) -> List<Color> fails Damaged {
   claim never panics
+  claim if succeeds { has_checksum(row) }
+  claim every limits: Limits {
+    every pixels: List<List<Step>> {
+      if is_packing_of(row, limits, pixels) {
+        succeeds
+          and result.size == pixels.size
+          and every x, steps in pixels { result[x] == color_up_to(steps, depths.key_of(up_to)) }
+      }
+    }
+  }
 
   packed = PackedRow.read(row)
   depth = depths.key_of(up_to)
   var flat = List<Color>()
   flat.reserve(packed.width)
-  only_last = depth == depths.max_key
-  packed.each_pixel(only_last, steps => flat.push(curves.color_at(steps, depth)))
+  var reader = packed.reader(only_last: depth == depths.max_key), steps = List<Step>()
+  for x in 0..packed.width {
+    invariant flat.size == x and reader.only_last == (depth == depths.max_key)
+    invariant every pixels: List<List<Step>> {
+      if packed.holds(pixels) {
+        reader.is_at(grid_for(packed.limits), pixels, x)
+          and every i in 0..x { flat[i] == color_up_to(pixels[i], depth) }
+      }
+    }
+
+    reader.next(edit steps)
+    flat.push(curves.color_at(steps, depth))
+  }
+
+  reader.finish()
   flat
 }
 
@@ -136,17 +252,43 @@ pub type Row {
   // Where each pixel's steps end.
   ends: List<Size>,
 }
+  claim holds_curves(@steps, @ends)
+
+// Whether the row's pixels have exactly these steps.
+internal spec fn Row.holds(self, pixels: [List<Step>]) -> Bool {
+  @ends.size == pixels.size and every x, steps in pixels { steps_at(@steps, @ends, x) == steps }
+}
 
 pub fn Row.unpack(row: [u8]) -> Row fails Damaged {
   claim never panics
+  claim if succeeds { has_checksum(row) }
+  claim every limits: Limits {
+    every pixels: List<List<Step>> {
+      if is_packing_of(row, limits, pixels) {
+        succeeds and result.limits == limits and result.holds(pixels)
+      }
+    }
+  }
 
   packed = PackedRow.read(row)
   var all_steps = List<Step>(), ends = List<Size>()
-  packed.each_pixel(only_last: false, steps => {
+  var reader = packed.reader(only_last: false), steps = List<Step>()
+  for x in 0..packed.width {
+    invariant ends.size == x and holds_curves(all_steps, ends) and not reader.only_last
+    invariant every pixels: List<List<Step>> {
+      if packed.holds(pixels) {
+        reader.is_at(grid_for(packed.limits), pixels, x)
+          and every i in 0..x { steps_at(all_steps, ends, i) == pixels[i] }
+      }
+    }
+
+    reader.next(edit steps)
+    proof curve_is_added(all_steps, ends, steps, all_steps.size + steps.size)
     all_steps.extend(steps)
     ends.push(all_steps.size)
-  })
+  }
 
+  reader.finish()
   Row { limits: packed.limits, steps: all_steps, ends }
 }
 
@@ -175,6 +317,8 @@ pub fn Row.samples(self, x: Int) -> List<Sample> {
 
 fn Row.curve(self, x: Int) -> [Step] {
   require 0 <= x < @width()
+
+  claim result == steps_at(@steps, @ends, x) and is_curve(result)
 
   @steps[if x == 0 { 0 } else { @ends[x - 1] }..@ends[x]]
 }

@@ -1,0 +1,124 @@
+// The parts of a row's encoding, and how far a reader has got through them.
+
+part of rows
+
+spec fn header_for(width: Int, limits: Limits) -> [u8] {
+  require width >= 0
+
+  [u8(version)]
+    + leb128.encoding(width)
+    + leb128.encoding(limits.color)
+    + leb128.encoding(limits.opacity)
+}
+
+spec fn can_pack_all(grid: Grid, pixels: [List<Step>]) -> Bool {
+  every steps in pixels { grid.can_pack(steps) }
+}
+
+// The coder that writes pixel `x`.
+spec fn coder_before(grid: Grid, pixels: [List<Step>], x: Int) -> PixelCoder {
+  require can_pack_all(grid, pixels), 0 <= x <= pixels.size
+  decreases x
+
+  claim result.grid == grid
+
+  if x == 0 { PixelCoder.new(grid) } else { coder_before(grid, pixels, x - 1).after(pixels[x - 1]) }
+}
+
+// The bits of the pixels to the left of `x`.
+spec fn encoding_before(grid: Grid, pixels: [List<Step>], x: Int) -> [Int] {
+  require can_pack_all(grid, pixels), 0 <= x <= pixels.size
+  decreases x
+
+  claim result.size >= x
+
+  if x == 0 { return [] }
+  encoding_before(grid, pixels, x - 1) + coder_before(grid, pixels, x - 1).encoding(pixels[x - 1])
+}
+
+proof fn later_pixels_are_ignored(grid: Grid, pixels: [List<Step>], next: [Step], x: Int) {
+  require can_pack_all(grid, pixels), grid.can_pack(next), 0 <= x <= pixels.size
+  decreases x
+
+  claim coder_before(grid, pixels + [next], x) == coder_before(grid, pixels, x)
+  claim encoding_before(grid, pixels + [next], x) == encoding_before(grid, pixels, x)
+
+  if x > 0 { later_pixels_are_ignored(grid, pixels, next, x - 1) }
+}
+
+proof fn pixels_come_in_order(grid: Grid, pixels: [List<Step>], x: Int) {
+  require can_pack_all(grid, pixels), 0 <= x <= pixels.size
+  decreases pixels.size - x
+
+  claim encoding_before(grid, pixels, x).is_prefix_of(encoding_before(grid, pixels, pixels.size))
+
+  if x < pixels.size { pixels_come_in_order(grid, pixels, x + 1) }
+}
+
+spec fn PackedRow.holds(self, pixels: [List<Step>]) -> Bool {
+  grid = grid_for(@limits)
+  @width == pixels.size
+    and can_pack_all(grid, pixels)
+    and streams.is_padded(@pixels, encoding_before(grid, pixels, pixels.size))
+}
+
+// The reader has read `x` of these pixels, and what's left is the others and the padding.
+spec fn PixelReader.is_at(self, grid: Grid, pixels: [List<Step>], x: Int) -> Bool {
+  opaque
+
+  claim if result { @coder.grid == grid }
+
+  if not (can_pack_all(grid, pixels) and 0 <= x <= pixels.size) { return false }
+  all = encoding_before(grid, pixels, pixels.size)
+  @coder.keeps_up_with(coder_before(grid, pixels, x), @only_last)
+    and encoding_before(grid, pixels, x) + unread(@bits)
+      == all + streams.bits_of(0, (8 - all.size % 8) % 8)
+}
+
+proof fn pixel_is_next(reader: PixelReader, pixels: [List<Step>], x: Int) {
+  require 0 <= x < pixels.size
+
+  spec grid = reader.coder.grid
+  claim if reader.is_at(grid, pixels, x) {
+    can_pack_all(grid, pixels)
+      and reader.coder.is_about_to_read(
+        pixels[x],
+        coder_before(grid, pixels, x),
+        unread(reader.bits),
+        reader.only_last,
+      )
+  }
+
+  unfold reader.is_at(grid, pixels, x)
+  if reader.is_at(grid, pixels, x) { pixels_come_in_order(grid, pixels, x + 1) }
+}
+
+// Where pixel `x` starts among the steps of an unpacked row.
+spec fn start_of(ends: [Size], x: Int) -> Int {
+  if 0 < x <= ends.size { ends[x - 1] } else { 0 }
+}
+
+spec fn steps_at(steps: [Step], ends: [Size], x: Int) -> [Step] {
+  if 0 <= x < ends.size and start_of(ends, x) <= ends[x] <= steps.size {
+    steps[start_of(ends, x)..ends[x]]
+  } else {
+    []
+  }
+}
+
+spec fn holds_curves(steps: [Step], ends: [Size]) -> Bool {
+  start_of(ends, ends.size) == steps.size and every x, end in ends {
+    start_of(ends, x) <= end <= steps.size and is_curve(steps_at(steps, ends, x))
+  }
+}
+
+proof fn curve_is_added(steps: [Step], ends: [Size], curve: [Step], end: Size) {
+  require holds_curves(steps, ends), is_curve(curve), end == steps.size + curve.size
+
+  claim every x in 0..ends.size {
+    steps_at(steps + curve, ends + [end], x) == steps_at(steps, ends, x)
+  }
+
+  claim steps_at(steps + curve, ends + [end], ends.size) == curve
+  claim holds_curves(steps + curve, ends + [end])
+}
