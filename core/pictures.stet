@@ -10,18 +10,68 @@
 //
 // Numbers are little-endian.
 
-import ./rows { Damaged, add_checksum, checked }
+part proofs/pictures
+
+import ./rows { Damaged, add_checksum, checked, has_checksum }
 
 const signature = "DPL1"
 pub const header_size = 24
 
+// Where row `y` starts in a picture of these rows. After the last row, that's the picture's size.
+pub spec fn offset_of(packed_rows: [List<u8>], y: Int) -> Int {
+  require 0 <= y <= packed_rows.size
+
+  header_size + 8 * packed_rows.size + 4 + size_before(packed_rows, y)
+}
+
+// Whether the bytes start with the header and the index of a picture of these rows.
+pub spec fn has_index_of(bytes: [u8], packed_rows: [List<u8>]) -> Bool {
+  end = offset_of(packed_rows, 0)
+  end <= bytes.size <= Size.max_items()
+    and offset_of(packed_rows, packed_rows.size) <= Size.max_items()
+    and bytes[..4] == signature.bytes
+    and bytes.load_le64(4) <= 1 << 56
+    and bytes.load_le64(12) == packed_rows.size
+    and has_checksum(bytes[..header_size])
+    and lists_ends(bytes[header_size..end - 4], packed_rows)
+    and has_checksum(bytes[header_size..end])
+}
+
 // It fails if a row is damaged, or isn't as wide as the first.
 pub fn join_rows(packed_rows: [List<u8>]) -> List<u8> fails Damaged {
+  claim if succeeds { has_index_of(result, packed_rows) }
+  claim if succeeds {
+    every y, row in packed_rows {
+      appears_at(result, row, offset_of(packed_rows, y))
+        and rows.width_of(row) returns width
+        and width == result.load_le64(4)
+    }
+  }
+
+  claim if (every row in packed_rows {
+    rows.width_of(row) returns width
+      and rows.width_of(packed_rows[0]) returns first
+      and width == first
+  }) and size_before(packed_rows, packed_rows.size) <= 1 << 56 {
+    succeeds
+  }
+
+  claim never panics
+
   width = if packed_rows.first() is some(first) { rows.width_of(first) } else { 0 }
-  var ends = List<u8>(), end = 0
-  for row in packed_rows {
+  var ends = List<u8>(), end: Size = 0
+  for y, row in packed_rows {
+    invariant end == size_before(packed_rows, y) and ends.size == 8 * y
+    invariant every i in 0..y { ends.load_le64(8 * i) == size_before(packed_rows, i + 1) }
+    invariant every i in 0..y {
+      rows.width_of(packed_rows[i]) returns found and found == width
+    }
+
     if rows.width_of(row) != width { fail :wrong_width }
-    end += row.size
+
+    // A reader would refuse a larger offset, though no memory could hold such rows.
+    proof sizes_grow(packed_rows, y + 1, packed_rows.size)
+    end = Size.of(end + row.size) else fail :malformed
     ends.put_le64(u64(end))
   }
 
@@ -33,7 +83,16 @@ pub fn join_rows(packed_rows: [List<u8>]) -> List<u8> fails Damaged {
   add_checksum(edit picture)
   picture.reserve(ends.size + end)
   picture.append(ends)
-  for row in packed_rows { picture.extend(row) }
+  spec index = picture
+  for y, row in packed_rows {
+    invariant picture.size == offset_of(packed_rows, y) and picture[..index.size] == index
+    invariant every i in 0..y {
+      appears_at(picture, packed_rows[i], offset_of(packed_rows, i))
+    }
+
+    picture.extend(row)
+  }
+
   picture
 }
 
@@ -51,6 +110,13 @@ fn Header.read(picture: [u8]) -> Header fails Damaged {
 // Says how many bytes `Index.read` needs, given at least the first `header_size` of a picture.
 pub fn index_size(picture: [u8]) -> Size fails Damaged {
   claim never panics
+  claim every whole: List<u8> {
+    every packed_rows: List<List<u8>> {
+      if has_index_of(whole, packed_rows) and whole[..header_size].is_prefix_of(picture) {
+        succeeds and result == offset_of(packed_rows, 0)
+      }
+    }
+  }
 
   Header.read(picture).index_size
 }
@@ -61,14 +127,48 @@ pub type Index {
   offsets: List<Size>,
 } where offsets.size >= 1
 
+// Whether the index says where each of these rows is.
+pub spec fn Index.locates(self, packed_rows: [List<u8>]) -> Bool {
+  @offsets.size == packed_rows.size + 1
+    and every y, offset in @offsets { offset == offset_of(packed_rows, y) }
+}
+
 // Reads the start of a picture. The rows needn't be there.
 pub fn Index.read(picture: [u8]) -> Index fails Damaged {
   claim never panics
+  claim if succeeds {
+    has_checksum(picture[..header_size])
+      and has_checksum(picture[header_size..header_size + 8 * result.height() + 4])
+  }
+
+  claim every packed_rows: List<List<u8>> {
+    if has_index_of(picture, packed_rows) {
+      succeeds and result.locates(packed_rows) and result.width == picture.load_le64(4)
+    }
+  }
 
   header = Header.read(picture)
   ends = checked(picture.slice(header_size, header.index_size) else fail :truncated)
   var offsets: List<Size> = [header.index_size]
   for y in 0..ends.size / 8 {
+    invariant offsets.size == y + 1
+    invariant every packed_rows: List<List<u8>> {
+      if has_index_of(picture, packed_rows) {
+        every i, offset in offsets { offset == offset_of(packed_rows, i) }
+      }
+    }
+
+    prove every packed_rows: List<List<u8>> {
+      if has_index_of(picture, packed_rows) {
+        ends.load_le64(8 * y) == size_before(packed_rows, y + 1)
+          and size_before(packed_rows, y)
+            <= size_before(packed_rows, y + 1)
+            <= size_before(packed_rows, packed_rows.size)
+      }
+    } by {
+      if has_index_of(picture, packed_rows) { sizes_grow(packed_rows, y + 1, packed_rows.size) }
+    }
+
     end = Size.of(ends.load_le64(8 * y)) else fail :malformed
     offset = Size.of(header.index_size + end) else fail :malformed
     if offset < offsets[y] { fail :malformed }
@@ -93,6 +193,7 @@ pub fn Index.row(self, picture: [u8], y: Int) -> [u8] fails Damaged {
   require 0 <= y < @height()
 
   claim never panics
+  claim if succeeds { has_checksum(result) }
 
   (start, end) = @row_range(y)
   row = picture.slice(start, end) else fail :truncated
