@@ -3,7 +3,8 @@
 part proofs/curves
 
 import ./colors { Color, Level, full, max_level }
-import ./depths { Key }
+import ./compositing { composite, in_depth_order, true_color }
+import ./depths { Depth, Key, key_of }
 
 // One layer of a pixel. The color is premultiplied by alpha, and may be brighter than 1.
 pub data Sample { depth: F32, red: F32, green: F32, blue: F32, alpha: F32 }
@@ -105,6 +106,14 @@ fn Light.add_behind(edit self, sample: Sample) {
 }
 
 fn Light.rounded(self, is_solid: Bool) -> Color fails BadPixel {
+  proved require 0.0 <= @unblocked <= F64(full)
+
+  claim if succeeds {
+    @layers(is_solid).color() == result
+  } else {
+    @layers(is_solid).color() is none
+  }
+
   // Thick smoke stops one short of solid, so that a surface behind it still has a step of its own.
   opacity = if is_solid { full } else { min(full - rounded_level(@unblocked), full - 1) }
   Color {
@@ -143,8 +152,15 @@ pub spec fn ends_at_surface(curve: [Step], samples: [Sample]) -> Bool {
 pub fn accumulate(samples: [Sample], edit curve: List<Step>) fails BadPixel {
   claim if succeeds { is_curve(curve) and curve.size <= samples.size }
   claim if succeeds { ends_at_surface(curve, samples) }
+  claim if succeeds {
+    every depth: Depth {
+      true_color(samples, depth) == color_up_to(curve, key_of(depth))
+    }
+  }
+
   claim if every sample in samples { is_valid(sample) } {
-    succeeds or fails :too_bright
+    succeeds
+      or fails :too_bright and any sample in samples { true_color(samples, sample.depth) is none }
   } else {
     fails
   }
@@ -168,10 +184,12 @@ pub fn accumulate(samples: [Sample], edit curve: List<Step>) fails BadPixel {
   }
 
   if is_sorted {
+    proof sorting_changes_nothing(samples)
     accumulate_sorted(samples, edit curve)
   } else {
     var sorted = copy samples
     sorted.sort_with((a, b) => a.depth < b.depth)
+    proof stable_sorts_agree(sorted, in_depth_order(samples), samples, (a, b) => a.depth < b.depth)
     accumulate_sorted(sorted, edit curve)
   }
 }
@@ -185,10 +203,21 @@ fn accumulate_sorted(samples: [Sample], edit curve: List<Step>) fails BadPixel {
 
   claim if succeeds { is_curve(curve) and curve.size <= samples.size }
   claim if succeeds { ends_at_surface(curve, samples) }
-  claim succeeds or fails :too_bright
+  claim if succeeds { follows_samples(curve, samples, samples.size) }
+  claim succeeds
+    or fails :too_bright
+      and any sample in samples { composite(samples, sample.depth).color() is none }
   claim never panics
 
   curve.clear()
+  prove every depth: Depth {
+    if samples.is_empty() or depth < samples[0].depth {
+      composite(samples, depth).color() == Color {}
+    }
+  } by {
+    composite_stops(samples, 0, depth)
+  }
+
   var light = Light {}
   for at, sample in samples {
     invariant is_curve(curve) and curve.size <= at
@@ -196,16 +225,22 @@ fn accumulate_sorted(samples: [Sample], edit curve: List<Step>) fails BadPixel {
     invariant every i in 0..at { samples[i].alpha != 1.0 }
     invariant if curve.last() is some(last) {
       last.color.opacity <= smoke_opacity(light.unblocked)
-        and (at == samples.size or last.depth < depths.key_of(samples[at].depth))
+        and (at == samples.size or last.depth < key_of(samples[at].depth))
     }
+
+    invariant identical(composite(samples[..at], F32.infinity()), light.layers(is_solid: false))
+    invariant follows_samples(curve, samples, at)
 
     proof less_light_is_left(light.unblocked, sample.alpha)
     light.add_behind(sample)
     is_solid = sample.alpha == 1.0
     if not is_solid and at + 1 < samples.size and samples[at + 1].depth == sample.depth { continue }
 
-    depth = depths.key_of(sample.depth)
-    curve.push(Step { depth, color: light.rounded(is_solid) })
+    depth = key_of(sample.depth)
+    proof composite_stops(samples, at + 1, sample.depth)
+    step = Step { depth, color: light.rounded(is_solid) }
+    proof next_step_follows(curve, step, samples, at)
+    curve.push(step)
     if is_solid { return }
   }
 }

@@ -1,4 +1,4 @@
-// Why rounding floats never makes a curve's opacity fall.
+// Why `accumulate` gives the samples' true color at every depth, and an opacity that never falls.
 
 part of curves
 
@@ -22,4 +22,66 @@ proof fn truncating_keeps_order(low: F64, high: F64) {
   require 0.0 <= low <= high <= F64(full)
 
   claim low.to_int() is some(a) and high.to_int() is some(b) and 0 <= a <= b <= full
+}
+
+proof fn sorting_changes_nothing(samples: [Sample]) {
+  require is_front_to_back(samples), every sample in samples { is_valid(sample) }
+
+  claim identical(in_depth_order(samples), samples)
+
+  stable_sorts_agree(in_depth_order(samples), samples, samples, (a, b) => a.depth < b.depth)
+}
+
+spec fn Light.layers(self, is_solid: Bool) -> compositing.Layers {
+  compositing.Layers { red: @red, green: @green, blue: @blue, light: @unblocked, is_solid }
+}
+
+// The curve has the samples' color at each depth in front of sample `end`.
+spec fn follows_samples(curve: [Step], samples: [Sample], end: Int) -> Bool {
+  0 <= end <= samples.size and every depth: Depth {
+    if end == samples.size or depth < samples[end].depth {
+      composite(samples, depth).color() == color_up_to(curve, key_of(depth))
+    }
+  }
+}
+
+// The color up to a depth is that of the first `count` samples, if the next is hidden or behind it.
+proof fn composite_stops(samples: [Sample], count: Int, depth: Depth) {
+  require is_front_to_back(samples), 0 <= count <= samples.size
+  decreases samples.size
+
+  spec front = composite(samples[..count], F32.infinity())
+  claim if (count == 0 or samples[count - 1].depth <= depth)
+      and (count == samples.size or depth < samples[count].depth or front.is_solid) {
+    identical(composite(samples, depth), front)
+  }
+
+  if samples.size > 0 {
+    prove every i in count..samples.size { i == count or samples[count].depth <= samples[i].depth }
+    composite_stops(samples[..samples.size - 1], min(count, samples.size - 1), depth)
+  }
+}
+
+proof fn next_step_follows(curve: [Step], step: Step, samples: [Sample], at: Int) {
+  spec layers = composite(samples[..at + 1], F32.infinity())
+
+  require is_front_to_back(samples), 0 <= at < samples.size, follows_samples(curve, samples, at)
+  require not samples[at].depth.is_nan(),
+    step.depth == key_of(samples[at].depth),
+    layers.color() == step.color
+
+  claim follows_samples(
+    curve + [step],
+    samples,
+    if layers.is_solid { samples.size } else { at + 1 },
+  )
+
+  prove every depth: Depth {
+    if layers.is_solid or at + 1 == samples.size or depth < samples[at + 1].depth {
+      composite(samples, depth).color() == color_up_to(curve + [step], key_of(depth))
+    }
+  } by {
+    depths.keys_stand_for_depths(depth, samples[at].depth)
+    composite_stops(samples, at + 1, depth)
+  }
 }
