@@ -1,7 +1,92 @@
 // The package's rules, each stated of the calls that a user makes from start to finish. Nothing
 // calls these functions. They're here to be proved.
 
-import /deepthin { Damaged, Index, header_size, index_size, join_rows }
+import /deepthin {
+  BadPixel, Color, Damaged, Depth, Index, Limits, Row, RowPacker, Sample, flatten_row, full,
+  header_size, index_size, join_rows,
+}
+import ./compositing { true_color }
+import ./curves
+import ./rows { stand_for }
+import ./thinning { is_close }
+
+fn packer_of(pixels: [List<Sample>], limits: Limits) -> RowPacker fails BadPixel {
+  claim if succeeds {
+    result.limits == limits
+      and result.pixels.size == pixels.size
+      and every x, samples in pixels { stand_for(result.pixels[x], samples, limits) }
+  }
+
+  var packer = RowPacker.new(limits)
+  for count, samples in pixels {
+    invariant packer.limits == limits and packer.pixels.size == count
+    invariant every x in 0..count { stand_for(packer.pixels[x], pixels[x], limits) }
+
+    packer.add_pixel(samples)
+  }
+
+  packer
+}
+
+// At every depth, both ways to flatten give the same color, which is within the limits of the
+// truth.
+pub fn stays_within_limits(
+  pixels: [List<Sample>],
+  limits: Limits,
+  x: Int,
+  depth: Depth,
+) -> ProofOnly<Bool> fails Damaged {
+  require 0 <= x < pixels.size
+
+  claim succeeds and result
+
+  bytes = (packer_of(pixels, limits) catch _ { return proof_only(true) }).finish()
+  row = Row.unpack(bytes)
+  flat = flatten_row(bytes, depth)
+  proof_only(
+    row.limits == limits
+      and row.width() == pixels.size
+      and flat.size == pixels.size
+      and flat[x] == row.flatten(x, depth)
+      and true_color(pixels[x], depth) is some(truth)
+      and is_close(flat[x], truth, limits)
+  )
+}
+
+pub fn flattened_color_is_unchanged(
+  pixels: [List<Sample>],
+  limits: Limits,
+  x: Int,
+) -> ProofOnly<Bool> fails Damaged {
+  require 0 <= x < pixels.size
+
+  claim succeeds and result
+
+  bytes = (packer_of(pixels, limits) catch _ { return proof_only(true) }).finish()
+  row = Row.unpack(bytes)
+  flat = flatten_row(bytes)
+  proof_only(true_color(pixels[x], F32.infinity()) == flat[x] and row.flatten(x) == flat[x])
+}
+
+// A pixel is solid from exactly the depth of its first solid sample, and nowhere else.
+pub fn surface_keeps_its_depth(
+  pixels: [List<Sample>],
+  limits: Limits,
+  x: Int,
+  depth: Depth,
+) -> ProofOnly<Bool> fails Damaged {
+  require 0 <= x < pixels.size
+
+  claim succeeds and result
+
+  packer = packer_of(pixels, limits) catch _ { return proof_only(true) }
+  proof curves.solid_from_surface(packer.pixels[x], pixels[x], depth)
+  color = Row.unpack(packer.finish()).flatten(x, depth)
+  proof_only(
+    (color.opacity == full)
+      == any sample in pixels[x] { sample.alpha == 1.0 and sample.depth <= depth }
+  )
+}
 
 // Any row of a picture can be found from its index alone, and is the one that was joined.
 pub fn picture_gives_back_row(packed_rows: [List<u8>], y: Int) -> Bool fails Damaged {

@@ -13,6 +13,7 @@ import crc
 import leb128
 import cursor/low_bits { Reader, Writer }
 import ./colors { Color, Limits, full, max_level }
+import ./compositing { true_color }
 import ./curves { BadPixel, Sample, Step, color_up_to, is_curve }
 import ./depths { Depth }
 import ./inserting
@@ -53,9 +54,21 @@ pub spec fn is_packing_of(row: [u8], limits: Limits, pixels: [List<Step>]) -> Bo
     and has_checksum(row)
 }
 
+// Whether a pixel's steps keep the rules, judged by the samples that it was made from.
+pub spec fn stand_for(steps: [Step], samples: [Sample], limits: Limits) -> Bool {
+  is_curve(steps)
+    and steps.size <= samples.size
+    and curves.ends_at_surface(steps, samples)
+    and true_color(samples, F32.infinity()) == color_up_to(steps, depths.max_key)
+    and every depth: Depth {
+      true_color(samples, depth) is some(truth)
+        and thinning.is_close(color_up_to(steps, depths.key_of(depth)), truth, limits)
+    }
+}
+
 // Thins and packs a row's pixels as they're added, from left to right.
 pub type RowPacker {
-  limits: Limits,
+  internal readonly limits: Limits,
   width: Size = 0,
   coder: PixelCoder,
   bits: Writer = Writer.new(),
@@ -63,18 +76,31 @@ pub type RowPacker {
   curve: List<Step> = [],
   kept: List<Step> = [],
   // The steps that were kept of each pixel so far.
-  pixels: ProofOnly<List<List<Step>>> = proof_only([]),
+  internal readonly pixels: ProofOnly<List<List<Step>>> = proof_only([]),
 }
   claim @width == @pixels.size and can_pack_all(grid_for(@limits), @pixels)
   claim @coder.keeps_up_with(coder_before(grid_for(@limits), @pixels, @width), only_last: false)
   claim written(@bits) == encoding_before(grid_for(@limits), @pixels, @width)
 
 pub fn RowPacker.new(limits: Limits) -> RowPacker {
+  claim result.limits == limits and result.pixels.size == 0
+
   RowPacker { limits, coder: PixelCoder.new(grid_for(limits)) }
 }
 
 // The samples may be in any order. If this fails, no pixel is added.
 pub fn RowPacker.add_pixel(edit self, samples: [Sample]) fails BadPixel {
+  claim @limits == old @limits
+  claim if succeeds {
+    @pixels == old @pixels + [@kept] and stand_for(@kept, samples, @limits)
+  } else {
+    @pixels == old @pixels
+  }
+
+  claim succeeds == every sample in samples {
+    curves.is_valid(sample) and true_color(samples, sample.depth) is not none
+  }
+
   curves.accumulate(samples, edit @curve)
   thinning.thin(@curve, @limits, edit @kept)
   @coder.put(edit @bits, @kept)
@@ -297,6 +323,8 @@ pub fn Row.width(self) -> Size { @ends.size }
 // Returns a pixel's color up to a depth, including the samples at that depth.
 pub fn Row.flatten(self, x: Int, up_to: Depth = F32.infinity()) -> Color {
   require 0 <= x < @width()
+
+  claim result == color_up_to(@curve(x), depths.key_of(up_to))
 
   curves.color_at(@curve(x), depths.key_of(up_to))
 }

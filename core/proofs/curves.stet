@@ -85,3 +85,15 @@ proof fn next_step_follows(curve: [Step], step: Step, samples: [Sample], at: Int
     composite_stops(samples, at + 1, depth)
   }
 }
+
+pub proof fn solid_from_surface(curve: [Step], samples: [Sample], depth: Depth) {
+  require is_curve(curve), ends_at_surface(curve, samples)
+
+  claim (color_up_to(curve, key_of(depth)).opacity == full)
+    == any sample in samples { sample.alpha == 1.0 and sample.depth <= depth }
+
+  if curve.last() is some(last) {
+    depths.keys_stand_for_depths(depth, depths.depth_of(last.depth))
+    prove every count in 0..curve.size { color_up_to(curve[..count], key_of(depth)).opacity < full }
+  }
+}
