@@ -2,6 +2,9 @@
 
 pub module
 
+// No call panics, unless it's given an `x` or a `y` that's outside the picture.
+must not panic
+
 import ./core/colors
 import ./core/curves
 import ./core/depths
