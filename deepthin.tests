@@ -212,6 +212,23 @@ fn is_near_as_float(found: Int, level: Int, before: Int) -> Bool {
   (found - level).abs() <= (level - before).abs() >> 23
 }
 
+test "samples without a negative color don't come back with one" (seed: u64) {
+  var rng = random.new(seed)
+  pixels = List.filled_by(8, _ => any_pixel(edit rng).filter(adds_light))
+  row = Row.unpack(packed(pixels, any_limits(edit rng)))
+  for x in 0..row.width() { expect row.samples(x).all(adds_light) }
+}
+
+fn adds_light(sample: Sample) -> Bool {
+  sample.red >= 0.0 and sample.green >= 0.0 and sample.blue >= 0.0
+}
+
+test "black smoke behind a very bright light doesn't come back negative" {
+  // The two glows add up to a color that no single float can hold.
+  pixel = [gray(1.0, 9000.0, 0.0), gray(1.0, F32(each(1..10)) / 10.0, 0.0), gray(2.0, 0.0, 0.5)]
+  expect Row.unpack(packed([pixel], Limits { color: 0, opacity: 0 })).samples(0).all(adds_light)
+}
+
 test "a bright surface behind the thickest smoke keeps its color" {
   smoke = List.filled_by(120, i => gray(F32(i), 0.01, 0.1))
   samples = smoke + [gray(300.0, 50_000.0, 1.0)]

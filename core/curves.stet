@@ -254,9 +254,9 @@ pub fn samples_of(curve: [Step]) -> List<Sample> {
     color = step.color
     sample = Sample {
       depth: depths.depth_of(step.depth),
-      red: light.needed_for(color.red, light.red),
-      green: light.needed_for(color.green, light.green),
-      blue: light.needed_for(color.blue, light.blue),
+      red: light.color_for(color.red, light.red),
+      green: light.color_for(color.green, light.green),
+      blue: light.color_for(color.blue, light.blue),
       alpha: if color.is_solid() {
         1.0
       } else {
@@ -276,4 +276,12 @@ pub fn samples_of(curve: [Step]) -> List<Sample> {
 fn Light.needed_for(self, level: Level, amount: F64) -> F32 {
   missing = F64(level) - amount
   if missing.abs() < 0.5 { 0.0 } else { F32(missing / @unblocked) }
+}
+
+// Where no float is near enough, this falls short. If it went too far, the next sample would have
+// to take light away.
+fn Light.color_for(self, level: Level, amount: F64) -> F32 {
+  nearest = @needed_for(level, amount)
+  excess = amount + @unblocked * F64(nearest) - F64(level)
+  if excess < 0.5 { nearest } else { nearest.nextafter(-F32.infinity()) }
 }
