@@ -2,7 +2,7 @@
 
 part proofs/curves
 
-import ./colors { Color, Level, full, max_level }
+import ./colors { Color, Level, Opacity, full, max_level }
 import ./compositing { composite, in_depth_order, true_color }
 import ./depths { Depth, Key, key_of }
 
@@ -147,11 +147,20 @@ pub spec fn ends_at_surface(curve: [Step], samples: [Sample]) -> Bool {
   }
 }
 
+pub spec fn has_depths_of(curve: [Step], samples: [Sample]) -> Bool {
+  every step in curve {
+    any sample in samples { sample.depth == depths.depth_of(step.depth) }
+  }
+}
+
 // Replaces `curve` with one that has a step for each depth, up to the first solid sample. Samples
 // at the same depth are composited in the order given.
 pub fn accumulate(samples: [Sample], edit curve: List<Step>) fails BadPixel {
   claim if succeeds { is_curve(curve) and curve.size <= samples.size }
-  claim if succeeds { ends_at_surface(curve, samples) }
+  claim if succeeds {
+    ends_at_surface(curve, samples) and has_depths_of(curve, samples)
+  }
+
   claim if succeeds {
     every depth: Depth {
       true_color(samples, depth) == color_up_to(curve, key_of(depth))
@@ -202,7 +211,10 @@ fn accumulate_sorted(samples: [Sample], edit curve: List<Step>) fails BadPixel {
   proved require is_front_to_back(samples), every sample in samples { is_valid(sample) }
 
   claim if succeeds { is_curve(curve) and curve.size <= samples.size }
-  claim if succeeds { ends_at_surface(curve, samples) }
+  claim if succeeds {
+    ends_at_surface(curve, samples) and has_depths_of(curve, samples)
+  }
+
   claim if succeeds { follows_samples(curve, samples, samples.size) }
   claim succeeds
     or fails :too_bright
@@ -220,7 +232,7 @@ fn accumulate_sorted(samples: [Sample], edit curve: List<Step>) fails BadPixel {
 
   var light = Light {}
   for at, sample in samples {
-    invariant is_curve(curve) and curve.size <= at
+    invariant is_curve(curve) and curve.size <= at and has_depths_of(curve, samples)
     invariant 0.0 <= light.unblocked <= F64(full)
     invariant every i in 0..at { samples[i].alpha != 1.0 }
     invariant if curve.last() is some(last) {
@@ -245,13 +257,29 @@ fn accumulate_sorted(samples: [Sample], edit curve: List<Step>) fails BadPixel {
   }
 }
 
+// The sample is at the step's depth, and is solid just if the step is.
+pub spec fn is_sample_for(sample: Sample, step: Step) -> Bool {
+  sample.depth == depths.depth_of(step.depth)
+    and 0.0 <= sample.alpha <= 1.0
+    and (sample.alpha == 1.0) == (step.color.opacity == full)
+}
+
 // Returns a sample for each step, such that compositing them gives the curve again. A float only
 // has 24 bits, so that's exact for steps of less than 128 times white.
 pub fn samples_of(curve: [Step]) -> List<Sample> {
+  proved require is_curve(curve)
+
+  claim result.size == curve.size
+  claim every at, step in curve { is_sample_for(result[at], step) }
+
   // Each sample is worked out from what the ones before it really give, so no error builds up.
   var samples = List<Sample>(), light = Light {}
-  for step in curve {
+  for at, step in curve {
+    invariant samples.size == at and every i in 0..at { is_sample_for(samples[i], curve[i]) }
+    invariant total(curve[..at]).is_solid() or light.has_blocked(total(curve[..at]).opacity)
+
     color = step.color
+    proof alpha_is_enough(light, total(curve[..at]).opacity, color.opacity)
     sample = Sample {
       depth: depths.depth_of(step.depth),
       red: light.color_for(color.red, light.red),

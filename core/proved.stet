@@ -88,6 +88,33 @@ pub fn surface_keeps_its_depth(
   )
 }
 
+// The samples that come back are in depth order, and are no more than were given. Each is at the
+// depth of one of those, and the only solid one is at the depth of the first solid surface.
+pub fn samples_stay_in_order(pixels: [List<Sample>], limits: Limits, x: Int) -> ProofOnly<Bool>
+    fails Damaged {
+  require 0 <= x < pixels.size
+
+  claim succeeds and result
+
+  packer = packer_of(pixels, limits) catch _ { return proof_only(true) }
+  kept = Row.unpack(packer.finish()).samples(x)
+  proof_only(
+    kept.size <= pixels[x].size
+      and (every i in 1..kept.size {
+        kept[i - 1].depth < kept[i].depth and kept[i - 1].alpha < 1.0
+      })
+      and (every sample in kept {
+        any given in pixels[x] { given.depth == sample.depth }
+      })
+      and if kept.last() is some(last) and last.alpha == 1.0 {
+        (any given in pixels[x] { given.alpha == 1.0 and given.depth == last.depth })
+          and every given in pixels[x] { given.alpha != 1.0 or given.depth >= last.depth }
+      } else {
+        every given in pixels[x] { given.alpha != 1.0 }
+      }
+  )
+}
+
 // Any row of a picture can be found from its index alone, and is the one that was joined.
 pub fn picture_gives_back_row(packed_rows: [List<u8>], y: Int) -> Bool fails Damaged {
   require 0 <= y < packed_rows.size

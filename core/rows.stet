@@ -58,6 +58,7 @@ pub spec fn is_packing_of(row: [u8], limits: Limits, pixels: [List<Step>]) -> Bo
 pub spec fn stand_for(steps: [Step], samples: [Sample], limits: Limits) -> Bool {
   is_curve(steps)
     and steps.size <= samples.size
+    and curves.has_depths_of(steps, samples)
     and curves.ends_at_surface(steps, samples)
     and true_color(samples, F32.infinity()) == color_up_to(steps, depths.max_key)
     and every depth: Depth {

@@ -97,3 +97,31 @@ pub proof fn solid_from_surface(curve: [Step], samples: [Sample], depth: Depth) 
     prove every count in 0..curve.size { color_up_to(curve[..count], key_of(depth)).opacity < full }
   }
 }
+
+spec fn Light.has_blocked(self, opacity: Opacity) -> Bool {
+  (F64(opacity) - (F64(full) - @unblocked)).abs() < 0.5
+}
+
+proof fn alpha_is_enough(light: Light, before: Opacity, opacity: Opacity) {
+  require light.has_blocked(before), before <= opacity
+
+  spec alpha = light.needed_for(opacity, F64(full) - light.unblocked)
+  claim if opacity < full { 0.0 <= alpha < 1.0 }
+  claim if opacity < full {
+    Light { ..light, unblocked: light.unblocked * (1.0 - F64(alpha)) }.has_blocked(opacity)
+  }
+
+  spec missing = F64(opacity) - (F64(full) - light.unblocked)
+  if opacity < full and missing.abs() >= 0.5 {
+    rounding_is_small(light.unblocked, F64(opacity))
+  } else if opacity < full {
+    prove light.unblocked * (1.0 - F64(alpha)) == light.unblocked
+  }
+}
+
+proof fn rounding_is_small(unblocked: F64, opacity: F64) {
+  require 0.25 <= unblocked <= 65_536.0, 0.0 <= opacity <= 65_534.0
+
+  spec alpha = F32((opacity - (65_535.0 - unblocked)) / unblocked)
+  claim (opacity - (65_535.0 - unblocked * (1.0 - F64(alpha)))).abs() <= 0.1
+}
