@@ -61,16 +61,20 @@ pub proof fn error_is_bounded(
 
   claim if insert(front, total, object) returns truth
       and insert(thinned, total, object) returns found {
-    is_bounded(found.red - truth.red, object.red, object.opacity, limits)
-      and is_bounded(found.green - truth.green, object.green, object.opacity, limits)
-      and is_bounded(found.blue - truth.blue, object.blue, object.opacity, limits)
-      and found.opacity == truth.opacity
+    looks_like(found, truth, object, limits)
   }
 
   spec opacities = (front.opacity, thinned.opacity, object.opacity)
   channel_is_bounded(front.red, thinned.red, total.red, object.red, opacities, limits)
   channel_is_bounded(front.green, thinned.green, total.green, object.green, opacities, limits)
   channel_is_bounded(front.blue, thinned.blue, total.blue, object.blue, opacities, limits)
+}
+
+pub spec fn looks_like(found: Color, truth: Color, object: Color, limits: Limits) -> Bool {
+  is_bounded(found.red - truth.red, object.red, object.opacity, limits)
+    and is_bounded(found.green - truth.green, object.green, object.opacity, limits)
+    and is_bounded(found.blue - truth.blue, object.blue, object.opacity, limits)
+    and found.opacity == truth.opacity
 }
 
 pub spec fn is_bounded(error: Int, level: Int, opacity: Int, limits: Limits) -> Bool {

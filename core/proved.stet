@@ -7,6 +7,7 @@ import /deepthin {
 }
 import ./compositing { true_color }
 import ./curves
+import ./inserting
 import ./rows { stand_for }
 import ./thinning { is_close }
 
@@ -112,6 +113,31 @@ pub fn samples_stay_in_order(pixels: [List<Sample>], limits: Limits, x: Int) -> 
       } else {
         every given in pixels[x] { given.alpha != 1.0 }
       }
+  )
+}
+
+// An object looks nearly as it would in the pixel's true colors.
+pub fn object_looks_right(
+  pixels: [List<Sample>],
+  limits: Limits,
+  x: Int,
+  object: Color,
+  depth: Depth,
+) -> ProofOnly<Bool> fails Damaged {
+  require 0 <= x < pixels.size
+
+  claim succeeds and result
+
+  packer = packer_of(pixels, limits) catch _ { return proof_only(true) }
+  row = Row.unpack(packer.finish())
+  found = row.flatten_with(x, object, depth) catch _ { return proof_only(true) }
+  spec front = true_color(pixels[x], depth) else Color {}
+  spec total = true_color(pixels[x], F32.infinity()) else Color {}
+  proof inserting.error_is_bounded(front, row.flatten(x, depth), total, object, limits)
+  proof_only(
+    if inserting.insert(front, total, object) returns truth {
+      inserting.looks_like(found, truth, object, limits)
+    }
   )
 }
 
