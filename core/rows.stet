@@ -98,6 +98,10 @@ pub fn RowPacker.add_pixel(edit self, samples: [Sample]) fails BadPixel {
     @pixels == old @pixels
   }
 
+  claim every other: List<Step> {
+    if succeeds and thinning.is_thinning_of(other, @curve, @limits) { @kept.size <= other.size }
+  }
+
   claim succeeds == every sample in samples {
     curves.is_valid(sample) and true_color(samples, sample.depth) is not none
   }

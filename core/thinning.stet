@@ -4,7 +4,7 @@
 // few bits to store. Each of those stands for the longest run of the curve that one color on the
 // grid can. Any part of such a run is one too, so no other choice of runs has fewer.
 
-part proofs/thinning
+part proofs/thinning, proofs/fewest
 
 import ./colors { Color, Level, Limits, full }
 import ./curves { Step, color_between, color_up_to, is_ordered, is_curve, total }
@@ -46,6 +46,16 @@ pub spec fn Grid.can_pack(self, steps: [Step]) -> Bool {
   is_curve(steps) and every i in 0..steps.size - 1 { @has(steps[i].color) }
 }
 
+// Whether `steps` could have been kept: they can be packed, and keep every rule but being few.
+pub spec fn is_thinning_of(steps: [Step], curve: [Step], limits: Limits) -> Bool {
+  grid_for(limits).can_pack(steps)
+    and total(steps) == total(curve)
+    and (total(curve).opacity != full or steps.last() == curve.last())
+    and every depth: Int {
+      is_close(color_up_to(steps, depth), color_up_to(curve, depth), limits)
+    }
+}
+
 // Replaces `kept` with the steps that follow `curve`.
 pub fn thin(curve: [Step], limits: Limits, edit kept: List<Step>) {
   claim if is_curve(curve) {
@@ -58,6 +68,10 @@ pub fn thin(curve: [Step], limits: Limits, edit kept: List<Step>) {
   claim if is_curve(curve) { grid_for(limits).can_pack(kept) }
   claim if is_curve(curve) and total(curve).opacity == full { kept.last() == curve.last() }
   claim kept.size <= curve.size
+  claim every other: List<Step> {
+    if is_curve(curve) and is_thinning_of(other, curve, limits) { kept.size <= other.size }
+  }
+
   claim every step in kept {
     any original in curve { step.depth == original.depth }
   }
@@ -74,11 +88,13 @@ pub fn thin(curve: [Step], limits: Limits, edit kept: List<Step>) {
   while at < end and Color {}.is_within(limits, curve[at].color) { at += 1 }
 
   proof faint_start_follows(curve, at, limits)
+  proof first_step_is_needed(curve, at, end, limits)
   while at < end {
     // The steps so far are close enough at each depth in front of this run.
     invariant if is_curve(curve) { follows_until(kept, curve, at, limits) }
     invariant if is_curve(curve) { leaves_room(total(kept), curve[at].color, last.color, grid) }
     invariant every step in kept { grid.has(step.color) }
+    invariant needs_as_many(kept.size, curve, at, end, limits)
 
     (run, next) = longest_run(curve, at, end, limits, grid)
     step = Step { depth: curve[at].depth, color: run.rounded(grid, last.color) }
@@ -86,6 +102,7 @@ pub fn thin(curve: [Step], limits: Limits, edit kept: List<Step>) {
     proof opacity_keeps_rising(total(kept), run, curve, at, next, grid)
     proof next_step_follows(kept, step, curve, at, next, limits)
     proof rounded_is_on_grid(run, grid, last.color)
+    proof next_step_is_needed(kept.size, curve, at, next, end, limits)
     kept.push(step)
     at = next
   }
@@ -102,6 +119,7 @@ inline fn last_step_position(curve: [Step], limits: Limits) -> Int {
   claim 0 <= result < curve.size
   claim every i in result..curve.size { is_close(total(curve), curve[i].color, limits) }
   claim if total(curve).is_solid() { result == curve.size - 1 }
+  claim must_end_by(curve, result, limits)
 
   flattened = total(curve)
   var at = curve.size - 1
@@ -122,10 +140,14 @@ inline fn longest_run(
 
   claim start < result.1 <= end
   claim result.0.fits(limits, grid) and result.0.spans(curve, start, result.1)
+  claim result.1 == end or needs_two_colors(curve, start, result.1, limits)
 
   var run = Run.of(curve[start].color)
   for at in start + 1..end {
+    invariant run.is_tight(curve, start, at)
+
     longer = run.including(curve[at].color)
+    proof misfit_needs_two_colors(longer, curve, start, at, limits)
     if not longer.fits(limits, grid) { return (run, at) }
     run = longer
   }
