@@ -55,4 +55,10 @@ test "a color may add up to a million times white" {
   expect curve_of([gray(1.0, -F32.max_value(), 0.5)]) fails :too_bright
 }
 
+test "a refusal says what was wrong, and with which sample" {
+  expect "{BadPixel.bad_depth(3)}" == "the depth of sample 3 isn't a number"
+  expect "{BadPixel.bad_alpha(4)}" == "the alpha of sample 4 isn't between 0 and 1"
+  expect "{BadPixel.bad_color(5)}" == "the color of sample 5 isn't finite"
+}
+
 expect curve_of([]).is_empty()

@@ -4,6 +4,26 @@ import ./colors { Color, Level, Limits, Opacity, full }
 import ./curves { BadPixel }
 import ./thinning { is_close }
 
+// Whether `found` is the front, then the object, and then the rest, rounded to the nearest unit.
+// Its opacity may be a whole unit short, so as not to turn solid.
+pub spec fn is_composite(found: Color, front: Color, total: Color, object: Color) -> Bool {
+  to_object = full - front.opacity
+  past_object = full - object.opacity
+  light_error = full * (full - found.opacity) - (full - total.opacity) * past_object
+  is_nearest(found.red - front.red, to_object * object.red + past_object * (total.red - front.red))
+    and is_nearest(
+      found.green - front.green,
+      to_object * object.green + past_object * (total.green - front.green),
+    )
+    and is_nearest(
+      found.blue - front.blue,
+      to_object * object.blue + past_object * (total.blue - front.blue),
+    )
+    and (2 * light_error.abs() < full or found.opacity == full - 1 and 0 < light_error < full)
+}
+
+spec fn is_nearest(units: Int, product: Int) -> Bool { 2 * (full * units - product).abs() < full }
+
 // Returns a pixel's flattened color with `object` in it. `front` is the pixel's color up to the
 // object's depth, and `total` is its whole color without the object.
 pub fn insert(front: Color, total: Color, object: Color) -> Color fails BadPixel {
@@ -12,6 +32,7 @@ pub fn insert(front: Color, total: Color, object: Color) -> Color fails BadPixel
   }
 
   claim if succeeds { result.opacity >= max(total.opacity, object.opacity) }
+  claim if succeeds { is_composite(result, front, total, object) }
   claim if object == Color {} { succeeds and result == total }
   claim never panics
 
