@@ -47,7 +47,6 @@ pub inline fn BlockCoder.put(edit self, edit bits: Writer, block: [Fields]) {
   claim self == (old self).after(block)
 
   widths = measure(block)
-  proof widths_suit_block(block)
   @put_widths(edit bits, widths)
   spec start = written(bits)
   for at, fields in block {
@@ -68,8 +67,6 @@ pub inline fn BlockCoder.get(edit self, edit bits: Reader, count: Size, edit blo
         and unread(old bits) == (old self).encoding(sent) + unread(bits)
     }
   } by {
-    unfold (old self).encoding(sent)
-    widths_suit_block(sent)
     steps_encoding_size(sent, widths_for(sent))
     steps_are_unambiguous(sent, block, widths_for(sent))
   }
@@ -86,8 +83,6 @@ pub fn BlockCoder.skip(edit self, edit bits: Reader, count: Size) fails BadNumbe
         and unread(old bits) == (old self).encoding(sent) + unread(bits)
     }
   } by {
-    unfold (old self).encoding(sent)
-    widths_suit_block(sent)
     steps_encoding_size(sent, widths_for(sent))
   }
 
@@ -117,7 +112,6 @@ inline fn BlockCoder.put_widths(edit self, edit bits: Writer, widths: Widths) {
 
   for i in 0..field_count {
     invariant written(bits) == written(old bits) + (old self).widths_encoding(widths, i)
-    invariant @is_partway(old self, widths, i)
 
     @codes[i].put_signed(edit bits, widths[i] - @widths[i])
     @widths[i] = widths[i]
@@ -189,7 +183,6 @@ inline fn put_step(edit bits: Writer, fields: Fields, widths: Widths) {
   if step_width(widths) <= max_word {
     var word = u64(0)
     for i in reverse 0..field_count {
-      invariant word < 1 << width_from(widths, i)
       invariant bits_of(Int(word), width_from(widths, i)) == fields_encoding(fields, widths, i)
 
       proof streams.bits_join(fields[i], widths[i], Int(word), width_from(widths, i + 1))

@@ -65,8 +65,6 @@ pub proof fn has_room(curve: [Step]) {
   require is_curve(curve)
 
   claim curve.size <= max_steps
-
-  prove every i in 0..curve.size { curve[i].depth >= i - depths.max_key }
 }
 
 // Between two steps, a curve has the color of the one in front.

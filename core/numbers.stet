@@ -58,7 +58,6 @@ pub inline fn Code.put(edit self, edit bits: Writer, number: Number) {
   proof streams.high_bits_are_ignored(word - (1 << top), 1, top)
   if zeros + 1 + top <= 32 {
     proof streams.bits_join(1 << zeros, zeros + 1, word, top)
-    prove ((word << 1) | 1) << zeros == (1 << zeros) + (word << (zeros + 1))
     streams.put(edit bits, ((word << 1) | 1) << zeros, zeros + 1 + top)
   } else {
     streams.put_wide(edit bits, 1 << zeros, zeros + 1)
@@ -107,8 +106,6 @@ pub inline fn Code.get_signed(edit self, edit bits: Reader) -> Difference fails 
         and self == (old self).after(zigzag(sent))
         and unread(old bits) == (old self).encoding(zigzag(sent)) + unread(bits)
     }
-  } by {
-    zigzag_reads_back(sent)
   }
 
   from_zigzag(@get(edit bits))

@@ -158,17 +158,6 @@ pub fn Index.read(picture: [u8]) -> Index fails Damaged {
       }
     }
 
-    prove every packed_rows: List<List<u8>> {
-      if has_index_of(picture, packed_rows) {
-        ends.load_le64(8 * y) == size_before(packed_rows, y + 1)
-          and size_before(packed_rows, y)
-            <= size_before(packed_rows, y + 1)
-            <= size_before(packed_rows, packed_rows.size)
-      }
-    } by {
-      if has_index_of(picture, packed_rows) { sizes_grow(packed_rows, y + 1, packed_rows.size) }
-    }
-
     end = Size.of(ends.load_le64(8 * y)) else fail :malformed
     offset = Size.of(header.index_size + end) else fail :malformed
     if offset < offsets[y] { fail :malformed }

@@ -184,8 +184,6 @@ inline fn PixelCoder.get_count(edit self, edit bits: Reader) -> StepCount fails 
         and self == (old self).after_count(sent)
         and unread(old bits) == (old self).count_encoding(sent) + unread(bits)
     }
-  } by {
-    unfold (old self).count_encoding(sent)
   }
 
   count = StepCount.of(@previous_count + @count.get_signed(edit bits)) else fail BadNumber {}

@@ -19,12 +19,7 @@ fn packer_of(pixels: [List<Sample>], limits: Limits) -> RowPacker fails BadPixel
   }
 
   var packer = RowPacker.new(limits)
-  for count, samples in pixels {
-    invariant packer.limits == limits and packer.pixels.size == count
-    invariant every x in 0..count { stand_for(packer.pixels[x], pixels[x], limits) }
-
-    packer.add_pixel(samples)
-  }
+  for samples in pixels { packer.add_pixel(samples) }
 
   packer
 }

@@ -162,8 +162,6 @@ fn PackedRow.read(row: [u8]) -> PackedRow fails Damaged {
         succeeds and result.limits == limits and result.holds(pixels)
       }
     }
-  } by {
-    unfold is_packing_of(row, limits, pixels)
   }
 
   body = checked(row)
@@ -185,10 +183,6 @@ fn read_number(bytes: [u8], edit at: Int, largest: Size) -> Size fails Damaged {
     spec encoding = leb128.encoding(sent)
     if appears_at(bytes, encoding, old at) {
       succeeds and result == sent and at == old at + encoding.size
-    }
-  } by {
-    if appears_at(bytes, leb128.encoding(sent), old at) {
-      leb128.reads_back(bytes[old at..], u64(sent))
     }
   }
 
@@ -231,8 +225,6 @@ inline fn PixelReader.next(edit self, edit steps: List<Step>) fails Damaged {
 inline fn PixelReader.finish(edit self) fails Damaged {
   claim every pixels: List<List<Step>> {
     if (old self).is_at((old @coder).grid, pixels, pixels.size) { succeeds }
-  } by {
-    unfold (old self).is_at((old @coder).grid, pixels, pixels.size)
   }
 
   if not streams.is_at_end(edit @bits) { fail :malformed }
@@ -314,7 +306,6 @@ pub fn Row.unpack(row: [u8]) -> Row fails Damaged {
     }
 
     reader.next(edit steps)
-    proof curve_is_added(all_steps, ends, steps, all_steps.size + steps.size)
     all_steps.extend(steps)
     ends.push(all_steps.size)
   }

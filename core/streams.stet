@@ -131,6 +131,5 @@ pub fn is_at_end(edit bits: Reader) -> Bool {
   if count >= 8 { return false }
 
   padding = get(edit bits, count) catch _ { never }
-  proof same_bits_are_same_value(padding, 0, count)
   padding == 0
 }

@@ -94,6 +94,8 @@ pub fn thin(curve: [Step], limits: Limits, edit kept: List<Step>) {
     invariant if is_curve(curve) { follows_until(kept, curve, at, limits) }
     invariant if is_curve(curve) { leaves_room(total(kept), curve[at].color, last.color, grid) }
     invariant every step in kept { grid.has(step.color) }
+
+    // No other thinning gets this far with fewer steps.
     invariant needs_as_many(kept.size, curve, at, end, limits)
 
     (run, next) = longest_run(curve, at, end, limits, grid)
@@ -144,6 +146,7 @@ inline fn longest_run(
 
   var run = Run.of(curve[start].color)
   for at in start + 1..end {
+    // The run is no wider than its steps, so it only ends where it has to.
     invariant run.is_tight(curve, start, at)
 
     longer = run.including(curve[at].color)

@@ -30,10 +30,6 @@ spec fn all_fit(block: [Fields], widths: Widths) -> Bool {
   every fields in block { fits(fields, widths) }
 }
 
-proof fn widths_suit_block(block: [Fields]) {
-  claim all_fit(block, widths_for(block)) and step_width(widths_for(block)) > 0
-}
-
 // The bits of the first `count` widths.
 spec fn BlockCoder.widths_encoding(self, widths: Widths, count: Int) -> [Int] {
   require 0 <= count <= field_count

@@ -28,8 +28,6 @@ proof fn sorting_changes_nothing(samples: [Sample]) {
   require is_front_to_back(samples), every sample in samples { is_valid(sample) }
 
   claim identical(in_depth_order(samples), samples)
-
-  stable_sorts_agree(in_depth_order(samples), samples, samples, (a, b) => a.depth < b.depth)
 }
 
 spec fn Light.layers(self, is_solid: Bool) -> compositing.Layers {
@@ -57,7 +55,6 @@ proof fn composite_stops(samples: [Sample], count: Int, depth: Depth) {
   }
 
   if samples.size > 0 {
-    prove every i in count..samples.size { i == count or samples[count].depth <= samples[i].depth }
     composite_stops(samples[..samples.size - 1], min(count, samples.size - 1), depth)
   }
 }
@@ -81,7 +78,6 @@ proof fn next_step_follows(curve: [Step], step: Step, samples: [Sample], at: Int
       composite(samples, depth).color() == color_up_to(curve + [step], key_of(depth))
     }
   } by {
-    depths.keys_stand_for_depths(depth, samples[at].depth)
     composite_stops(samples, at + 1, depth)
   }
 }
@@ -91,11 +87,6 @@ pub proof fn solid_from_surface(curve: [Step], samples: [Sample], depth: Depth) 
 
   claim (color_up_to(curve, key_of(depth)).opacity == full)
     == any sample in samples { sample.alpha == 1.0 and sample.depth <= depth }
-
-  if curve.last() is some(last) {
-    depths.keys_stand_for_depths(depth, depths.depth_of(last.depth))
-    prove every count in 0..curve.size { color_up_to(curve[..count], key_of(depth)).opacity < full }
-  }
 }
 
 spec fn Light.has_blocked(self, opacity: Opacity) -> Bool {

@@ -43,10 +43,6 @@ spec fn Run.is_tight(self, curve: [Step], start: Int, end: Int) -> Bool {
     and (any i in start..end { curve[i].color.opacity == @opacity.high })
 }
 
-proof fn near_level_fits(span: Span, level: Level, limit: Level, shift: Shift) {
-  claim if level % (1 << shift) == 0 and span.is_near(level, limit) { span.fits(limit, shift) }
-}
-
 proof fn misfit_needs_two_colors(run: Run, curve: [Step], first: Int, last: Int, limits: Limits) {
   require run.is_tight(curve, first, last + 1)
 
@@ -55,11 +51,6 @@ proof fn misfit_needs_two_colors(run: Run, curve: [Step], first: Int, last: Int,
 
   prove every color: Color {
     if grid.has(color) and run.is_near(color, limits) { run.fits(limits, grid) }
-  } by {
-    near_level_fits(run.red, color.red, limits.color, grid.color_shift)
-    near_level_fits(run.green, color.green, limits.color, grid.color_shift)
-    near_level_fits(run.blue, color.blue, limits.color, grid.color_shift)
-    near_level_fits(run.opacity, color.opacity, limits.opacity, grid.opacity_shift)
   }
 }
 
@@ -137,8 +128,6 @@ proof fn last_step_is_later(other: [Step], curve: [Step], at: Int, end: Int, lim
   claim curve[at].depth < other[other.size - 1].depth
 
   is_close_to_step(other, curve, end - 1, limits)
-  is_ordered(curve, at, curve.size - 1)
-  if at < end - 1 { is_ordered(curve, at, end - 1) }
 }
 
 proof fn one_step_is_too_few(
@@ -159,11 +148,8 @@ proof fn one_step_is_too_few(
   if other[count + 1].depth > curve[next].depth {
     prove every i in at..next + 1 { is_close(other[count].color, curve[i].color, limits) } by {
       if at < i { is_ordered(curve, at, i) }
-      if i < next { is_ordered(curve, i, next) }
       is_close_to_step(other, curve, i, limits)
       color_between(other, count + 1, curve[i].depth)
     }
-
-    prove grid_for(limits).has(other[count].color)
   }
 }

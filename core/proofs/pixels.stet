@@ -61,8 +61,6 @@ proof fn fields_read_back(
   claim (from_zigzag(fields[1]), from_zigzag(fields[2]), from_zigzag(fields[3]))
     == errors(step.color, predictor.color(front, opacity), grid.color_shift)
   claim predictor.depth_from(position, opacity).0 + from_zigzag(fields[4]) == step.depth
-
-  unfold step_fields(predictor, grid, front, position, step)
 }
 
 spec fn block_of(predictor: Predictor, grid: Grid, steps: [Step]) -> [Fields] {
@@ -163,15 +161,5 @@ proof fn pixel_has_parts(
 
   claim if is_next and only_last {
     coder.predictor.after(wanted(steps, only_last)).agrees_on_last(model.predictor.after(steps))
-  }
-
-  if is_next {
-    unfold model.encoding(steps)
-    prediction.last_steps_are_enough(
-      coder.predictor,
-      model.predictor,
-      wanted(steps, only_last),
-      steps,
-    )
   }
 }

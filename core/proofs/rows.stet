@@ -89,7 +89,6 @@ proof fn pixel_is_next(reader: PixelReader, pixels: [List<Step>], x: Int) {
       )
   }
 
-  unfold reader.is_at(grid, pixels, x)
   if reader.is_at(grid, pixels, x) { pixels_come_in_order(grid, pixels, x + 1) }
 }
 
@@ -110,15 +109,4 @@ spec fn holds_curves(steps: [Step], ends: [Size]) -> Bool {
   start_of(ends, ends.size) == steps.size and every x, end in ends {
     start_of(ends, x) <= end <= steps.size and is_curve(steps_at(steps, ends, x))
   }
-}
-
-proof fn curve_is_added(steps: [Step], ends: [Size], curve: [Step], end: Size) {
-  require holds_curves(steps, ends), is_curve(curve), end == steps.size + curve.size
-
-  claim every x in 0..ends.size {
-    steps_at(steps + curve, ends + [end], x) == steps_at(steps, ends, x)
-  }
-
-  claim steps_at(steps + curve, ends + [end], ends.size) == curve
-  claim holds_curves(steps + curve, ends + [end])
 }

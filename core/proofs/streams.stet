@@ -78,7 +78,6 @@ proof fn put_adds_bits(before: Writer, after: Writer, value: Int, width: Int) {
     written_number_has_bits(after, before.position(), width)
     pow2_is_shift(width)
     high_bits_are_ignored(value % (1 << width), value / (1 << width), width)
-    prove written(after)[..before.position()] == written(before)
   }
 }
 
@@ -94,11 +93,6 @@ proof fn aligning_pads(before: Writer, after: Writer) {
   claim is_padded(after.out, written(before))
 
   zero_has_only_zeros(8 * after.out.size - before.position())
-  prove every at in before.position()..8 * after.out.size {
-    low_bits.bit_at(after.out, at) == 0
-  } by {
-    low_bits.unwritten_bit_is_zero(before.out, before.out.size, before.buffer, before.pending, at)
-  }
 }
 
 proof fn peek_finds_one(bits: Reader, zeros: Int) {
