@@ -1,6 +1,5 @@
 // Compares what a compositor gets with a plain model of the spec, which calls none of the package.
 
-import arrays
 import codec
 import random
 import ./core/fixtures { any_limits, any_pixel, gray, packed }
@@ -18,9 +17,15 @@ fn true_color(samples: [Sample], up_to: F32) -> Color {
 }
 
 fn true_color_with(samples: [Sample], object: Color, depth: F32) -> Color {
-  [red, green, blue, alpha] =
-    arrays.map([object.red, object.green, object.blue, object.opacity], n => F64(n) / 65_535.0)
-  composited(samples.map(layer_of) + [Layer { depth, red, green, blue, alpha }])
+  layer = Layer {
+    depth,
+    red: F64(object.red) / 65_535.0,
+    green: F64(object.green) / 65_535.0,
+    blue: F64(object.blue) / 65_535.0,
+    alpha: F64(object.opacity) / 65_535.0,
+  }
+
+  composited(samples.map(layer_of) + [layer])
 }
 
 // Picks the nearest layer that's left each time.
