@@ -96,6 +96,7 @@ pub fn samples_stay_in_order(pixels: [List<Sample>], limits: Limits, x: Int) -> 
   kept = Row.unpack(packer.finish()).samples(x)
   proof_only(
     kept.size <= pixels[x].size
+      and (every sample in kept { 0.0 <= sample.alpha <= 1.0 })
       and (every i in 1..kept.size {
         kept[i - 1].depth < kept[i].depth and kept[i - 1].alpha < 1.0
       })

@@ -176,7 +176,16 @@ fn PackedRow.read(row: [u8]) -> PackedRow fails Damaged {
   PackedRow { width, limits: Limits { color, opacity }, pixels: body[at..] }
 }
 
-pub fn width_of(row: [u8]) -> Size fails Damaged { PackedRow.read(row).width }
+pub fn width_of(row: [u8]) -> Size fails Damaged {
+  claim if succeeds { has_checksum(row) }
+  claim every limits: Limits {
+    every pixels: List<List<Step>> {
+      if is_packing_of(row, limits, pixels) { succeeds and result == pixels.size }
+    }
+  }
+
+  PackedRow.read(row).width
+}
 
 fn read_number(bytes: [u8], edit at: Int, largest: Size) -> Size fails Damaged {
   claim every sent in 0..largest + 1 {
