@@ -21,8 +21,9 @@ SPEC.md is a short brief, so these were decided here.
 - Samples behind the first solid one are dropped. They still have to be valid.
 - A depth may be negative or infinite, and a color may be negative or brighter than white.
 - A pixel is refused if a depth isn't a number, an alpha is outside 0 to 1, a color isn't finite, or the color adds up to more than 2^36 units (about a million times white). The row is left as it was.
+- Inserting an object is refused if the color then adds up to more than 2^36 units.
 - Every kept step is at the depth of one of the pixel's samples.
-- If no sample has a negative color, no step takes light away.
+- If no sample has a negative color, no step takes light away, and no sample comes back with one.
 - A pixel has only red, green, blue and alpha, and one limit covers the three colors.
 - A picture's rows all have the same width, but each may have its own limits.
 - A full `flatten_row` checks the row's checksum, but skips the rounded steps. So it may accept a forged row that `Row.unpack` refuses.

@@ -55,21 +55,32 @@ The benchmark uses that scene at 1920 × 1080, where it has 97 million samples i
 | 5% | 14 million | 52 MB | 4.1 s | 0.6 s | 0.3 s |
 
 ## What's proved
-Given a pixel's integer curve, for any limits:
-- At every depth, the kept steps' color and opacity are within the limits of the curve's.
-- They flatten to exactly the same color and opacity.
-- They're in depth order, and there are no more of them than before. A solid surface keeps its exact depth, and nothing else turns solid.
-- So a pixel with an object inserted has the same opacity as it would without thinning. Each of its color channels is off by less than the color limit times the object's opacity, plus the opacity limit times the object's brightness, plus 1/65535.
+A pixel's *true color* up to a depth is what the plain compositor in core/compositing.stet gives: its samples sorted, composited in 64-bit floats, and rounded once. core/proved.stet states most of these rules of the public calls, from samples to packed bytes and back.
 
-For any bytes:
-- `flatten_row`, `Row.unpack`, `index_size`, `Index.read` and `index.row` don't panic. An `x` or `y` outside the picture is the caller's mistake, and does.
-- The steps that are decoded for a pixel are in depth order.
+For any limits, and any row of pixels that `add_pixel` accepts:
+- The packed row can be read by itself, and gives back its width, its limits and exactly the steps that were kept.
+- At every depth, `flatten_row` and `row.flatten` give the same color and opacity, which are within the limits of the true ones.
+- Fully flattened, they're exactly the true ones.
+- A pixel is solid from exactly the depth of its first solid sample, and nowhere else.
+- `row.samples` are in depth order, and there are no more of them than were given. Each is at the depth of a given sample, with an alpha from 0 to 1. If the pixel has a solid surface, the last is solid and at its depth. No other is solid.
+- No fewer steps could keep the limits, the flattened color and the surface, if all but the last are rounded to the same grid.
+- `row.flatten_with` gives the same opacity as inserting the object between the true colors would, unless either is too bright. Each color channel is off from that by less than the color limit times the object's opacity, plus the opacity limit times the object's brightness, plus 1/65535. Inserting composites the front, the object and the rest, and rounds the color to the nearest unit. The result is solid just if the pixel or the object is.
+
+For any input:
+- `add_pixel` refuses a pixel just if a sample is invalid or its true color is too bright at some depth, and then the row stays as it was.
+- `join_rows` accepts packed rows of one width, up to 2^56 bytes in all. The picture's index alone finds each row, and it's the row that was joined.
+- A row, a header or an index that doesn't match its checksum is refused.
+- The steps that are read for a pixel are in depth order, even if the bytes were forged.
+- No call panics. An `x` or `y` outside the picture is the caller's mistake, and is checked at run time.
+
+The proofs are about calls that finish without running out of memory. They rely on the claims of Stet's own libraries for bits, sorting, varints and checksums.
 
 ## What's only tested
-The proofs cover the thinning in the middle, and not the way in or out. These are tested on generated pixels:
-- Sorting and compositing float samples gives the right integer curve, and depths convert to integers and back exactly.
-- The formula for inserting an object is right.
-- Packed rows and pictures read back exactly, and damaged ones are refused.
-- From samples to packed bytes and back, the rules above hold, as judged by a plain compositor.
-- No choice of steps on the same rounding grid is shorter, as judged by trying them all.
+- The true color is what a compositor expects. A second plain compositor, in deepthin.tests, is compared with the package on generated pixels.
+- `row.flatten_with` looks as the object would among the original float samples, for objects of any color and opacity. The bound above then grows by up to half a unit, plus the object's brightness in units, since the true colors are rounded. That it's only refused when it's too bright is tested too.
 - Compositing `row.samples(x)` gives the row's colors. That's exact unless one step adds 128 times white or more, where a float runs out of bits.
+- If no sample has a negative color, no step takes light away, and no sample comes back negative.
+- The checksum notices damage, such as any one flipped bit. Forged rows and indexes that break the format are refused.
+- A refusal names the right problem, and the right sample.
+- The format hasn't changed. The writer and the reader share their grids, guesses and codes, so no proof would notice a change to those. A saved picture and a checksum of pixels on every grid do.
+- How small the rows are. Speed is only measured.
