@@ -217,6 +217,12 @@ fn is_near_as_float(found: Int, level: Int, before: Int) -> Bool {
   (found - level).abs() <= (level - before).abs() >> 23
 }
 
+test "a bright wall that's halfway between two units keeps its flattened color" {
+  wall = [gray(1.0, each(256.5, 257.5, 1001.5, 20_001.5, -256.5), 1.0)]
+  kept = Row.unpack(packed([wall], Limits { color: 0, opacity: 0 })).samples(0)
+  expect true_color(kept, 1.0) == true_color(wall, 1.0)
+}
+
 test "samples without a negative color don't come back with one" (seed: u64) {
   var rng = random.new(seed)
   pixels = List.filled_by(8, _ => any_pixel(edit rng).filter(adds_light))
