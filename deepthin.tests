@@ -217,6 +217,51 @@ fn is_near_as_float(found: Int, level: Int, before: Int) -> Bool {
   (found - level).abs() <= (level - before).abs() >> 23
 }
 
+// Round numbers often add up to halfway between two units, which random floats hardly ever do.
+fn any_round_pixel(edit rng: random.Rng) -> List<Sample> {
+  most = 1 << rng.below(17)
+  least = if rng.chance(0.2) { -most } else { 0 }
+  List.filled_by(rng.below(6), _ => Sample {
+    depth: F32(rng.below(8)),
+    red: F32(rng.between(least, most)) / 2.0,
+    green: F32(rng.between(least, most)) / 4.0,
+    blue: if rng.chance(0.5) { 0.0 } else { F32(rng.between(least, most)) / 2.0 },
+    alpha: F32([0.0, 0.0, 0.5, 1.0][rng.below(4)]),
+  })
+}
+
+fn random_and_round_pixels(edit rng: random.Rng) -> List<List<Sample>> {
+  List.filled_by(8, _ => any_pixel(edit rng)) + List.filled_by(8, _ => any_round_pixel(edit rng))
+}
+
+test "a sample only misses the row's color if no float would give it" (seed: u64) {
+  var rng = random.new(seed)
+  pixels = random_and_round_pixels(edit rng)
+  row = Row.unpack(packed(pixels, any_limits(edit rng)))
+  for x in 0..row.width() {
+    kept = row.samples(x)
+    for at, sample in kept {
+      color = row.flatten(x, sample.depth)
+      found = true_color(kept, sample.depth)
+      darker = true_color(kept[..at] + [nudged(sample, -F32.infinity())], sample.depth)
+      brighter = true_color(kept[..at] + [nudged(sample, F32.infinity())], sample.depth)
+      expect found.red == color.red or darker.red < color.red < brighter.red
+      expect found.green == color.green or darker.green < color.green < brighter.green
+      expect found.blue == color.blue or darker.blue < color.blue < brighter.blue
+    }
+  }
+}
+
+// Moves each of a sample's colors to the next float.
+fn nudged(sample: Sample, toward: F32) -> Sample {
+  Sample {
+    ..sample,
+    red: sample.red.nextafter(toward),
+    green: sample.green.nextafter(toward),
+    blue: sample.blue.nextafter(toward),
+  }
+}
+
 test "a bright wall that's halfway between two units keeps its flattened color" {
   wall = [gray(1.0, each(256.5, 257.5, 1001.5, 20_001.5, -256.5), 1.0)]
   kept = Row.unpack(packed([wall], Limits { color: 0, opacity: 0 })).samples(0)
@@ -225,7 +270,7 @@ test "a bright wall that's halfway between two units keeps its flattened color" 
 
 test "samples without a negative color don't come back with one" (seed: u64) {
   var rng = random.new(seed)
-  pixels = List.filled_by(8, _ => any_pixel(edit rng).filter(adds_light))
+  pixels = random_and_round_pixels(edit rng).map(samples => samples.filter(adds_light))
   row = Row.unpack(packed(pixels, any_limits(edit rng)))
   for x in 0..row.width() { expect row.samples(x).all(adds_light) }
 }
