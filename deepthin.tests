@@ -285,6 +285,11 @@ test "black smoke behind a very bright light doesn't come back negative" {
   expect Row.unpack(packed([pixel], Limits { color: 0, opacity: 0 })).samples(0).all(adds_light)
 }
 
+test "black smoke behind a light that's halfway between two units stays black" {
+  pixel = [gray(1.0, each(256.5, 257.5, 1001.5), 0.0), gray(2.0, 0.0, 0.5)]
+  expect Row.unpack(packed([pixel], Limits { color: 0, opacity: 0 })).samples(0)[1].red == 0.0
+}
+
 test "a bright surface behind the thickest smoke keeps its color" {
   smoke = List.filled_by(120, i => gray(F32(i), 0.01, 0.1))
   samples = smoke + [gray(300.0, 50_000.0, 1.0)]

@@ -283,11 +283,7 @@ pub fn samples_of(curve: [Step]) -> List<Sample> {
       red: light.color_for(color.red, light.red),
       green: light.color_for(color.green, light.green),
       blue: light.color_for(color.blue, light.blue),
-      alpha: if color.is_solid() {
-        1.0
-      } else {
-        light.needed_for(color.opacity, F64(full) - light.unblocked)
-      },
+      alpha: if color.is_solid() { 1.0 } else { light.alpha_for(color.opacity) },
     }
 
     light.add_behind(sample)
@@ -297,17 +293,21 @@ pub fn samples_of(curve: [Step]) -> List<Sample> {
   samples
 }
 
-// What a sample has to hold to bring a channel from `amount` to `level`. If the channel already
-// rounds to it, that's 0, and not a tiny correction that might be negative.
-fn Light.needed_for(self, level: Level, amount: F64) -> F32 {
-  missing = F64(level) - amount
+// The alpha that brings the opacity up to `opacity`. If it's already that to the nearest unit, this
+// is 0, and not a tiny correction that might be negative.
+fn Light.alpha_for(self, opacity: Opacity) -> F32 {
+  missing = F64(opacity) - (F64(full) - @unblocked)
   if missing.abs() < 0.5 { 0.0 } else { F32(missing / @unblocked) }
 }
 
-// Where no float is near enough, this falls short. If it went too far, the next sample would have
-// to take light away.
+// What a sample has to hold for a channel that's at `amount` to round to `level`, or 0 if it
+// already does. Where no float is near enough, this falls short. If it went too far, the next
+// sample would have to take light away.
 fn Light.color_for(self, level: Level, amount: F64) -> F32 {
-  nearest = @needed_for(level, amount)
-  excess = amount + @unblocked * F64(nearest) - F64(level)
-  if excess < 0.5 { nearest } else { nearest.nextafter(-F32.infinity()) }
+  wanted = F64(level)
+  if amount.round_half_even() == wanted { return 0.0 }
+
+  nearest = F32((wanted - amount) / @unblocked)
+  reached = (amount + @unblocked * F64(nearest)).round_half_even()
+  if reached <= wanted { nearest } else { nearest.nextafter(-F32.infinity()) }
 }

@@ -96,7 +96,7 @@ spec fn Light.has_blocked(self, opacity: Opacity) -> Bool {
 proof fn alpha_is_enough(light: Light, before: Opacity, opacity: Opacity) {
   require light.has_blocked(before), before <= opacity
 
-  spec alpha = light.needed_for(opacity, F64(full) - light.unblocked)
+  spec alpha = light.alpha_for(opacity)
   claim if opacity < full { 0.0 <= alpha < 1.0 }
   claim if opacity < full {
     Light { ..light, unblocked: light.unblocked * (1.0 - F64(alpha)) }.has_blocked(opacity)
