@@ -28,7 +28,7 @@ A `Sample` holds floats, with premultiplied color. A `Color` and the `Limits` ar
 
 | Call | What it does |
 |-|-|
-| `RowPacker.new(limits)`, `add_pixel(samples)`, `finish()` | Packs a row. The samples may be in any order. Packers share nothing, so rows can be packed on several cores. |
+| `RowPacker.new(limits)`, `add_pixel(samples)`, `finish()` | Packs a row. The samples may be in any order, but those at the same depth are composited in the order given. Packers share nothing, so rows can be packed on several cores. |
 | `join_rows(rows)` | Makes a picture from packed rows. |
 | `Index.read(picture)`, `index.row(picture, y)` | Finds a packed row, without unpacking any. |
 | `index_size(header)`, `index.row_range(y)` | Say which bytes to read from a file. Start with its first `header_size`. |
@@ -37,7 +37,9 @@ A `Sample` holds floats, with premultiplied color. A `Color` and the `Limits` ar
 | `row.flatten_with(x, object, depth)` | Returns a pixel's color with an object inserted. |
 | `row.samples(x)` | Returns the thinned samples, for another deep compositor. |
 
-A sample that can't be used fails with `BadPixel`, and bytes that can't be read with `Damaged`. The format is described at the top of core/pictures.stet, rows.stet, pixels.stet and blocks.stet.
+A sample that can't be used fails with `BadPixel`, and bytes that can't be read with `Damaged`. Other arguments have to be in range, or your program panics: an `x` or `y` has to be inside the picture, a depth can't be NaN, and a `Color` or `Limits` has to fit its type. `Depth.of(z)` tests a depth that comes from outside.
+
+The format is described at the top of core/pictures.stet, rows.stet, pixels.stet and blocks.stet.
 
 ## Demo and speed
 The demo packs a scene of smoke and fur, inserts five balls at different depths, and saves demo.ppm.
@@ -55,7 +57,7 @@ The benchmark uses that scene at 1920 × 1080, where it has 97 million samples i
 | 5% | 14 million | 52 MB | 4.1 s | 0.6 s | 0.3 s |
 
 ## What's proved
-A pixel's *true color* up to a depth is what the plain compositor in core/compositing.stet gives: its samples sorted, composited in 64-bit floats, and rounded once. core/proved.stet states most of these rules of the public calls, from samples to packed bytes and back.
+A pixel's *true color* up to a depth is what the plain compositor in core/compositing.stet gives: its samples sorted, composited in 64-bit floats, and rounded once. Its opacity stops at 65534 unless a sample's alpha is exactly 1. core/proved.stet states most of these rules of the public calls, from samples to packed bytes and back.
 
 For any limits, and any row of pixels that `add_pixel` accepts:
 - The packed row can be read by itself, and gives back its width, its limits and exactly the steps that were kept.
@@ -63,24 +65,26 @@ For any limits, and any row of pixels that `add_pixel` accepts:
 - Fully flattened, they're exactly the true ones.
 - A pixel is solid from exactly the depth of its first solid sample, and nowhere else.
 - `row.samples` are in depth order, and there are no more of them than were given. Each is at the depth of a given sample, with an alpha from 0 to 1. If the pixel has a solid surface, the last is solid and at its depth. No other is solid.
-- No fewer steps could keep the limits, the flattened color and the surface, if all but the last are rounded to the same grid.
-- `row.flatten_with` gives the same opacity as inserting the object between the true colors would, unless either is too bright. Each color channel is off from that by less than the color limit times the object's opacity, plus the opacity limit times the object's brightness, plus 1/65535. Inserting composites the front, the object and the rest, and rounds the color to the nearest unit. The result is solid just if the pixel or the object is.
+- No fewer steps could keep the limits, the flattened color and the surface, if all but the last are rounded to the same grid. Its spacing is the largest power of two that's at most half of the limit, or else 1.
+- Inserting an object composites the front, the object and the rest, and rounds the color to the nearest unit. The result is solid just if the pixel or the object is.
+- `row.flatten_with` gives the same opacity as inserting the object between the true colors would. Each color channel is off from that by less than the color limit times the object's opacity, plus the opacity limit times the object's brightness, plus 1/65535. This holds where neither is refused.
 
 For any input:
 - `add_pixel` refuses a pixel just if a sample is invalid or its true color is too bright at some depth, and then the row stays as it was.
 - `join_rows` accepts packed rows of one width, up to 2^56 bytes in all. The picture's index alone finds each row, and it's the row that was joined.
 - A row, a header or an index that doesn't match its checksum is refused.
 - The steps that are read for a pixel are in depth order, even if the bytes were forged.
-- No call panics. An `x` or `y` outside the picture is the caller's mistake, and is checked at run time.
+- No call panics if its arguments are in range. That includes any samples and any bytes.
 
-The proofs are about calls that finish without running out of memory. They rely on the claims of Stet's own libraries for bits, sorting, varints and checksums.
+The proofs are about calls that finish without running out of memory, and a forged row can take about 300 times its size to read. They rely on the claims of Stet's own libraries for bits, sorting, varints and checksums.
 
 ## What's only tested
 - The true color is what a compositor expects. A second plain compositor, in deepthin.tests, is compared with the package on generated pixels.
 - `row.flatten_with` looks as the object would among the original float samples, for objects of any color and opacity. The bound above then grows by up to half a unit, plus the object's brightness in units, since the true colors are rounded. That it's only refused when it's too bright is tested too.
-- Compositing `row.samples(x)` gives the row's colors. That's exact unless one step adds 128 times white or more, where a float runs out of bits.
+- Compositing `row.samples(x)` gives the row's colors. That's exact unless one step adds 128 times white or more, and then it's only off where no float would give the color.
 - If no sample has a negative color, no step takes light away, and no sample comes back negative.
-- The checksum notices damage, such as any one flipped bit. Forged rows and indexes that break the format are refused.
+- The checksum notices damage, such as any one flipped bit. It doesn't notice a whole row in the place of another of the same size.
+- Forged rows and indexes that break the format are refused. But `join_rows` and `index.row` don't look at a row's pixels, and a full `flatten_row` skips its rounded steps.
 - A refusal names the right problem, and the right sample.
 - The format hasn't changed. The writer and the reader share their grids, guesses and codes, so no proof would notice a change to those. A saved picture and a checksum of pixels on every grid do.
 - How small the rows are. Speed is only measured.

@@ -2,7 +2,8 @@
 
 pub module
 
-// No call panics, unless it's given an `x` or a `y` that's outside the picture.
+// No call panics, unless it's given an `x` or a `y` that's outside the picture, or a value that
+// doesn't fit its type, such as a Depth that isn't a number.
 must not panic
 
 import ./core/colors
