@@ -4,7 +4,13 @@
 SPEC.md is a short brief, so these were decided here.
 - **What is a sample?** A point at one depth, with premultiplied color and alpha, all as 32-bit floats, as in a deep OpenEXR picture. A sample with a thickness has to be split into points by the caller.
 - **What is the "integer color"?** The samples composited in 64-bit floats, and rounded once to units of 1/65535. The limits are in the same units, and are measured from that rounded color.
-- **What is "fully opaque"?** A sample whose alpha is exactly 1. Smoke never adds up to that, however thick: its opacity stops at 65534, so that a surface behind it still keeps its depth. Nor does smoke with a translucent object in it.
+- **What is "fully opaque"?** A sample whose alpha is exactly 1. Smoke never adds up to that, however thick: its opacity stops at 65534, so that a surface behind it still keeps its depth. Nor does smoke with a translucent object in it. This has two costs:
+  - An object 1,000 times white shows as 1,000 units through the thickest smoke, even with limits of 0. Finer opacities would lessen that, in a new format.
+  - A surface whose alpha is 0.99999994 counts as smoke, so it may lose its depth. The alternative is to call any alpha that rounds to 65535 solid.
+- **Should the order of samples at one depth matter?** It does: a decal that's listed after a wall at the same depth is hidden. The alternative is to blend them, whatever their order.
+- **Must `row.samples` keep a very bright flattened color exactly?** It doesn't where no float can: a wall 65,504 times white, behind smoke, can be 35 units off in 3.9 billion. Flattening the row itself is exact. The alternative is a second sample at the same depth, to hold the rest.
+- **Is a row in the wrong place "damaged"?** Each row has only its own checksum, so two rows of the same size can change places unnoticed, and an old index can find rows in a new file. The alternative is to keep each row's checksum in the index too, in a new format.
+- **Do pictures come from strangers?** It's assumed that they don't. A forged row of 4 MB, with a good checksum, takes 1.2 GB to unpack or to flatten to a depth, even if it's then refused. The alternative is a limit on steps, which the caller chooses.
 
 ## Rules that must always hold
 1. Wherever I insert an object, the color and opacity in front of it are within the limits that I chose.
