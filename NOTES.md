@@ -1,35 +1,48 @@
 # Notes
 
 ## Open questions
-SPEC.md is a short brief, so these were decided here.
-- **What is a sample?** A point at one depth, with premultiplied color and alpha, all as 32-bit floats, as in a deep OpenEXR picture. A sample with a thickness has to be split into points by the caller.
-- **What is the "integer color"?** The samples composited in 64-bit floats, and rounded once to units of 1/65535. The limits are in the same units, and are measured from that rounded color.
-- **What is "fully opaque"?** A sample whose alpha is exactly 1. Smoke never adds up to that, however thick: its opacity stops at 65534, so that a surface behind it still keeps its depth. Nor does smoke with a translucent object in it. This has two costs:
-  - An object 1,000 times white shows as 1,000 units through the thickest smoke, even with limits of 0. Finer opacities would lessen that, in a new format.
-  - A surface whose alpha is 0.99999994 counts as smoke, so it may lose its depth. The alternative is to call any alpha that rounds to 65535 solid.
-- **Should the order of samples at one depth matter?** It does: a decal that's listed after a wall at the same depth is hidden. The alternative is to blend them, whatever their order.
-- **Must `row.samples` keep a very bright flattened color exactly?** It doesn't where no float can: a wall 65,504 times white, behind smoke, can be 35 units off in 3.9 billion. Flattening the row itself is exact. The alternative is a second sample at the same depth, to hold the rest.
-- **Is a row in the wrong place "damaged"?** Each row has only its own checksum, so two rows of the same size can change places unnoticed, and an old index can find rows in a new file. The alternative is to keep each row's checksum in the index too, in a new format.
-- **Do pictures come from strangers?** It's assumed that they don't. A forged row of 4 MB, with a good checksum, takes 1.2 GB to unpack or to flatten to a depth, even if it's then refused. The alternative is a limit on steps, which the caller chooses.
+- **Does a total error have to cover samples that are too large for 64-bit floats?** It doesn't. Two samples at one depth, of 1e30 and -1e30, are accepted since they cancel, but adding them wipes out the light in front of them. The "true color" of several renders together is then wrong itself, and a packed row holds no trace of that. The alternative is to refuse such samples when they're packed, which changes what's accepted today.
 
 ## Rules that must always hold
-1. Wherever I insert an object, the color and opacity in front of it are within the limits that I chose.
-2. A fully flattened pixel has exactly the integer color and opacity that it had before.
+1. Wherever I insert an object, the color and opacity in front of it are within the limits that I chose. In a merged row, they're measured from the merged color.
+2. A fully flattened pixel has exactly the integer color and opacity that it had before. In a merged row, that's the merged color.
 3. The samples that I get back are in depth order.
-4. The first solid surface is at exactly the depth where I rendered it, and nothing else turns solid.
+4. The first solid surface is at exactly the depth where I rendered it, and nothing else turns solid. In a merged pixel, that's the nearest solid surface of any row.
 5. A pixel keeps no more rounded steps than it needs.
 6. I can read any row by itself, and it gives back exactly the steps that were kept.
 7. Damaged bytes are refused, and never crash my compositor.
+8. However often I merge, no color or opacity, at any depth, is further from my original renders than the row's total error says.
 
 ## Other rules
+Samples and colors:
+- A sample is a point at one depth, with premultiplied color and alpha, all as 32-bit floats. A sample with a thickness has to be split into points by the caller.
+- The "integer color" is the samples composited in 64-bit floats, and rounded once to units of 1/65535. Limits and total errors are in the same units, and are measured from that rounded color.
+- Only a sample whose alpha is exactly 1 is solid. Other layers stop at an opacity of 65534, whether they're packed, inserted or merged. So an object 1,000 times white shows as 1,000 units through the thickest smoke, and a surface whose alpha is 0.99999994 may lose its depth.
 - "Up to a depth" includes the samples at that depth, so an inserted object goes behind them.
-- Samples at the same depth are composited in the order given, and become one step. 0 and -0 are the same depth, which comes back as 0.
+- Samples at the same depth are composited in the order given, and become one step. So a decal that's listed after its wall is hidden. 0 and -0 are the same depth, which comes back as 0.
 - Samples behind the first solid one are dropped. They still have to be valid.
 - A depth may be negative or infinite, and a color may be negative or brighter than white.
 - A pixel is refused if a depth isn't a number, an alpha is outside 0 to 1, a color isn't finite, or the color adds up to more than 2^36 units (about a million times white). The row is left as it was.
 - Inserting an object is refused if the color then adds up to more than 2^36 units.
 - Every kept step is at the depth of one of the pixel's samples.
 - If no sample has a negative color, no step takes light away, and no sample comes back with one.
+- `row.samples` misses a very bright color where no float can give it: a wall 65,504 times white, behind smoke, can be 35 units off in 3.9 billion. Flattening the row itself is exact.
 - A pixel has only red, green, blue and alpha, and one limit covers the three colors.
-- A picture's rows all have the same width, but each may have its own limits.
-- A full `flatten_row` checks the row's checksum, but skips the rounded steps. So it may accept a forged row that `Row.unpack` refuses.
+
+Rows and pictures:
+- A picture's rows all have the same width, but each may have its own limits and total errors.
+- Each row has only its own checksum, so two rows of the same size can change places unnoticed, and an old index can find rows in a new file.
+- Pictures are assumed not to come from strangers. A forged row of 4 MB, with a good checksum, takes 1.2 GB to unpack, merge or flatten to a depth, even if it's then refused.
+- A full `flatten_row` checks the row's checksum, but skips the rounded steps. So it may accept a forged row that `Row.unpack` and a merge refuse.
+- A row whose total errors equal its limits is written in version 1 of the format, as before. Any other is in version 2, which older copies of the package refuse.
+
+Merging:
+- A pixel's merged color up to a depth comes from all the rows' kept steps, in depth order. Each adds its light, dimmed by what the other rows block in front of it, and the light let through is the product of the rows'. At the same depth, the row listed first is in front.
+- The merged color is worked out exactly, for any number of rows, and rounded once to the nearest unit.
+- Every step of a merged row is at a depth that one of the rows kept.
+- A row that's packed from samples has total errors that equal its limits.
+- For one row thinned again, each total error is the old one plus the new limit.
+- For several rows, each is the new limit, plus the rows' total errors, plus 1 for each row, plus 1. For color, add for every pair of different rows, in both orders, the first's brightness times (the second's total opacity error plus 1), and round that sum up. A row's brightness is the most that one channel's steps add up to in one pixel, up or down, in multiples of white.
+- The total opacity error is never above 65535.
+- A merge is refused if the list is empty, the sizes differ, a row or picture is damaged, the total color error would pass 2^36 units, or the merged color would at any depth. Light behind a solid surface doesn't count toward the merged color.
+- A refusal names its problem, and its input, row and pixel where it has them, each counted from 0. An input has the wrong size if it differs from the first.
