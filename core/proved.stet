@@ -8,12 +8,12 @@ import /deepthin {
 import ./compositing { true_color }
 import ./curves
 import ./inserting
-import ./rows { stand_for }
+import ./rows { Accuracy, stand_for }
 import ./thinning { is_close }
 
 fn packer_of(pixels: [List<Sample>], limits: Limits) -> RowPacker fails BadPixel {
   claim if succeeds {
-    result.limits == limits
+    result.accuracy == Accuracy { limits, total_error: limits }
       and result.pixels.size == pixels.size
       and every x, samples in pixels { stand_for(result.pixels[x], samples, limits) }
   }
@@ -41,6 +41,7 @@ pub fn stays_within_limits(
   flat = flatten_row(bytes, depth)
   proof_only(
     row.limits == limits
+      and row.total_error == limits
       and row.width() == pixels.size
       and flat.size == pixels.size
       and flat[x] == row.flatten(x, depth)

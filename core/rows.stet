@@ -1,9 +1,11 @@
 // Packs a row of pixels into bytes that can be read without any other row.
 //
-//   1 byte    the format's version, which is 1
+//   1 byte    the format's version, which is 1 if the total errors equal the limits, and else 2
 //   LEB128    the number of pixels
 //   LEB128    the limit on color
 //   LEB128    the limit on opacity
+//   LEB128    only in version 2: the total color error, less the limit on color
+//   LEB128    only in version 2: the total opacity error, less the limit on opacity
 //   bits      the pixels, as pixels.stet describes, padded with zeros to a whole byte
 //   4 bytes   the CRC-32C of all the bytes before, little-endian
 
@@ -21,7 +23,10 @@ import ./pixels { PixelCoder, wanted }
 import ./streams { unread, written }
 import ./thinning { Grid, grid_for }
 
-const version = 1
+// A row's steps were thinned within `limits`. If it was merged from other rows, it has their errors
+// too, so `total_error` says how far it may be from the samples that were rendered.
+pub data Accuracy { limits: Limits, total_error: Limits }
+  where limits.color <= total_error.color and limits.opacity <= total_error.opacity
 
 pub type Damaged = truncated | bad_checksum | unknown_version(u8) | wrong_width | malformed
 
@@ -30,27 +35,25 @@ Damaged is Shown {
     match self {
       :truncated => "the data ends too soon"
       :bad_checksum => "the data doesn't match its checksum"
-      :unknown_version(number) => "the data is in version {number} of the format, not {version}"
+      :unknown_version(number) => "the data is in version {number} of the format, not 1 or 2"
       :wrong_width => "a row isn't as wide as its picture"
       :malformed => "the data wasn't written by this package"
     }
   }
 }
 
-// Whether `row` is these limits and these pixels' steps, in the format above.
-pub spec fn is_packing_of(row: [u8], limits: Limits, pixels: [List<Step>]) -> Bool {
+// Whether `row` is this accuracy and these pixels' steps, in the format above.
+pub spec fn is_packing_of(row: [u8], accuracy: Accuracy, pixels: [List<Step>]) -> Bool {
   opaque
 
-  header = header_for(pixels.size, limits)
+  header = header_for(pixels.size, accuracy)
+  grid = grid_for(accuracy.limits)
   end = row.size - 4
   header.size <= end
     and row.size <= Size.max_items()
     and row[..header.size] == header
-    and can_pack_all(grid_for(limits), pixels)
-    and streams.is_padded(
-      row[header.size..end],
-      encoding_before(grid_for(limits), pixels, pixels.size),
-    )
+    and can_pack_all(grid, pixels)
+    and streams.is_padded(row[header.size..end], encoding_before(grid, pixels, pixels.size))
     and has_checksum(row)
 }
 
@@ -69,7 +72,7 @@ pub spec fn stand_for(steps: [Step], samples: [Sample], limits: Limits) -> Bool 
 
 // Thins and packs a row's pixels as they're added, from left to right.
 pub type RowPacker {
-  internal readonly limits: Limits,
+  internal readonly accuracy: Accuracy,
   width: Size = 0,
   coder: PixelCoder,
   bits: Writer = Writer.new(),
@@ -79,27 +82,38 @@ pub type RowPacker {
   // The steps that were kept of each pixel so far.
   internal readonly pixels: ProofOnly<List<List<Step>>> = proof_only([]),
 }
-  claim @width == @pixels.size and can_pack_all(grid_for(@limits), @pixels)
-  claim @coder.keeps_up_with(coder_before(grid_for(@limits), @pixels, @width), only_last: false)
-  claim written(@bits) == encoding_before(grid_for(@limits), @pixels, @width)
+  claim @width == @pixels.size and can_pack_all(grid_for(@accuracy.limits), @pixels)
+  claim @coder.keeps_up_with(
+    coder_before(grid_for(@accuracy.limits), @pixels, @width),
+    only_last: false,
+  )
+  claim written(@bits) == encoding_before(grid_for(@accuracy.limits), @pixels, @width)
 
 pub fn RowPacker.new(limits: Limits) -> RowPacker {
-  claim result.limits == limits and result.pixels.size == 0
+  claim result.accuracy == Accuracy { limits, total_error: limits } and result.pixels.size == 0
 
-  RowPacker { limits, coder: PixelCoder.new(grid_for(limits)) }
+  RowPacker.with_accuracy(Accuracy { limits, total_error: limits })
+}
+
+internal fn RowPacker.with_accuracy(accuracy: Accuracy) -> RowPacker {
+  claim result.accuracy == accuracy and result.pixels.size == 0
+
+  RowPacker { accuracy, coder: PixelCoder.new(grid_for(accuracy.limits)) }
 }
 
 // The samples may be in any order. If this fails, no pixel is added.
 pub fn RowPacker.add_pixel(edit self, samples: [Sample]) fails BadPixel {
-  claim @limits == old @limits
+  claim @accuracy == old @accuracy
   claim if succeeds {
-    @pixels == old @pixels + [@kept] and stand_for(@kept, samples, @limits)
+    @pixels == old @pixels + [@kept] and stand_for(@kept, samples, @accuracy.limits)
   } else {
     @pixels == old @pixels
   }
 
   claim every other: List<Step> {
-    if succeeds and thinning.is_thinning_of(other, @curve, @limits) { @kept.size <= other.size }
+    if succeeds and thinning.is_thinning_of(other, @curve, @accuracy.limits) {
+      @kept.size <= other.size
+    }
   }
 
   claim succeeds == every sample in samples {
@@ -107,20 +121,27 @@ pub fn RowPacker.add_pixel(edit self, samples: [Sample]) fails BadPixel {
   }
 
   curves.accumulate(samples, edit @curve)
-  thinning.thin(@curve, @limits, edit @kept)
+  thinning.thin(@curve, @accuracy.limits, edit @kept)
   @coder.put(edit @bits, @kept)
-  proof later_pixels_are_ignored(grid_for(@limits), @pixels, @kept, @width)
+  proof later_pixels_are_ignored(grid_for(@accuracy.limits), @pixels, @kept, @width)
   @pixels = proof_only(@pixels + [@kept])
   @width += 1
 }
 
 pub fn RowPacker.finish(take self) -> List<u8> {
-  claim is_packing_of(result, (old self).limits, (old self).pixels)
+  claim is_packing_of(result, (old self).accuracy, (old self).pixels)
 
+  Accuracy { limits, total_error } = @accuracy
+  version: u8 = if total_error == limits { 1 } else { 2 }
   var row: List<u8> = [version]
   leb128.put(edit row, u64(@width))
-  leb128.put(edit row, u64(@limits.color))
-  leb128.put(edit row, u64(@limits.opacity))
+  leb128.put(edit row, u64(limits.color))
+  leb128.put(edit row, u64(limits.opacity))
+  if version == 2 {
+    leb128.put(edit row, u64(total_error.color - limits.color))
+    leb128.put(edit row, u64(total_error.opacity - limits.opacity))
+  }
+
   row.append(streams.finish(@bits))
   add_checksum(edit row)
   row
@@ -152,35 +173,44 @@ pub fn checked(bytes: [u8]) -> [u8] fails Damaged {
 }
 
 // A row whose checksum and header have been read.
-type PackedRow { width: Size, limits: Limits, pixels: [u8] }
+type PackedRow { width: Size, accuracy: Accuracy, pixels: [u8] }
 
 fn PackedRow.read(row: [u8]) -> PackedRow fails Damaged {
   claim if succeeds { has_checksum(row) }
-  claim every limits: Limits {
+  claim every accuracy: Accuracy {
     every pixels: List<List<Step>> {
-      if is_packing_of(row, limits, pixels) {
-        succeeds and result.limits == limits and result.holds(pixels)
+      if is_packing_of(row, accuracy, pixels) {
+        succeeds and result.accuracy == accuracy and result.holds(pixels)
       }
     }
   }
 
   body = checked(row)
-  found = body.first() else fail :truncated
-  if found != version { fail :unknown_version(found) }
+  version = body.first() else fail :truncated
+  if version != 1 and version != 2 { fail :unknown_version(version) }
 
   // Each pixel takes at least a bit, so a small row can't make its reader reserve much memory.
   var at = 1
   width = read_number(body, edit at, 8 * body.size)
   color = read_number(body, edit at, max_level)
   opacity = read_number(body, edit at, full)
-  PackedRow { width, limits: Limits { color, opacity }, pixels: body[at..] }
+  limits = Limits { color, opacity }
+  var total_error = limits
+  if version == 2 {
+    total_error.color += read_number(body, edit at, max_level - color)
+    total_error.opacity += read_number(body, edit at, full - opacity)
+  }
+
+  PackedRow { width, accuracy: Accuracy { limits, total_error }, pixels: body[at..] }
 }
+
+fn PackedRow.grid(self) -> Grid { grid_for(@accuracy.limits) }
 
 pub fn width_of(row: [u8]) -> Size fails Damaged {
   claim if succeeds { has_checksum(row) }
-  claim every limits: Limits {
+  claim every accuracy: Accuracy {
     every pixels: List<List<Step>> {
-      if is_packing_of(row, limits, pixels) { succeeds and result == pixels.size }
+      if is_packing_of(row, accuracy, pixels) { succeeds and result == pixels.size }
     }
   }
 
@@ -206,10 +236,10 @@ type PixelReader { only_last: Bool, coder: PixelCoder, bits: Reader }
 fn PackedRow.reader(self, only_last: Bool) -> PixelReader {
   claim result.only_last == only_last
   claim every pixels: List<List<Step>> {
-    if @holds(pixels) { result.is_at(grid_for(@limits), pixels, 0) }
+    if @holds(pixels) { result.is_at(@grid(), pixels, 0) }
   }
 
-  PixelReader { only_last, coder: PixelCoder.new(grid_for(@limits)), bits: streams.reader(@pixels) }
+  PixelReader { only_last, coder: PixelCoder.new(@grid()), bits: streams.reader(@pixels) }
 }
 
 // Replaces `steps` with the next pixel's, or only the last of them.
@@ -244,9 +274,9 @@ inline fn PixelReader.finish(edit self) fails Damaged {
 pub fn flatten_row(row: [u8], up_to: Depth = F32.infinity()) -> List<Color> fails Damaged {
   claim never panics
   claim if succeeds { has_checksum(row) }
-  claim every limits: Limits {
+  claim every accuracy: Accuracy {
     every pixels: List<List<Step>> {
-      if is_packing_of(row, limits, pixels) {
+      if is_packing_of(row, accuracy, pixels) {
         succeeds
           and result.size == pixels.size
           and every x, steps in pixels { result[x] == color_up_to(steps, depths.key_of(up_to)) }
@@ -263,7 +293,7 @@ pub fn flatten_row(row: [u8], up_to: Depth = F32.infinity()) -> List<Color> fail
     invariant flat.size == x and reader.only_last == (depth == depths.max_key)
     invariant every pixels: List<List<Step>> {
       if packed.holds(pixels) {
-        reader.is_at(grid_for(packed.limits), pixels, x)
+        reader.is_at(packed.grid(), pixels, x)
           and every i in 0..x { flat[i] == color_up_to(pixels[i], depth) }
       }
     }
@@ -280,6 +310,8 @@ pub fn flatten_row(row: [u8], up_to: Depth = F32.infinity()) -> List<Color> fail
 pub type Row {
   // The limits that the row was packed with.
   pub readonly limits: Limits,
+  // How far the row may be from the samples that were rendered, after any number of merges.
+  pub readonly total_error: Limits,
   steps: List<Step>,
   // Where each pixel's steps end.
   ends: List<Size>,
@@ -294,10 +326,13 @@ internal spec fn Row.holds(self, pixels: [List<Step>]) -> Bool {
 pub fn Row.unpack(row: [u8]) -> Row fails Damaged {
   claim never panics
   claim if succeeds { has_checksum(row) }
-  claim every limits: Limits {
+  claim every accuracy: Accuracy {
     every pixels: List<List<Step>> {
-      if is_packing_of(row, limits, pixels) {
-        succeeds and result.limits == limits and result.holds(pixels)
+      if is_packing_of(row, accuracy, pixels) {
+        succeeds
+          and result.limits == accuracy.limits
+          and result.total_error == accuracy.total_error
+          and result.holds(pixels)
       }
     }
   }
@@ -309,7 +344,7 @@ pub fn Row.unpack(row: [u8]) -> Row fails Damaged {
     invariant ends.size == x and holds_curves(all_steps, ends) and not reader.only_last
     invariant every pixels: List<List<Step>> {
       if packed.holds(pixels) {
-        reader.is_at(grid_for(packed.limits), pixels, x)
+        reader.is_at(packed.grid(), pixels, x)
           and every i in 0..x { steps_at(all_steps, ends, i) == pixels[i] }
       }
     }
@@ -320,7 +355,8 @@ pub fn Row.unpack(row: [u8]) -> Row fails Damaged {
   }
 
   reader.finish()
-  Row { limits: packed.limits, steps: all_steps, ends }
+  Accuracy { limits, total_error } = packed.accuracy
+  Row { limits, total_error, steps: all_steps, ends }
 }
 
 pub fn Row.width(self) -> Size { @ends.size }

@@ -20,6 +20,31 @@ test "a row knows its width and its limits" {
   expect Row.unpack(packed([], percent)).width() == 0
 }
 
+test "a row that's packed from samples has its limits as its total errors" {
+  limits = Limits { color: 655, opacity: 257 }
+  expect Row.unpack(packed([[gray(1.0, 0.2, 0.5)]], limits)).total_error == limits
+}
+
+test "a row's bytes carry its total errors" {
+  total_error = Limits { color: each(655, 656, max_level), opacity: each(655, 656, full) }
+  var packer = RowPacker.with_accuracy(Accuracy { limits: percent, total_error })
+  packer.add_pixel([gray(1.0, 0.2, 1.0)])
+  bytes = packer.finish()
+  row = Row.unpack(bytes)
+  expect row.limits == percent and row.total_error == total_error
+  expect flatten_row(bytes) == [Color { red: 13_107, green: 13_107, blue: 13_107, opacity: full }]
+}
+
+test "total errors that are missing or too large are refused" {
+  expect Row.unpack(sealed([2, 1, 5, 6, 10, 20, 1])).total_error
+    == Limits { color: 15, opacity: 26 }
+  expect flatten_row(sealed([2, 1, 0, 0, 1])) fails :malformed
+
+  // In each of these, the total is one more than the largest.
+  expect flatten_row(sealed([2, 1, 1, 0, 0x80, 0x80, 0x80, 0x80, 0x80, 2, 0, 1])) fails :malformed
+  expect flatten_row(sealed([2, 1, 0, 1, 0, 0xff, 0xff, 3, 1])) fails :malformed
+}
+
 test "a refused pixel leaves the row as it was" {
   var packer = RowPacker.new(percent)
   packer.add_pixel([gray(1.0, 0.2, 0.5)])
@@ -42,7 +67,8 @@ test "a row with a flipped bit, or that's cut short, is refused" {
 test "a row that has a good checksum is still checked" {
   expect flatten_row(sealed([1, 1, 0, 0, 1])) == [Color {}]
   expect flatten_row(sealed([])) fails :truncated
-  expect flatten_row(sealed([2, 1, 0, 0, 1])) fails :unknown_version(2)
+  expect flatten_row(sealed([0, 1, 0, 0, 1])) fails :unknown_version(0)
+  expect flatten_row(sealed([3, 1, 0, 0, 1])) fails :unknown_version(3)
   expect flatten_row(sealed([1, 1, 0])) fails :malformed  // The header is cut short.
   expect flatten_row(sealed([1, 2, 0, 0, 1])) fails :malformed  // A pixel is missing.
   expect flatten_row(sealed([1, 1, 0, 0, 3])) fails :malformed  // The padding isn't zero.

@@ -2,13 +2,17 @@
 
 part of rows
 
-spec fn header_for(width: Int, limits: Limits) -> [u8] {
+spec fn header_for(width: Int, accuracy: Accuracy) -> [u8] {
   require width >= 0
 
-  [u8(version)]
-    + leb128.encoding(width)
-    + leb128.encoding(limits.color)
-    + leb128.encoding(limits.opacity)
+  Accuracy { limits, total_error } = accuracy
+  numbers = leb128.encoding(width) + leb128.encoding(limits.color) + leb128.encoding(limits.opacity)
+  if total_error == limits { return [u8(1)] + numbers }
+
+  [u8(2)]
+    + numbers
+    + leb128.encoding(total_error.color - limits.color)
+    + leb128.encoding(total_error.opacity - limits.opacity)
 }
 
 spec fn can_pack_all(grid: Grid, pixels: [List<Step>]) -> Bool {
@@ -56,7 +60,7 @@ proof fn pixels_come_in_order(grid: Grid, pixels: [List<Step>], x: Int) {
 }
 
 spec fn PackedRow.holds(self, pixels: [List<Step>]) -> Bool {
-  grid = grid_for(@limits)
+  grid = @grid()
   @width == pixels.size
     and can_pack_all(grid, pixels)
     and streams.is_padded(@pixels, encoding_before(grid, pixels, pixels.size))
