@@ -1,0 +1,68 @@
+import random
+import ./fixtures { any_limits }
+
+const zero = Limits { color: 0, opacity: 0 }
+
+fn input(color: Int, opacity: Int, brightness: Brightness) -> Input {
+  Input { total_error: Limits { color, opacity }, brightness }
+}
+
+test "brightness counts steps up and down, in the channel that moves most" {
+  curve = [
+    Step { depth: 1, color: Color { red: 50, green: -20, blue: 30 } },
+    Step { depth: 2, color: Color { red: 60, green: 20, blue: 5 } },
+    Step { depth: 3, color: Color { red: 60, green: 10, blue: 5, opacity: 999 } },
+  ]
+  expect brightness_of(curve) == 70 and brightness_of(curve[..1]) == 50 and brightness_of([]) == 0
+}
+
+test "a row alone gains just the new limits" {
+  expect after_merging([input(655, 257, 1 << 80)], Limits { color: 3276, opacity: 3276 })
+    == Limits { color: 3931, opacity: 3533 }
+}
+
+test "one row's opacity error counts as far as the other rows are bright" {
+  expect after_merging([input(10, 99, 2 * full), input(20, 9, 30 * full)], Limits {
+    color: 5,
+    opacity: 7,
+  }) == Limits { color: 5 + 30 + 3 + 2 * 10 + 30 * 100, opacity: 7 + 108 + 3 }
+}
+
+test "the opacity's error stops at 65535" {
+  inputs = List.filled(each(1, 2), input(0, 40_000, 0))
+  expect after_merging(inputs, Limits { color: 0, opacity: 40_000 })?.opacity == full
+}
+
+test "the color's error may reach 2^36, but not pass it" {
+  expect after_merging([input(max_level, 0, 0)], zero)?.color == max_level
+  expect after_merging([input(max_level, 0, 0)], Limits { color: 1, opacity: 0 }) is none
+  expect after_merging([input(max_level - 3, 0, 0), input(0, 0, 0)], zero)?.color == max_level
+  expect after_merging([input(max_level - 3, 0, 0), input(0, 0, 1)], zero) is none
+  expect after_merging(List.filled(3, input(0, full, 1 << each(60, 110, 126))), zero) is none
+}
+
+test "the total errors are as small as the ticket asks" (seed: u64) {
+  var rng = random.new(seed)
+  limits = any_limits(edit rng)
+  inputs = List.filled_by(rng.between(2, 6), _ => {
+    Input { total_error: any_limits(edit rng), brightness: rng.below(1 << rng.below(34)) }
+  })
+
+  var color = limits.color, opacity = limits.opacity, pairs = 0
+  for i, first in inputs {
+    color += first.total_error.color + 2
+    opacity += first.total_error.opacity + 2
+    for j, second in inputs {
+      if i != j {
+        pairs += Int(first.brightness) * (second.total_error.opacity + 1)
+      }
+    }
+  }
+
+  color += pairs / full
+  if after_merging(inputs, limits) is some(found) {
+    expect found.color <= color and found.opacity <= opacity
+  } else {
+    expect color > max_level
+  }
+}
