@@ -9,6 +9,7 @@ must not panic
 import ./core/colors
 import ./core/curves
 import ./core/depths
+import ./core/merges
 import ./core/pictures
 import ./core/rows
 
@@ -27,6 +28,8 @@ pub type RowPacker = rows.RowPacker
 pub type Row = rows.Row
 pub type Index = pictures.Index
 pub type Damaged = rows.Damaged
+pub type BadMerge = merges.BadMerge
+pub type MergeProblem = merges.MergeProblem
 
 // Returns the color of each pixel in a packed row up to a depth, including the samples at that
 // depth.
@@ -41,3 +44,9 @@ pub fn join_rows(packed_rows: [List<u8>]) -> List<u8> fails Damaged {
 
 // Says how many bytes `Index.read` needs, given at least the first `header_size` of a picture.
 pub fn index_size(picture: [u8]) -> Size fails Damaged { pictures.index_size(picture) }
+
+// Merges packed rows of the same width into one, which is within `limits` of their merged color. At
+// the same depth, the row that's listed first is in front. One row alone is thinned again.
+pub fn merge_rows(packed_rows: [List<u8>], limits: Limits) -> List<u8> fails BadMerge {
+  merges.merge_rows(packed_rows, limits)
+}

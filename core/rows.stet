@@ -122,6 +122,20 @@ pub fn RowPacker.add_pixel(edit self, samples: [Sample]) fails BadPixel {
 
   curves.accumulate(samples, edit @curve)
   thinning.thin(@curve, @accuracy.limits, edit @kept)
+  @add_kept()
+}
+
+// Adds a pixel whose curve has already been worked out.
+internal fn RowPacker.add_curve(edit self, curve: [Step]) {
+  proved require is_curve(curve)
+
+  thinning.thin(curve, @accuracy.limits, edit @kept)
+  @add_kept()
+}
+
+inline fn RowPacker.add_kept(edit self) {
+  proved require grid_for(@accuracy.limits).can_pack(@kept)
+
   @coder.put(edit @bits, @kept)
   proof later_pixels_are_ignored(grid_for(@accuracy.limits), @pixels, @kept, @width)
   @pixels = proof_only(@pixels + [@kept])
@@ -384,7 +398,7 @@ pub fn Row.samples(self, x: Int) -> List<Sample> {
   curves.samples_of(@curve(x))
 }
 
-fn Row.curve(self, x: Int) -> [Step] {
+internal fn Row.curve(self, x: Int) -> [Step] {
   require 0 <= x < @width()
 
   claim result == steps_at(@steps, @ends, x) and is_curve(result)

@@ -1,0 +1,145 @@
+import ./colors { Color, full, max_level }
+import ./curves { Sample }
+import ./fixtures { gray, packed }
+import ./pictures { Index, join_rows }
+
+const zero = Limits { color: 0, opacity: 0 }
+
+fn both(limit: Int) -> Limits { Limits { color: limit, opacity: limit } }
+
+fn sample(depth: F32, red: F32, green: F32, blue: F32, alpha: F32) -> Sample {
+  Sample { depth, red, green, blue, alpha }
+}
+
+fn color(red: Int, green: Int, blue: Int, opacity: Int) -> Color {
+  Color { red, green, blue, opacity }
+}
+
+// A row of one pixel, with limits of 0.
+fn row_of(samples: [Sample]) -> List<u8> { packed([samples], zero) }
+
+fn unpacked_merge(packed_rows: [List<u8>], limits: Limits = zero) -> Row {
+  Row.unpack(merge_rows(packed_rows, limits))
+}
+
+fn smoke() -> List<u8> { row_of([gray(1.0, 0.2, 0.2), gray(3.0, 0.2, 0.2)]) }
+
+fn wall(depth: F32) -> List<u8> { row_of([sample(depth, 0.0, 1.0, 0.0, 1.0)]) }
+
+fn red_smoke() -> List<u8> {
+  row_of([sample(1.0, 0.2, 0.0, 0.0, 0.2), sample(3.0, 0.2, 0.0, 0.0, 0.2)])
+}
+
+fn blue_smoke() -> List<u8> {
+  row_of([sample(2.0, 0.0, 0.0, 0.4, 0.4), sample(4.0, 0.0, 0.0, 0.4, 0.4)])
+}
+
+fn glow(depth: F32, red: F32) -> Sample { sample(depth, red, 0.0, 0.0, 0.0) }
+
+test "a wall in the middle of smoke ends the pixel, in either order" {
+  row = unpacked_merge(if each(true, false) { [smoke(), wall(2.0)] } else { [wall(2.0), smoke()] })
+  expect row.flatten(0, 1.5) == color(13_107, 13_107, 13_107, 13_107)
+  expect row.flatten(0, 2.0) == color(13_107, full, 13_107, full)
+  expect row.flatten(0) == color(13_107, full, 13_107, full)
+  expect row.samples(0).map(kept => kept.depth) == [1.0, 2.0] and row.samples(0)[1].alpha == 1.0
+}
+
+test "two smokes dim each other" {
+  row = unpacked_merge([red_smoke(), blue_smoke()])
+  expect row.flatten(0, 2.0) == color(13_107, 0, 20_971, 34_078)
+  expect row.flatten(0, 3.0) == color(19_399, 0, 20_971, 40_370)
+  expect row.flatten(0) == color(19_399, 0, 31_037, 50_436)
+  expect 1 <= row.total_error.color <= 5 and row.total_error.opacity <= 4
+  expect unpacked_merge([red_smoke(), blue_smoke()], both(30_000)).flatten(0) == row.flatten(0)
+}
+
+test "at the same depth, the row that's listed first is in front" {
+  decal = row_of([sample(5.0, 0.2, 0.0, 0.0, 0.2)])
+  row = unpacked_merge([decal, wall(5.0)])
+  expect row.flatten(0) == color(13_107, 52_428, 0, full) and row.samples(0).size == 1
+  expect unpacked_merge([wall(5.0), decal]).flatten(0) == color(0, full, 0, full)
+}
+
+test "merged smoke isn't solid, and a wall that's merged later keeps its depth" {
+  thick = merge_rows([row_of([gray(1.0, 0.0, 0.999)]), row_of([gray(2.0, 0.0, 0.999)])], zero)
+  expect rows.flatten_row(thick) == [Color { opacity: 65_534 }]
+
+  row = unpacked_merge([thick, row_of([gray(9.1, 0.0, 1.0)])])
+  expect row.flatten(0, F32(9.1).nextafter(0.0)).opacity == 65_534
+  expect row.flatten(0, 9.1).opacity == full
+}
+
+test "the total error covers a fire that thinned smoke dims too much" {
+  thinned = packed([[gray(1.0, 0.0, 0.009), gray(3.0, 0.0, 0.009)]], both(655))
+  expect Row.unpack(thinned).samples(0).size == 1
+  expect rows.flatten_row(thinned, 1.0) == [Color { opacity: 1174 }]
+
+  bytes = merge_rows([thinned, row_of([glow(2.0, 30.0)])], zero)
+  row = Row.unpack(bytes)
+  expect row.flatten(0) == color(1_930_830, 0, 0, 1174) and row.limits == zero
+  expect 17_526 <= row.total_error.color <= 20_339 and 584 <= row.total_error.opacity <= 659
+
+  picture = join_rows([thinned, bytes])
+  read_back = Row.unpack(Index.read(picture).row(picture, 1))
+  expect read_back.limits == zero and read_back.total_error == row.total_error
+}
+
+test "one row alone is thinned again" {
+  layers = List.filled_by(40, i => sample(F32(i), 0.004, 0.004, 0.005, 0.005))
+  limits = Limits { color: 655, opacity: 257 }
+  bytes = packed([layers + [sample(50.0, 0.5, 0.1, 0.1, 1.0)]], limits)
+  row = Row.unpack(bytes)
+  expect row.total_error == limits
+
+  preview = unpacked_merge([bytes], both(3276))
+  expect preview.samples(0).size < row.samples(0).size and preview.flatten(0) == row.flatten(0)
+  expect preview.samples(0).last() is some(last) and last.depth == 50.0 and last.alpha == 1.0
+  expect preview.total_error == Limits { color: 3931, opacity: 3533 }
+}
+
+test "rows with no pixels can be merged" {
+  expect unpacked_merge([packed([], zero), packed([], both(9))]).width() == 0
+}
+
+test "a refusal names its problem, and its input or pixel" {
+  expect merge_rows([], zero) fails BadMerge { problem: :no_inputs, input: none, pixel: none }
+  expect merge_rows([smoke(), packed([[], []], zero)], zero) fails BadMerge {
+    problem: :wrong_width,
+    input: some(1),
+    pixel: none,
+  }
+
+  expect merge_rows([smoke(), smoke(), [1, 2]], zero) fails BadMerge {
+    problem: :damaged(:truncated),
+    input: some(2),
+    pixel: none,
+  }
+
+  expect merge_rows(
+    [row_of([glow(1.0, 600_000.0)]), row_of([glow(2.0, 600_000.0)])],
+    zero,
+  ) fails BadMerge { problem: :too_bright, input: none, pixel: some(0) }
+  expect merge_rows([smoke(), smoke()], Limits { color: max_level, opacity: 0 }) fails BadMerge {
+    problem: :error_too_large,
+    input: none,
+    pixel: none,
+  }
+}
+
+fn refusal_of(packed_rows: [List<u8>], limits: Limits = zero) -> Text {
+  _ = merge_rows(packed_rows, limits) catch e { return "{e}" }
+  "accepted"
+}
+
+test "a refusal is put in words" {
+  bright = packed([[], [], [glow(1.0, 600_000.0)]], zero)
+  expect refusal_of([]) == "there's nothing to merge"
+  expect refusal_of([smoke(), bright]) == "input 1: it isn't as wide as the first input"
+  expect refusal_of([[], smoke()]) == "input 0: the data ends too soon"
+  expect refusal_of([bright, bright])
+    == "pixel 2: the merged color adds up to more than a million times white"
+  expect refusal_of([bright, packed([[], [], []], both(full))], Limits {
+    color: 1 << 35,
+    opacity: 0,
+  }) == "the total color error would be more than a million times white"
+}
