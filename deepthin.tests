@@ -67,7 +67,12 @@ fn depths_to_try(samples: [Sample]) -> List<F32> {
 
 fn expect_within_limits(pixels: [List<Sample>], limits: Limits) {
   row = Row.unpack(packed(pixels, limits))
-  expect row.limits == limits and row.width() == pixels.size
+  expect row.limits == limits
+  expect_near_samples(row, pixels, limits)
+}
+
+fn expect_near_samples(row: Row, pixels: [List<Sample>], limits: Limits) {
+  expect row.width() == pixels.size
   for x, samples in pixels {
     for depth in depths_to_try(samples) {
       found = row.flatten(x, depth)
@@ -297,6 +302,106 @@ test "a bright surface behind the thickest smoke keeps its color" {
   expect true_color(kept, 300.0) == true_color(samples, 300.0)
 }
 
+// A packed row, and all the samples that went into each of its pixels.
+data Element { bytes: List<u8>, pixels: List<List<Sample>> }
+
+// With limits of 0, a total error is just a few units, so a slip has little room to hide.
+fn often_exact_limits(edit rng: random.Rng) -> Limits {
+  if rng.chance(0.5) { return Limits { color: 0, opacity: 0 } }
+  limits = any_limits(edit rng)
+  Limits { ..limits, color: limits.color % (1 << 30) }
+}
+
+fn any_element(edit rng: random.Rng) -> Element {
+  pixels = List.filled_by(2, _ => any_pixel(edit rng, max_samples: 6))
+  Element { bytes: packed(pixels, often_exact_limits(edit rng)), pixels }
+}
+
+fn merged_element(elements: [Element], limits: Limits) -> Element {
+  Element {
+    bytes: merge_rows(elements.map(element => element.bytes), limits),
+    pixels: List.filled_by(2, x => elements.flat_map(element => element.pixels[x])),
+  }
+}
+
+test "however often rows are merged, they keep their total errors and their surfaces" (seed: u64) {
+  var rng = random.new(seed)
+  var elements = List.filled_by(rng.between(1, 7), _ => any_element(edit rng))
+  for _ in 0..5 {
+    rng.shuffle(edit elements)
+    inputs = elements.split_off(max(elements.size - rng.between(1, 4), 0))
+    merged = merged_element(inputs, often_exact_limits(edit rng))
+    row = Row.unpack(merged.bytes)
+    expect_near_samples(row, merged.pixels, row.total_error)
+    elements.push(merged)
+  }
+}
+
+test "the total error covers a bright light behind the thickest smoke, and one that flickers" {
+  thickest = List.filled_by(30, i => gray(F32(i), 0.0, 0.9))
+  haze = List.filled_by(30, i => gray(F32(i) + 0.5, 0.0, 0.004))
+  flicker =
+    List.filled_by(60, i => gray(F32(i) / 2.0, if i % 2 == 0 { 900.0 } else { -900.0 }, 0.0))
+  smoke = each(thickest, haze)
+  light = each([gray(40.0, 500_000.0, 0.0)], flicker)
+  limits = Limits { color: 0, opacity: each(0, 655) }
+  row = Row.unpack(merge_rows([packed([smoke], limits), packed([light], limits)], limits))
+  expect_near_samples(row, [smoke + light], row.total_error)
+}
+
+test "a merged row is within its limits of the merged color, at depths that were kept" (seed: u64) {
+  var rng = random.new(seed)
+  elements = List.filled_by(rng.between(1, 4), _ => any_element(edit rng))
+  limits = often_exact_limits(edit rng)
+  merged = merged_element(elements, limits)
+  row = Row.unpack(merged.bytes)
+  exact = Row.unpack(merged_element(elements, Limits { color: 0, opacity: 0 }).bytes)
+  expect row.limits == limits and flatten_row(merged.bytes) == [exact.flatten(0), exact.flatten(1)]
+  for x, samples in merged.pixels {
+    for depth in depths_to_try(samples) {
+      expect row.flatten(x, depth).is_within(limits, exact.flatten(x, depth))
+      expect flatten_row(merged.bytes, depth)[x] == row.flatten(x, depth)
+    }
+
+    kept = elements.flat_map(element => Row.unpack(element.bytes).samples(x))
+    expect row.samples(x).all(sample => kept.any(given => given.depth == sample.depth))
+  }
+}
+
+test "thinning an exact row again keeps as few steps as packing would" (seed: u64) {
+  var rng = random.new(seed)
+  samples = any_pixel(edit rng)
+  limits = any_limits(edit rng)
+  exact = packed([samples], Limits { color: 0, opacity: 0 })
+  thinned = merge_rows([exact], limits)
+  direct = packed([samples], limits)
+  expect Row.unpack(thinned).samples(0).size == Row.unpack(direct).samples(0).size
+
+  // Packing may put its only step at a first sample that's too faint for the exact row to keep.
+  nearest = samples.min_by(sample => sample.depth)?.depth
+  if Row.unpack(exact).samples(0).first()?.depth == nearest { expect thinned == direct }
+}
+
+test "an object in a merged row looks as it would among the original samples" (seed: u64) {
+  var rng = random.new(seed)
+  elements = List.filled_by(rng.between(1, 3), _ => any_element(edit rng))
+  merged = merged_element(elements, often_exact_limits(edit rng))
+  row = Row.unpack(merged.bytes)
+
+  // The flattened color is off too, so its error counts as far as the object lets it through.
+  error = row.total_error
+  for depth in depths_to_try(merged.pixels[0]) {
+    object = any_object(edit rng)
+    truth = true_color_with(merged.pixels[0], object, depth)
+    found = row.flatten_with(0, object, depth)
+    expect is_near_with(found.red - truth.red, object.red, full, error)
+    expect is_near_with(found.green - truth.green, object.green, full, error)
+    expect is_near_with(found.blue - truth.blue, object.blue, full, error)
+    expect (found.opacity - truth.opacity).abs() <= error.opacity + 1
+    expect (found.opacity == full) == (truth.opacity == full)
+  }
+}
+
 // Pictures outlive the code that wrote them, so a change that alters these bytes needs a new
 // version of the format.
 const saved_picture = "44504c3105000000000000000100000000000000663e297f8100000000000000c95915f1"
@@ -321,6 +426,20 @@ test "a saved picture has the same bytes, and the same meaning" {
   expect codec.hex(join_rows([packed(pixels, Limits { color: 1000, opacity: 2000 })]))
     == saved_picture
   expect flatten_row(Index.read(saved).row(saved, 0)) == pixels.map(p => true_color(p, 10.0))
+}
+
+const saved_merged_row =
+  "02010a14f80293030c1edcc18f66d00c0000f00700f8ff0f00306866000000c00000000024952027"
+
+test "a saved merged row has the same bytes, and the same meaning" {
+  limits = Limits { color: 100, opacity: 200 }
+  smoke = packed([[gray(1.0, 0.2, 0.2), gray(3.0, 0.2, 0.2)]], limits)
+  wall = packed([[gray(2.0, 0.5, 1.0)]], limits)
+  expect codec.hex(merge_rows([smoke, wall], Limits { color: 10, opacity: 20 })) == saved_merged_row
+
+  row = Row.unpack(codec.from_hex(saved_merged_row) else panic("it's written in hex"))
+  expect row.limits == Limits { color: 10, opacity: 20 }
+  expect row.total_error == Limits { color: 386, opacity: 423 }
 }
 
 test "a row can be read from a file a piece at a time" {
