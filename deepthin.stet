@@ -50,3 +50,8 @@ pub fn index_size(picture: [u8]) -> Size fails Damaged { pictures.index_size(pic
 pub fn merge_rows(packed_rows: [List<u8>], limits: Limits) -> List<u8> fails BadMerge {
   merges.merge_rows(packed_rows, limits)
 }
+
+// Merges pictures of the same width and height, row by row.
+pub fn merge_pictures(packed_pictures: [List<u8>], limits: Limits) -> List<u8> fails BadMerge {
+  merges.merge_pictures(packed_pictures, limits)
+}

@@ -1,7 +1,7 @@
 import ./colors { Color, full, max_level }
 import ./curves { Sample }
 import ./fixtures { gray, packed }
-import ./pictures { Index, join_rows }
+import ./pictures { join_rows }
 
 const zero = Limits { color: 0, opacity: 0 }
 
@@ -101,45 +101,90 @@ test "rows with no pixels can be merged" {
   expect unpacked_merge([packed([], zero), packed([], both(9))]).width() == 0
 }
 
-test "a refusal names its problem, and its input or pixel" {
-  expect merge_rows([], zero) fails BadMerge { problem: :no_inputs, input: none, pixel: none }
-  expect merge_rows([smoke(), packed([[], []], zero)], zero) fails BadMerge {
-    problem: :wrong_width,
-    input: some(1),
-    pixel: none,
-  }
+fn refusal_of_rows(packed_rows: [List<u8>], limits: Limits = zero) -> BadMerge {
+  _ = merge_rows(packed_rows, limits) catch e { return e }
+  panic("the rows were merged")
+}
 
-  expect merge_rows([smoke(), smoke(), [1, 2]], zero) fails BadMerge {
-    problem: :damaged(:truncated),
-    input: some(2),
-    pixel: none,
-  }
+fn refusal_of_pictures(inputs: [List<u8>], limits: Limits = zero) -> BadMerge {
+  _ = merge_pictures(inputs, limits) catch e { return e }
+  panic("the pictures were merged")
+}
 
-  expect merge_rows(
-    [row_of([glow(1.0, 600_000.0)]), row_of([glow(2.0, 600_000.0)])],
-    zero,
-  ) fails BadMerge { problem: :too_bright, input: none, pixel: some(0) }
-  expect merge_rows([smoke(), smoke()], Limits { color: max_level, opacity: 0 }) fails BadMerge {
-    problem: :error_too_large,
-    input: none,
-    pixel: none,
+test "a refusal of rows names its problem, and its input or pixel" {
+  expect refusal_of_rows([]) == BadMerge { problem: :no_inputs }
+  expect refusal_of_rows([smoke(), packed([[], []], zero)])
+    == BadMerge { problem: :wrong_width, input: 1 }
+  expect refusal_of_rows([smoke(), smoke(), [1, 2]])
+    == BadMerge { problem: :damaged(:truncated), input: 2 }
+  expect refusal_of_rows([row_of([glow(1.0, 600_000.0)]), row_of([glow(2.0, 600_000.0)])])
+    == BadMerge { problem: :too_bright, pixel: 0 }
+  expect refusal_of_rows([smoke(), smoke()], Limits { color: max_level, opacity: 0 })
+    == BadMerge { problem: :error_too_large }
+}
+
+fn smoke_picture() -> List<u8> { join_rows([smoke(), red_smoke()]) }
+
+fn wall_picture() -> List<u8> { join_rows([wall(2.0), blue_smoke()]) }
+
+test "a merged picture is made of the merged rows" {
+  limits = both(each(0, 30_000))
+  expect merge_pictures([smoke_picture(), wall_picture()], limits) == join_rows([
+    merge_rows([smoke(), wall(2.0)], limits),
+    merge_rows([red_smoke(), blue_smoke()], limits),
+  ])
+  expect merge_pictures([join_rows([]), join_rows([])], limits) == join_rows([])
+}
+
+test "a flipped bit in a picture is refused, with its input and its row" {
+  index = Index.read(wall_picture())
+  for bit in 0..8 * wall_picture().size {
+    var damaged = wall_picture()
+    damaged[bit / 8] ^= u8(1 << (bit % 8))
+    refusal = refusal_of_pictures([smoke_picture(), damaged])
+    expect refusal.problem is :damaged(_) and refusal.input == 1 and refusal.pixel is none
+    expect refusal.row == [0, 1].find_last_where(y => index.row_range(y).0 <= bit / 8)
   }
 }
 
-fn refusal_of(packed_rows: [List<u8>], limits: Limits = zero) -> Text {
-  _ = merge_rows(packed_rows, limits) catch e { return "{e}" }
-  "accepted"
+test "a refusal of pictures names its problem, and its input, row or pixel" {
+  expect refusal_of_pictures([]) == BadMerge { problem: :no_inputs }
+  expect refusal_of_pictures([join_rows([smoke()]), wall_picture()])
+    == BadMerge { problem: :wrong_height, input: 1 }
+
+  wide = packed([[], []], zero)
+  expect refusal_of_pictures([wall_picture(), wall_picture(), join_rows([wide, wide])])
+    == BadMerge { problem: :wrong_width, input: 2 }
+  expect refusal_of_pictures([wall_picture()[..wall_picture().size - 1]])
+    == BadMerge { problem: :damaged(:truncated), input: 0, row: 1 }
+
+  bright = join_rows([wide, wide, packed([[], [glow(1.0, 600_000.0)]], zero)])
+  expect refusal_of_pictures([bright, bright])
+    == BadMerge { problem: :too_bright, row: 2, pixel: 1 }
+
+  rough = join_rows([smoke(), packed([[]], Limits { color: max_level, opacity: 0 })])
+  expect refusal_of_pictures([rough], both(1)) == BadMerge { problem: :error_too_large, row: 1 }
 }
+
+test "a row whose steps are forged is refused" {
+  var forged: List<u8> = [1, 1, 0, 0, 3]
+  rows.add_checksum(edit forged)
+  expect refusal_of_pictures([smoke_picture(), join_rows([smoke(), forged])])
+    == BadMerge { problem: :damaged(:malformed), input: 1, row: 1 }
+}
+
+fn in_words(refusal: BadMerge) -> Text { "{refusal}" }
 
 test "a refusal is put in words" {
-  bright = packed([[], [], [glow(1.0, 600_000.0)]], zero)
-  expect refusal_of([]) == "there's nothing to merge"
-  expect refusal_of([smoke(), bright]) == "input 1: it isn't as wide as the first input"
-  expect refusal_of([[], smoke()]) == "input 0: the data ends too soon"
-  expect refusal_of([bright, bright])
-    == "pixel 2: the merged color adds up to more than a million times white"
-  expect refusal_of([bright, packed([[], [], []], both(full))], Limits {
-    color: 1 << 35,
-    opacity: 0,
-  }) == "the total color error would be more than a million times white"
+  expect in_words(BadMerge { problem: :no_inputs }) == "there's nothing to merge"
+  expect in_words(BadMerge { problem: :wrong_width, input: 1 })
+    == "input 1: it isn't as wide as the first input"
+  expect in_words(BadMerge { problem: :wrong_height, input: 1 })
+    == "input 1: it isn't as high as the first input"
+  expect in_words(BadMerge { problem: :damaged(:truncated), input: 0, row: 7 })
+    == "input 0: row 7: the data ends too soon"
+  expect in_words(BadMerge { problem: :too_bright, row: 7, pixel: 2 })
+    == "row 7: pixel 2: the merged color adds up to more than a million times white"
+  expect in_words(BadMerge { problem: :error_too_large })
+    == "the total color error would be more than a million times white"
 }
