@@ -1,7 +1,7 @@
-// Times a full HD frame of the demo's scene on one core, and measures its errors.
-// With an argument N, it only does every Nth row.
+// Times a full HD frame of the demo's scene on one core, and measures its errors. Then times
+// merging two such frames. With an argument N, it only does every Nth row.
 
-import deepthin { Color, Limits, Row, RowPacker, Sample, full }
+import deepthin { Color, Index, Limits, Row, RowPacker, Sample, full }
 import ../demo/scene { Frame }
 
 const frame = Frame { width: 1920, height: 1080 }
@@ -61,6 +61,33 @@ fn distance(a: Color, b: Color) -> Int {
   )
 }
 
+// Merges the scene with its mirror image, all with limits of 1%.
+fn time_merging(stride: Int) {
+  require stride >= 1
+
+  limit = full / 100
+  var scene_rows = List<List<u8>>(), mirrored_rows = List<List<u8>>()
+  for y in 0..frame.height by stride {
+    pixels = frame.render_row(y)
+    scene_rows.push(pack(pixels, limit))
+    mirrored_rows.push(pack(pixels.reversed(), limit))
+  }
+
+  pictures: List<List<u8>> = [deepthin.join_rows(scene_rows), deepthin.join_rows(mirrored_rows)]
+  start = Clock.monotonic()
+  merged = deepthin.merge_pictures(pictures, Limits { color: limit, opacity: limit })
+  merging = Clock.monotonic() - start
+
+  index = Index.read(merged)
+  errors = List.filled_by(index.height(), y => Row.unpack(index.row(merged, y)).total_error)
+  color = errors.map(error => error.color).max() else panic("the frame has rows")
+  opacity = errors.map(error => error.opacity).max() else panic("the frame has rows")
+  Console.print(
+    "two frames with limit {limit}: total errors up to {color} and {opacity}, {merged.size.with_commas()} bytes"
+  )
+  Console.print("  merged in {merging.ms()} ms")
+}
+
 fn main() {
   stride = if Env.args().first() is some(arg) { arg.to_int() else fail Usage {} } else { 1 }
   if stride < 1 { fail Usage {} }
@@ -85,4 +112,6 @@ fn main() {
       "  packed in {tally.packing.ms()} ms, flattened in {tally.flattening.ms()} ms, or to a depth in {tally.cutting.ms()} ms"
     )
   }
+
+  time_merging(stride)
 }

@@ -53,7 +53,60 @@ fn rows_of_an_8k_frame() {
   check(picture.size < raw_size / 10, "the scene shrinks to a tenth")
 }
 
+// Compares a merged row with one that's packed exactly from all of its samples.
+fn check_merged_row(pixels: [List<Sample>], bytes: [u8]) {
+  row = Row.unpack(bytes)
+  exact = Row.unpack(packed(pixels, 0))
+  for x, samples in pixels {
+    for sample in samples {
+      found = row.flatten(x, sample.depth)
+      truth = exact.flatten(x, sample.depth)
+      check(found.is_within(row.total_error, truth), "each depth is within the total error")
+      check(found.is_solid() == truth.is_solid(), "the surface keeps its depth")
+    }
+  }
+}
+
+fn merge_pixels(elements: [List<Sample>]) {
+  rows = elements.map(samples => packed([samples], 0))
+  merged = deepthin.merge_rows(rows, Limits { color: 0, opacity: 0 })
+  check_merged_row([elements.flat_map(samples => samples)], merged)
+}
+
+fn two_merged_pixels_of_a_million_steps() {
+  merge_pixels([0, 1].map(offset => List.filled_by(1_000_000, i => {
+    Sample { depth: F32(2 * i + offset), red: 1e-4, green: 1e-6, blue: -1e-4, alpha: 1e-6 }
+  })))
+}
+
+fn a_thousand_merged_rows() {
+  merge_pixels(List.filled_by(1000, row => List.filled_by(10, i => {
+    Sample {
+      depth: F32((row * 7 + i * 331) % 5000),
+      red: 2e-4,
+      green: 1e-4,
+      blue: 0.0,
+      alpha: 2e-4,
+    }
+  })))
+}
+
+fn merged_rows_of_an_8k_frame() {
+  frame = Frame { width: 7680, height: 4320 }
+  limit = full / 100
+  elements = [[1000, 2000], [3000, 2500]].map(ys => ys.map(y => frame.render_row(y)))
+  pictures = elements.map(rows => deepthin.join_rows(rows.map(pixels => packed(pixels, limit))))
+  merged = deepthin.merge_pictures(pictures, Limits { color: limit, opacity: limit })
+  for y in 0..2 {
+    pixels = List.filled_by(frame.width, x => elements[0][y][x] + elements[1][y][x])
+    check_merged_row(pixels, Index.read(merged).row(merged, y))
+  }
+}
+
 fn main() {
   a_million_samples_from_back_to_front()
   rows_of_an_8k_frame()
+  two_merged_pixels_of_a_million_steps()
+  a_thousand_merged_rows()
+  merged_rows_of_an_8k_frame()
 }
