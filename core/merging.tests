@@ -24,20 +24,20 @@ fn plainly_merged(elements: [List<Step>]) -> List<Step> {
   var reached = List.filled(elements.size, Color {}), curve = List<Step>()
   var red = Integer.from_int(0), green = Integer.from_int(0), blue = Integer.from_int(0)
   for (i, Step { depth, color }) in steps {
-    dimming = let_through(reached[..i] + reached[i + 1..])
+    dimming = product_passed(reached[..i] + reached[i + 1..])
     red = red.add(dimming.mul_int(color.red - reached[i].red))
     green = green.add(dimming.mul_int(color.green - reached[i].green))
     blue = blue.add(dimming.mul_int(color.blue - reached[i].blue))
     reached[i] = color
 
-    opacity = min(65_535 - nearest(let_through(reached), scale), max(color.opacity, 65_534))
+    opacity = min(65_535 - rounded(product_passed(reached), scale), max(color.opacity, 65_534))
     if curve.last()?.depth == depth { _ = curve.pop() }
     curve.push(Step {
       depth,
       color: Color {
-        red: nearest(red, scale),
-        green: nearest(green, scale),
-        blue: nearest(blue, scale),
+        red: rounded(red, scale),
+        green: rounded(green, scale),
+        blue: rounded(blue, scale),
         opacity,
       },
     })
@@ -48,13 +48,13 @@ fn plainly_merged(elements: [List<Step>]) -> List<Step> {
   curve
 }
 
-fn let_through(layers: [Color]) -> Integer {
+fn product_passed(layers: [Color]) -> Integer {
   var product = Integer.from_int(1)
   for layer in layers { product = product.mul_int(65_535 - layer.opacity) }
   product
 }
 
-fn nearest(amount: Integer, scale: Integer) -> Int {
+fn rounded(amount: Integer, scale: Integer) -> Int {
   amount.div_rounded(scale, :half_even)?.to_int() else panic("test colors fit an Int")
 }
 
