@@ -1,11 +1,16 @@
 // Merges packed rows, and pictures of them.
 
-import ./colors { Limits }
-import ./curves { Step }
+part proofs/merges
+
+import ./colors { Limits, full, max_level }
+import ./curves { Step, color_up_to, is_curve }
+import ./depths { Key, max_key }
+import ./merged_colors { Channel, has_surface, merged_color }
 import ./merging
 import ./pictures { Index }
 import ./rows { Accuracy, Damaged, Row, RowPacker }
-import ./total_errors { Brightness, Input }
+import ./thinning { grid_for, is_close }
+import ./total_errors { Brightness, Input, is_total_error, swing }
 
 // An input has the wrong size if it differs from the first. A picture is too large at 2^56 bytes.
 pub type MergeProblem =
@@ -44,16 +49,57 @@ BadMerge is Shown {
   }
 }
 
+// The curves that the rows have for one pixel.
+pub spec fn elements_at(inputs: [Row], x: Int) -> [[Step]] { inputs.map(row => row.steps_of(x)) }
+
+// Whether `steps` can be packed, and keep every rule of a merged pixel but being few.
+pub spec fn follow_merge(steps: [Step], elements: [[Step]], limits: Limits) -> Bool {
+  grid_for(limits).can_pack(steps)
+    and merged_color(elements, max_key) == color_up_to(steps, max_key)
+    and every depth: Int {
+      merged_color(elements, depth) is some(color)
+        and is_close(color_up_to(steps, depth), color, limits)
+        and (color_up_to(steps, depth).opacity == full) == has_surface(elements, depth)
+    }
+}
+
+// Whether a merged pixel's steps keep all of its rules.
+pub spec fn stand_for_merge(steps: [Step], elements: [[Step]], limits: Limits) -> Bool {
+  opaque
+
+  follow_merge(steps, elements, limits)
+    and merging.has_depths_of(steps, elements)
+    and every other: List<Step> {
+      if follow_merge(other, elements, limits) { steps.size <= other.size }
+    }
+}
+
 // At the same depth, the row that's listed first is in front.
 pub fn merge_rows(packed_rows: [List<u8>], limits: Limits) -> List<u8> fails BadMerge {
   merged(unpack_all(packed_rows), limits).finish()
 }
 
-fn unpack_all(packed_rows: [List<u8>]) -> List<Row> fails BadMerge {
+internal fn unpack_all(packed_rows: [List<u8>]) -> List<Row> fails BadMerge {
+  claim if succeeds { result.size == packed_rows.size and can_merge(result) }
+  claim if succeeds {
+    every i, bytes in packed_rows { Row.unpack(bytes) returns row and row == result[i] }
+  }
+
+  claim if packed_rows.size > 0 and every bytes in packed_rows {
+    Row.unpack(bytes) returns row
+      and Row.unpack(packed_rows[0]) returns first
+      and row.width() == first.width()
+  } {
+    succeeds
+  }
+
   if packed_rows.is_empty() { fail BadMerge { problem: :no_inputs } }
 
   var inputs = List<Row>()
   for input, bytes in packed_rows {
+    invariant inputs.size == input and every row in inputs { row.width() == inputs[0].width() }
+    invariant every i in 0..input { Row.unpack(packed_rows[i]) returns row and row == inputs[i] }
+
     row = Row.unpack(bytes) catch damage { fail BadMerge { problem: :damaged(damage), input } }
     if input > 0 and row.width() != inputs[0].width() {
       fail BadMerge { problem: :wrong_width, input }
@@ -65,24 +111,62 @@ fn unpack_all(packed_rows: [List<u8>]) -> List<Row> fails BadMerge {
   inputs
 }
 
+pub spec fn can_merge(inputs: [Row]) -> Bool {
+  inputs.size > 0 and every row in inputs { row.width() == inputs[0].width() }
+}
+
+// Whether the merged color or the total color error would pass max_level.
+pub spec fn is_out_of_range(inputs: [Row], limits: Limits) -> Bool {
+  require inputs.size > 0
+
+  total_errors.total_color_error(inputs.map(input_of), limits) > max_level
+    or any x in 0..inputs[0].width() {
+      any depth: Key { merged_color(elements_at(inputs, x), depth) is none }
+    }
+}
+
 fn merged(inputs: [Row], limits: Limits) -> RowPacker fails BadMerge {
-  proved require inputs.size > 0, every row in inputs { row.width() == inputs[0].width() }
+  proved require can_merge(inputs)
+
+  claim fails == is_out_of_range(inputs, limits)
+  claim if succeeds {
+    result.accuracy.limits == limits
+      and is_total_error(result.accuracy.total_error, inputs.map(input_of), limits)
+      and result.pixels.size == inputs[0].width()
+      and every x, steps in result.pixels { stand_for_merge(steps, elements_at(inputs, x), limits) }
+  }
 
   total_error = total_errors.after_merging(inputs.map(input_of), limits)
     else fail BadMerge { problem: :error_too_large }
   var packer = RowPacker.with_accuracy(Accuracy { limits, total_error }), curve = List<Step>()
   for x in 0..inputs[0].width() {
-    merging.merge(inputs.map(row => row.curve(x)), edit curve) catch _ {
-      fail BadMerge { problem: :too_bright, pixel: x }
+    invariant packer.accuracy == Accuracy { limits, total_error } and packer.pixels.size == x
+    invariant every i, steps in packer.pixels {
+      stand_for_merge(steps, elements_at(inputs, i), limits)
     }
 
+    elements = inputs.map(row => row.curve(x))
+    prove elements == elements_at(inputs, x)
+    merging.merge(elements, edit curve) catch _ { fail BadMerge { problem: :too_bright, pixel: x } }
     packer.add_curve(curve)
+    proof thinning_stands_for_merge(packer.pixels[x], curve, elements_at(inputs, x), limits)
   }
 
   packer
 }
 
-fn input_of(row: Row) -> Input {
+internal fn input_of(row: Row) -> Input {
+  claim result.total_error == row.total_error
+  claim every x in 0..row.width() {
+    every channel: Channel { swing(row.steps_of(x), channel) <= result.brightness }
+  }
+
+  claim result.brightness == 0 or any x in 0..row.width() {
+    any channel: Channel { swing(row.steps_of(x), channel) == result.brightness }
+  }
+
+  claim never panics
+
   var brightness: Brightness = 0
   for x in 0..row.width() {
     brightness = max(brightness, total_errors.brightness_of(row.curve(x)))
@@ -105,6 +189,11 @@ pub fn merge_pictures(inputs: [List<u8>], limits: Limits) -> List<u8> fails BadM
 }
 
 fn read_indexes(inputs: [List<u8>]) -> List<Index> fails BadMerge {
+  claim if succeeds {
+    result.size == inputs.size > 0
+      and every index in result { index.height() == result[0].height() }
+  }
+
   if inputs.is_empty() { fail BadMerge { problem: :no_inputs } }
 
   var indexes = List<Index>()

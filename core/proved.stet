@@ -3,13 +3,17 @@
 
 import /deepthin {
   BadPixel, Color, Damaged, Depth, Index, Limits, Row, RowPacker, Sample, flatten_row, full,
-  header_size, index_size, join_rows,
+  header_size, index_size, join_rows, merge_rows,
 }
 import ./compositing { true_color }
 import ./curves
+import ./depths { key_of }
 import ./inserting
+import ./merged_colors { has_surface, merged_color }
+import ./merges { elements_at, input_of, stand_for_merge, unpack_all }
 import ./rows { Accuracy, stand_for }
 import ./thinning { is_close }
+import ./total_errors { is_total_error }
 
 fn packer_of(pixels: [List<Sample>], limits: Limits) -> RowPacker fails BadPixel {
   claim if succeeds {
@@ -151,4 +155,90 @@ pub fn picture_gives_back_row(packed_rows: [List<u8>], y: Int) -> Bool fails Dam
   index.height() == packed_rows.size
     and picture[start..end] == packed_rows[y]
     and index.row(picture, y) == packed_rows[y]
+}
+
+// `inputs` are the rows that were given, unpacked.
+type Merge { inputs: List<Row>, row: Row }
+
+// Returns none if the merge is refused.
+fn merge_of(packed_rows: [List<u8>], limits: Limits) -> Merge? fails Damaged {
+  claim succeeds
+    and (result is not none)
+      == (unpack_all(packed_rows) returns inputs and not merges.is_out_of_range(inputs, limits))
+  claim if succeeds and result is some(Merge { inputs, row }) {
+    merges.can_merge(inputs)
+      and row.limits == limits
+      and is_total_error(row.total_error, inputs.map(input_of), limits)
+      and row.width() == inputs[0].width()
+      and every x in 0..row.width() {
+        stand_for_merge(row.steps_of(x), elements_at(inputs, x), limits)
+      }
+  }
+
+  inputs = unpack_all(packed_rows) catch _ { return none }
+  bytes = merge_rows(packed_rows, limits) catch _ { return none }
+  Merge { inputs, row: Row.unpack(bytes) }
+}
+
+// At every depth, a merged row is within its limits of the merged color. Fully flattened, it's
+// exact.
+pub fn merge_stays_within_limits(
+  packed_rows: [List<u8>],
+  limits: Limits,
+  x: Int,
+  depth: Depth,
+) -> ProofOnly<Bool> fails Damaged {
+  claim succeeds and result
+
+  Merge { inputs, row } = merge_of(packed_rows, limits) else return proof_only(true)
+  if not (0 <= x < row.width()) { return proof_only(true) }
+
+  proof_only(
+    merged_color(elements_at(inputs, x), key_of(depth)) is some(color)
+      and is_close(row.flatten(x, depth), color, limits)
+      and merged_color(elements_at(inputs, x), key_of(F32.infinity())) == row.flatten(x)
+  )
+}
+
+// A merged pixel is solid just where one of its inputs is. An input may be a merged row itself, so
+// with `surface_keeps_its_depth`, this covers any number of merges.
+pub fn merge_keeps_nearest_surface(
+  packed_rows: [List<u8>],
+  limits: Limits,
+  x: Int,
+  depth: Depth,
+) -> ProofOnly<Bool> fails Damaged {
+  claim succeeds and result
+
+  Merge { inputs, row } = merge_of(packed_rows, limits) else return proof_only(true)
+  if not (0 <= x < row.width()) { return proof_only(true) }
+
+  spec elements = elements_at(inputs, x)
+  prove stand_for_merge(row.steps_of(x), elements, limits)
+  prove (row.flatten(x, depth).opacity == full) == has_surface(elements, key_of(depth))
+  prove every i, input in inputs {
+    input.flatten(x, depth) == curves.color_up_to(elements[i], key_of(depth))
+  }
+
+  proof_only(
+    (row.flatten(x, depth).opacity == full)
+      == any input in inputs { input.flatten(x, depth).opacity == full }
+  )
+}
+
+// A merged row can be flattened without unpacking it, and joined into a picture.
+pub fn merged_row_is_a_packed_row(
+  packed_rows: [List<u8>],
+  limits: Limits,
+  x: Int,
+  depth: Depth,
+) -> Bool fails Damaged {
+  claim succeeds and result
+
+  bytes = merge_rows(packed_rows, limits) catch _ { return true }
+  row = Row.unpack(bytes)
+  flat = flatten_row(bytes, depth)
+  rows.width_of(bytes) == row.width()
+    and flat.size == row.width()
+    and (not (0 <= x < flat.size) or flat[x] == row.flatten(x, depth))
 }

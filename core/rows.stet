@@ -129,6 +129,16 @@ pub fn RowPacker.add_pixel(edit self, samples: [Sample]) fails BadPixel {
 internal fn RowPacker.add_curve(edit self, curve: [Step]) {
   proved require is_curve(curve)
 
+  claim @accuracy == old @accuracy and @pixels == old @pixels + [@kept]
+  claim thinning.is_thinning_of(@kept, curve, @accuracy.limits)
+  claim every step in @kept {
+    any original in curve { step.depth == original.depth }
+  }
+
+  claim every other: List<Step> {
+    if thinning.is_thinning_of(other, curve, @accuracy.limits) { @kept.size <= other.size }
+  }
+
   thinning.thin(curve, @accuracy.limits, edit @kept)
   @add_kept()
 }
@@ -332,9 +342,15 @@ pub type Row {
 }
   claim holds_curves(@steps, @ends)
 
+internal spec fn Row.steps_of(self, x: Int) -> [Step] {
+  claim is_curve(result)
+
+  steps_at(@steps, @ends, x)
+}
+
 // Whether the row's pixels have exactly these steps.
 internal spec fn Row.holds(self, pixels: [List<Step>]) -> Bool {
-  @ends.size == pixels.size and every x, steps in pixels { steps_at(@steps, @ends, x) == steps }
+  @ends.size == pixels.size and every x, steps in pixels { @steps_of(x) == steps }
 }
 
 pub fn Row.unpack(row: [u8]) -> Row fails Damaged {
@@ -401,7 +417,7 @@ pub fn Row.samples(self, x: Int) -> List<Sample> {
 internal fn Row.curve(self, x: Int) -> [Step] {
   require 0 <= x < @width()
 
-  claim result == steps_at(@steps, @ends, x) and is_curve(result)
+  claim result == @steps_of(x) and is_curve(result)
 
   @steps[if x == 0 { 0 } else { @ends[x - 1] }..@ends[x]]
 }

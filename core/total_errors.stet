@@ -6,6 +6,7 @@
 
 import ./colors { Color, Limits, full, max_level }
 import ./curves { Step }
+import ./merged_colors { Channel }
 
 // How far one channel moves in one pixel, up or down, in a Color's units.
 pub type Brightness = i128 where it >= 0
@@ -13,10 +14,27 @@ pub type Brightness = i128 where it >= 0
 // What counts of a row that's merged. Its brightness is that of its brightest pixel.
 pub data Input { total_error: Limits, brightness: Brightness }
 
+// The sizes of one channel's steps, added up.
+pub spec fn swing(curve: [Step], channel: Channel) -> Int {
+  claim 0 <= result <= 2 * max_level * curve.size
+
+  last = curve.last() else return 0
+  front = curve[..curve.size - 1]
+  swing(front, channel)
+    + (channel.of(last.color) - channel.of(front.last()?.color else Color {})).abs()
+}
+
 // The brightness of a curve's brightest channel.
 pub fn brightness_of(curve: [Step]) -> Brightness {
+  claim result == max(swing(curve, :red), max(swing(curve, :green), swing(curve, :blue)))
+
   var red: i128 = 0, green: i128 = 0, blue: i128 = 0, front = Color {}
-  for step in curve {
+  for at, step in curve {
+    invariant front == (curve[..at].last()?.color else Color {})
+    invariant red == swing(curve[..at], :red)
+      and green == swing(curve[..at], :green)
+      and blue == swing(curve[..at], :blue)
+
     red += (step.color.red - front.red).abs()
     green += (step.color.green - front.green).abs()
     blue += (step.color.blue - front.blue).abs()
@@ -26,9 +44,76 @@ pub fn brightness_of(curve: [Step]) -> Brightness {
   max(red, max(green, blue))
 }
 
+pub spec fn color_errors(inputs: [Input]) -> Int { inputs.sum(input => input.total_error.color) }
+
+pub spec fn opacity_errors(inputs: [Input]) -> Int {
+  inputs.sum(input => input.total_error.opacity)
+}
+
+pub spec fn brightnesses(inputs: [Input]) -> Int { inputs.sum(input => input.brightness) }
+
+// For every pair of different inputs, in both orders, the first's brightness times (the second's
+// opacity error plus 1). It's in 65535ths of a unit.
+pub spec fn dimming_errors(inputs: [Input]) -> Int {
+  claim result >= 0
+
+  last = inputs.last() else return 0
+  others = inputs[..inputs.size - 1]
+  dimming_errors(others)
+    + brightnesses(others) * (last.total_error.opacity + 1)
+    + last.brightness * (opacity_errors(others) + others.size)
+}
+
+// What merging adds to the inputs' own errors by rounding, before it thins.
+pub spec fn rounding_error(inputs: [Input]) -> Int {
+  if inputs.size == 1 { 0 } else { inputs.size + 1 }
+}
+
+pub spec fn total_color_error(inputs: [Input], limits: Limits) -> Int {
+  limits.color
+    + color_errors(inputs)
+    + rounding_error(inputs)
+    + (dimming_errors(inputs) + full - 1) / full
+}
+
+pub spec fn is_total_error(error: Limits, inputs: [Input], limits: Limits) -> Bool {
+  error.color == total_color_error(inputs, limits)
+    and error.opacity == min(limits.opacity + opacity_errors(inputs) + rounding_error(inputs), full)
+}
+
+// The total errors are small enough to be useful.
+pub proof fn total_error_is_small(error: Limits, inputs: [Input], limits: Limits) {
+  require inputs.size > 0, is_total_error(error, inputs, limits)
+
+  claim if inputs.size == 1 {
+    error.color <= inputs[0].total_error.color + limits.color
+      and error.opacity <= inputs[0].total_error.opacity + limits.opacity
+  }
+
+  claim full * error.color
+    <= full * (limits.color + color_errors(inputs) + 2 * inputs.size) + dimming_errors(inputs)
+  claim error.opacity <= limits.opacity + opacity_errors(inputs) + 2 * inputs.size
+}
+
+proof fn dimming_errors_grow(inputs: [Input], count: Int) {
+  require 0 <= count <= inputs.size
+
+  claim dimming_errors(inputs[..count]) <= dimming_errors(inputs)
+
+  if count < inputs.size { dimming_errors_grow(inputs[..inputs.size - 1], count) }
+}
+
 // Returns the total error of a row that's merged from `inputs` and thinned within `limits`, or none
 // if the color's would pass max_level.
 pub fn after_merging(inputs: [Input], limits: Limits) -> Limits? {
+  claim if result is some(error) {
+    is_total_error(error, inputs, limits)
+      and limits.color <= error.color
+      and limits.opacity <= error.opacity
+  } else {
+    total_color_error(inputs, limits) > max_level
+  }
+
   // A row alone isn't dimmed or rounded.
   if inputs is [only] {
     return thinned(only.total_error.color, only.total_error.opacity, limits)
@@ -36,7 +121,13 @@ pub fn after_merging(inputs: [Input], limits: Limits) -> Limits? {
 
   // `dimming` is in 65535ths of a unit. If it overflows, it's far past max_level.
   var color: i128 = 0, opacity: i128 = 0, brightness: i128 = 0, dimming: i128 = 0
-  for input in inputs {
+  for at, input in inputs {
+    invariant color == color_errors(inputs[..at]) + at and at <= color <= at * (max_level + 1)
+    invariant opacity == opacity_errors(inputs[..at]) + at and at <= opacity <= at * (full + 1)
+    invariant brightness == brightnesses(inputs[..at]) and brightness >= 0
+    invariant dimming == dimming_errors(inputs[..at])
+
+    proof dimming_errors_grow(inputs, at + 1)
     opacity_error = input.total_error.opacity + 1
     dimming = try dimming.checked_add(try brightness.checked_mul(opacity_error))
     dimming = try dimming.checked_add(try input.brightness.checked_mul(opacity))
@@ -51,6 +142,8 @@ pub fn after_merging(inputs: [Input], limits: Limits) -> Limits? {
 
 // No two opacities are further apart than `full`.
 fn thinned(color: i128, opacity: i128, limits: Limits) -> Limits? {
+  require color >= 0, 0 <= opacity <= 1 << 80
+
   if color > max_level - limits.color { return none }
   Limits { color: Int(color) + limits.color, opacity: Int(min(opacity + limits.opacity, full)) }
 }
