@@ -7,10 +7,12 @@ import /deepthin {
 }
 import ./compositing { true_color }
 import ./curves
-import ./depths { key_of }
+import ./depths { Key, depth_of, key_of }
+import ./error_bounds
 import ./inserting
 import ./merged_colors { has_surface, merged_color }
 import ./merges { elements_at, input_of, stand_for_merge, unpack_all }
+import ./renders { ExactSample, is_near, is_near_at, together }
 import ./rows { Accuracy, stand_for }
 import ./thinning { is_close }
 import ./total_errors { is_total_error }
@@ -241,4 +243,140 @@ pub fn merged_row_is_a_packed_row(
   rows.width_of(bytes) == row.width()
     and flat.size == row.width()
     and (not (0 <= x < flat.size) or flat[x] == row.flatten(x, depth))
+}
+
+// The samples that went into one pixel of each row.
+pub spec data Renders { of_row: List<List<ExactSample>> }
+
+// The pixel is within the row's total errors of these samples, composited exactly, with `allowance`
+// more units for the rounding of the true color.
+pub spec fn keeps_total_error(row: Row, x: Int, samples: [ExactSample], allowance: Int) -> Bool {
+  is_near(
+    row.steps_of(x),
+    samples,
+    row.total_error.color + allowance,
+    row.total_error.opacity + allowance,
+  )
+}
+
+// If its inputs keep their total errors, a merged row keeps its own, measured from all their
+// samples together. It can then be an input itself, so this covers any number of merges.
+pub fn merge_keeps_total_error(
+  packed_rows: [List<u8>],
+  limits: Limits,
+  x: Int,
+  renders: ProofOnly<Renders>,
+  allowance: Int,
+) -> ProofOnly<Bool> fails Damaged {
+  require allowance == 0 or allowance == 1
+
+  claim succeeds and result
+
+  Merge { inputs, row } = merge_of(packed_rows, limits) else return proof_only(true)
+  if not (0 <= x < row.width()) { return proof_only(true) }
+
+  spec inputs_keep_theirs = renders.of_row.size == inputs.size
+    and every i, input in inputs { keeps_total_error(input, x, renders.of_row[i], allowance) }
+  spec elements = elements_at(inputs, x)
+  spec steps = row.steps_of(x)
+  prove stand_for_merge(steps, elements, limits)
+  prove error_bounds.is_thinned_merge(steps, elements, limits)
+  proof if inputs_keep_theirs and inputs.size == 1 {
+    prove elements == [inputs[0].steps_of(x)] and together(renders.of_row) == renders.of_row[0]
+    error_bounds.thinning_again_adds_limits(
+      steps,
+      elements[0],
+      renders.of_row[0],
+      limits,
+      inputs[0].total_error.color + allowance,
+      inputs[0].total_error.opacity + allowance,
+    )
+    error_bounds.larger_errors_hold(
+      steps,
+      renders.of_row[0],
+      inputs[0].total_error.color + allowance + limits.color,
+      min(inputs[0].total_error.opacity + allowance + limits.opacity, full),
+      row.total_error.color + allowance,
+      row.total_error.opacity + allowance,
+    )
+  } else if inputs_keep_theirs {
+    prove every i, input in inputs {
+      error_bounds.is_described_by(elements[i], renders.of_row[i], input_of(input))
+    } by {
+      error_bounds.larger_errors_hold(
+        elements[i],
+        renders.of_row[i],
+        input.total_error.color + allowance,
+        input.total_error.opacity + allowance,
+        input.total_error.color + 1,
+        input.total_error.opacity + 1,
+      )
+    }
+
+    error_bounds.merge_is_near_renders(
+      steps,
+      elements,
+      renders.of_row,
+      inputs.map(input_of),
+      limits,
+      row.total_error,
+    )
+  }
+
+  // Several rows need no allowance, since their total errors have room for it.
+  proof_only(
+    if inputs_keep_theirs {
+      keeps_total_error(
+        row,
+        x,
+        together(renders.of_row),
+        if inputs.size > 1 { 0 } else { allowance },
+      )
+    }
+  )
+}
+
+// Where merging starts: a row that's packed from samples keeps its total errors, so long as
+// compositing in 64-bit floats gives a true color that's within 1 of the exact one.
+pub fn packing_keeps_total_error(
+  pixels: [List<Sample>],
+  limits: Limits,
+  x: Int,
+  render: ProofOnly<List<ExactSample>>,
+) -> ProofOnly<Bool> fails Damaged {
+  require 0 <= x < pixels.size
+
+  claim succeeds and result
+
+  packer = packer_of(pixels, limits) catch _ { return proof_only(true) }
+  row = Row.unpack(packer.finish())
+  spec floats_are_precise = every depth: Key {
+    true_color(pixels[x], depth_of(depth)) is some(truth) and is_near_at(truth, render, depth, 1, 1)
+  }
+
+  prove every depth: Key {
+    if floats_are_precise {
+      is_near_at(
+        curves.color_up_to(row.steps_of(x), depth),
+        render,
+        depth,
+        limits.color + 1,
+        limits.opacity + 1,
+      )
+    }
+  } by {
+    prove not depth_of(depth).is_nan() and key_of(depth_of(depth)) == depth
+    spec truth = true_color(pixels[x], depth_of(depth)) else Color {}
+    error_bounds.thinning_adds_limits(
+      curves.color_up_to(row.steps_of(x), depth),
+      truth,
+      render,
+      depth,
+      limits,
+      1,
+      1,
+    )
+  }
+
+  proof_only(if floats_are_precise { keeps_total_error(row, x, render, 1) })
 }

@@ -82,6 +82,12 @@ proof fn next_step_follows(curve: [Step], step: Step, samples: [Sample], at: Int
   }
 }
 
+pub proof fn starts_clear(curve: [Step], depth: Int) {
+  require depth < -depths.max_key
+
+  claim color_up_to(curve, depth) == Color {}
+}
+
 pub proof fn solid_from_surface(curve: [Step], samples: [Sample], depth: Depth) {
   require is_curve(curve), ends_at_surface(curve, samples)
 

@@ -290,16 +290,10 @@ proof fn clear_in_front(elements: [[Step]], depth: Int) {
     and not has_surface(elements, depth)
 
   prove every curve in elements { color_up_to(curve, depth) == Color {} } by {
-    curve_starts_clear(curve, depth)
+    curves.starts_clear(curve, depth)
   }
 
   if elements.size > 0 { clear_in_front(elements[..elements.size - 1], depth) }
-}
-
-proof fn curve_starts_clear(curve: [Step], depth: Int) {
-  require depth < -max_key
-
-  claim color_up_to(curve, depth) == Color {}
 }
 
 proof fn opacity_only_rises(curve: [Step], front: Int, back: Int) {

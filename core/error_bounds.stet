@@ -1,0 +1,320 @@
+// Why a merged pixel is within its total error of all its renders, composited together.
+//
+// The elements are joined one at a time. For two groups of them, a group's light reaches the eye
+// through what the other lets through. An error in that counts as far as the group's color moves.
+// An error in the group's own color counts just once, however often it changes, because the other's
+// true light only falls.
+
+part proofs/groups, proofs/joining
+
+import ./colors { Color, Limits, full }
+import ./curves { Step, color_up_to, is_curve }
+import ./depths { Key, max_key }
+import ./merged_colors {
+  Channel, added_at, added_up_to, has_surface, let_through, merged_color, nearest, passed, rise,
+}
+import ./renders {
+  ExactSample, denominator, emitted_at, emitted_up_to, is_near, is_near_at, light_left, together,
+}
+import ./thinning
+import ./total_errors { Input, brightnesses, color_errors, dimming_errors, opacity_errors, swing }
+
+// The element stands for these samples as well as its row says. A total error is measured from a
+// rounded color, so it may be 1 further from the exact one.
+pub spec fn is_described_by(curve: [Step], samples: [ExactSample], input: Input) -> Bool {
+  is_curve(curve)
+    and is_near(curve, samples, input.total_error.color + 1, input.total_error.opacity + 1)
+    and every channel: Channel { swing(curve, channel) <= input.brightness }
+}
+
+pub spec fn are_described_by(
+  elements: [[Step]],
+  renders: [[ExactSample]],
+  inputs: [Input],
+) -> Bool {
+  renders.size == elements.size
+    and inputs.size == elements.size
+    and every i, curve in elements { is_described_by(curve, renders[i], inputs[i]) }
+}
+
+// `steps` are within `limits` of the merged color at every depth.
+pub spec fn is_thinned_merge(steps: [Step], elements: [[Step]], limits: Limits) -> Bool {
+  every depth: Key {
+    merged_color(elements, depth) is some(color)
+      and thinning.is_close(color_up_to(steps, depth), color, limits)
+  }
+}
+
+// Several elements are merged within their total error, with no allowance for rounding.
+pub proof fn merge_is_near_renders(
+  steps: [Step],
+  elements: [[Step]],
+  renders: [[ExactSample]],
+  inputs: [Input],
+  limits: Limits,
+  error: Limits,
+) {
+  require elements.size > 1, are_described_by(elements, renders, inputs)
+  require is_thinned_merge(steps, elements, limits),
+    total_errors.is_total_error(error, inputs, limits)
+
+  claim is_near(steps, together(renders), error.color, error.opacity)
+
+  spec samples = together(renders)
+  prove every depth: Key {
+    is_near_at(color_up_to(steps, depth), samples, depth, error.color, error.opacity)
+  } by {
+    spec color = merged_color(elements, depth) else Color {}
+    merged_color_is_near(color, elements, renders, inputs, depth)
+    thinning_adds_limits(
+      color_up_to(steps, depth),
+      color,
+      samples,
+      depth,
+      limits,
+      error.color - limits.color,
+      opacity_errors(inputs) + inputs.size + 1,
+    )
+  }
+}
+
+// An element that's thinned again moves by no more than the new limits.
+pub proof fn thinning_again_adds_limits(
+  steps: [Step],
+  curve: [Step],
+  samples: [ExactSample],
+  limits: Limits,
+  color_error: Int,
+  opacity_error: Int,
+) {
+  require is_thinned_merge(steps, [curve], limits),
+    is_near(curve, samples, color_error, opacity_error)
+
+  claim is_near(
+    steps,
+    samples,
+    color_error + limits.color,
+    min(opacity_error + limits.opacity, full),
+  )
+
+  prove every depth: Key {
+    is_near_at(
+      color_up_to(steps, depth),
+      samples,
+      depth,
+      color_error + limits.color,
+      min(opacity_error + limits.opacity, full),
+    )
+  } by {
+    one_element_is_unchanged(curve, depth)
+    thinning_adds_limits(
+      color_up_to(steps, depth),
+      color_up_to(curve, depth),
+      samples,
+      depth,
+      limits,
+      color_error,
+      opacity_error,
+    )
+  }
+}
+
+pub proof fn thinning_adds_limits(
+  thinned: Color,
+  color: Color,
+  samples: [ExactSample],
+  depth: Int,
+  limits: Limits,
+  color_error: Int,
+  opacity_error: Int,
+) {
+  require thinning.is_close(thinned, color, limits),
+    is_near_at(color, samples, depth, color_error, opacity_error)
+
+  claim is_near_at(
+    thinned,
+    samples,
+    depth,
+    color_error + limits.color,
+    min(opacity_error + limits.opacity, full),
+  )
+
+  spec unit = denominator(samples)
+  prove every channel: Channel {
+    ((channel.of(thinned) - channel.of(color)) * unit).abs() <= limits.color * unit
+  }
+
+  prove ((thinned.opacity - color.opacity) * unit).abs() <= limits.opacity * unit
+  prove 0 <= (full - thinned.opacity) * unit <= full * unit
+}
+
+pub proof fn larger_errors_hold(
+  steps: [Step],
+  samples: [ExactSample],
+  color: Int,
+  opacity: Int,
+  larger_color: Int,
+  larger_opacity: Int,
+) {
+  require is_near(steps, samples, color, opacity), color <= larger_color, opacity <= larger_opacity
+
+  claim is_near(steps, samples, larger_color, larger_opacity)
+
+  spec unit = denominator(samples)
+  prove color * unit <= larger_color * unit and opacity * unit <= larger_opacity * unit
+}
+
+proof fn one_element_is_unchanged(curve: [Step], depth: Key) {
+  claim merged_color([curve], depth) == color_up_to(curve, depth)
+
+  one_element_adds_its_color(curve, :red, depth)
+  one_element_adds_its_color(curve, :green, depth)
+  one_element_adds_its_color(curve, :blue, depth)
+}
+
+proof fn merged_color_is_near(
+  color: Color,
+  elements: [[Step]],
+  renders: [[ExactSample]],
+  inputs: [Input],
+  depth: Key,
+) {
+  require elements.size > 0,
+    are_described_by(elements, renders, inputs),
+    merged_color(elements, depth) == color
+
+  spec color_error = color_errors(inputs) + inputs.size + (dimming_errors(inputs) + full - 1) / full
+  spec opacity_error = opacity_errors(inputs) + inputs.size
+  claim is_near_at(color, together(renders), depth, color_error + 1, opacity_error + 1)
+
+  spec samples = together(renders)
+  spec unit = denominator(samples)
+  spec scale = full.power(elements.size - 1)
+  color_is_rounded(color, elements, depth)
+  prove every channel: Channel {
+    (channel.of(color) * unit - full * emitted_up_to(samples, channel, depth)).abs()
+      <= (color_error + 1) * unit
+  } by {
+    group_is_near(elements, renders, inputs, channel, depth)
+    rounding_adds_one(
+      channel.of(color),
+      added_up_to(elements, channel, depth),
+      scale,
+      emitted_up_to(samples, channel, depth),
+      unit,
+      color_error,
+    )
+  }
+
+  group_is_near(elements, renders, inputs, :red, depth)
+  rounding_adds_one(
+    full - color.opacity,
+    let_through(elements, depth),
+    scale,
+    light_left(samples, depth),
+    unit,
+    opacity_error,
+  )
+}
+
+// The opacity may be a whole unit off, so as not to turn solid.
+proof fn color_is_rounded(color: Color, elements: [[Step]], depth: Int) {
+  require merged_color(elements, depth) == color
+
+  spec scale = full.power(elements.size - 1)
+  claim ((full - color.opacity) * scale - let_through(elements, depth)).abs() <= scale
+  claim every channel: Channel {
+    (channel.of(color) * scale - added_up_to(elements, channel, depth)).abs() <= scale
+  }
+
+  surface_blocks_all(elements, depth)
+  unfold merged_color(elements, depth)
+}
+
+proof fn surface_blocks_all(elements: [[Step]], depth: Int) {
+  claim if has_surface(elements, depth) { let_through(elements, depth) == 0 }
+
+  if elements.size > 0 { surface_blocks_all(elements[..elements.size - 1], depth) }
+}
+
+proof fn rounding_adds_one(
+  rounded: Int,
+  amount: Int,
+  scale: Int,
+  truth: Int,
+  unit: Int,
+  error: Int,
+) {
+  require scale > 0, unit > 0, (rounded * scale - amount).abs() <= scale
+  require (amount * unit - full * truth * scale).abs() <= error * scale * unit
+
+  claim (rounded * unit - full * truth).abs() <= (error + 1) * unit
+
+  prove ((rounded * scale - amount) * unit).abs() <= scale * unit
+  prove ((rounded * unit - full * truth) * scale).abs() <= (error + 1) * unit * scale
+}
+
+// Before it's rounded, the merged color has just the errors that its inputs bring.
+proof fn group_is_near(
+  elements: [[Step]],
+  renders: [[ExactSample]],
+  inputs: [Input],
+  channel: Channel,
+  depth: Key,
+) {
+  require elements.size > 0, are_described_by(elements, renders, inputs)
+
+  spec samples = together(renders)
+  spec unit = denominator(samples)
+  spec scale = full.power(elements.size - 1)
+  spec color_error = color_errors(inputs) + inputs.size + (dimming_errors(inputs) + full - 1) / full
+  claim (
+    added_up_to(elements, channel, depth) * unit
+      - full * emitted_up_to(samples, channel, depth) * scale
+  ).abs() <= color_error * scale * unit
+  claim (let_through(elements, depth) * unit - full * light_left(samples, depth) * scale).abs()
+    <= (opacity_errors(inputs) + inputs.size) * scale * unit
+
+  spec group = Group { elements, samples, channel }
+  errors_add_up(elements, renders, inputs, channel)
+  prove group.is_within_at(bounds_of(inputs), depth)
+  prove group.scale() == full * scale * unit
+  prove group.level(depth) == added_up_to(elements, channel, depth) * unit
+  prove group.true_level(depth) == full * emitted_up_to(samples, channel, depth) * scale
+  prove group.light(depth) == let_through(elements, depth) * unit
+  prove group.true_light(depth) == full * light_left(samples, depth) * scale
+  prove bounds_of(inputs).color * group.scale() <= full * color_error * group.scale()
+}
+
+spec fn bounds_of(inputs: [Input]) -> Bounds {
+  Bounds {
+    color: full * (color_errors(inputs) + inputs.size) + dimming_errors(inputs),
+    opacity: opacity_errors(inputs) + inputs.size,
+    brightness: brightnesses(inputs),
+  }
+}
+
+proof fn errors_add_up(
+  elements: [[Step]],
+  renders: [[ExactSample]],
+  inputs: [Input],
+  channel: Channel,
+) {
+  require elements.size > 0, are_described_by(elements, renders, inputs)
+
+  claim Group { elements, samples: together(renders), channel }.is_within(bounds_of(inputs))
+
+  spec last = elements.size - 1
+  spec back = Group { elements: [elements[last]], samples: renders[last], channel }
+  one_element_is_within(back, inputs[last])
+  if last > 0 {
+    spec front = Group { elements: elements[..last], samples: together(renders[..last]), channel }
+    errors_add_up(elements[..last], renders[..last], inputs[..last], channel)
+    prove front.joined(back) == Group { elements, samples: together(renders), channel }
+    prove bounds_of(inputs[..last]).joined(bounds_for(inputs[last])) == bounds_of(inputs)
+    joining_adds_errors(front, back, bounds_of(inputs[..last]), bounds_for(inputs[last]))
+  } else {
+    prove back == Group { elements, samples: together(renders), channel }
+    prove bounds_for(inputs[last]) == bounds_of(inputs)
+  }
+}
