@@ -143,9 +143,6 @@ pub proof fn thinning_adds_limits(
   prove every channel: Channel {
     ((channel.of(thinned) - channel.of(color)) * unit).abs() <= limits.color * unit
   }
-
-  prove ((thinned.opacity - color.opacity) * unit).abs() <= limits.opacity * unit
-  prove 0 <= (full - thinned.opacity) * unit <= full * unit
 }
 
 pub proof fn larger_errors_hold(
@@ -159,14 +156,12 @@ pub proof fn larger_errors_hold(
   require is_near(steps, samples, color, opacity), color <= larger_color, opacity <= larger_opacity
 
   claim is_near(steps, samples, larger_color, larger_opacity)
-
-  spec unit = denominator(samples)
-  prove color * unit <= larger_color * unit and opacity * unit <= larger_opacity * unit
 }
 
 proof fn one_element_is_unchanged(curve: [Step], depth: Key) {
   claim merged_color([curve], depth) == color_up_to(curve, depth)
 
+  // Each channel is added up by itself.
   one_element_adds_its_color(curve, :red, depth)
   one_element_adds_its_color(curve, :green, depth)
   one_element_adds_its_color(curve, :blue, depth)
@@ -228,7 +223,6 @@ proof fn color_is_rounded(color: Color, elements: [[Step]], depth: Int) {
   }
 
   surface_blocks_all(elements, depth)
-  unfold merged_color(elements, depth)
 }
 
 proof fn surface_blocks_all(elements: [[Step]], depth: Int) {
@@ -249,9 +243,6 @@ proof fn rounding_adds_one(
   require (amount * unit - full * truth * scale).abs() <= error * scale * unit
 
   claim (rounded * unit - full * truth).abs() <= (error + 1) * unit
-
-  prove ((rounded * scale - amount) * unit).abs() <= scale * unit
-  prove ((rounded * unit - full * truth) * scale).abs() <= (error + 1) * unit * scale
 }
 
 // Before it's rounded, the merged color has just the errors that its inputs bring.
@@ -278,6 +269,8 @@ proof fn group_is_near(
   spec group = Group { elements, samples, channel }
   errors_add_up(elements, renders, inputs, channel)
   prove group.is_within_at(bounds_of(inputs), depth)
+
+  // The group's amounts are the claim's, over one denominator.
   prove group.scale() == full * scale * unit
   prove group.level(depth) == added_up_to(elements, channel, depth) * unit
   prove group.true_level(depth) == full * emitted_up_to(samples, channel, depth) * scale

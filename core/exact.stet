@@ -31,7 +31,7 @@ pub spec fn Exact.size(self) -> Int { @digits.size }
 
 pub fn Exact.new(whole: Int, digit_count: Size) -> Exact {
   claim result.size() == digit_count and result.nearest == whole
-  claim result.value() == whole * result.scale() by { zeros_are_nothing(result.digits) }
+  claim result.value() == whole * result.scale()
 
   Exact { nearest: whole, digits: List<Digit>.filled(digit_count, 0) }
 }
@@ -85,7 +85,6 @@ pub fn Exact.add(edit self, amount: Int, share: Share) {
 
   var carry = 0
   for at in reverse 0..@digits.size {
-    invariant -(1 << 39) <= carry <= 1 << 39
     invariant @digits.size == share.digits.size and @digits[..at] == (old @digits)[..at]
     invariant value_of(@digits[at..]) + carry * full.power(@digits.size - at)
       == value_of((old @digits)[at..]) + amount * value_of(share.digits[at..])

@@ -141,9 +141,6 @@ fn merged(inputs: [Row], limits: Limits) -> RowPacker fails BadMerge {
   var packer = RowPacker.with_accuracy(Accuracy { limits, total_error }), curve = List<Step>()
   for x in 0..inputs[0].width() {
     invariant packer.accuracy == Accuracy { limits, total_error } and packer.pixels.size == x
-    invariant every i, steps in packer.pixels {
-      stand_for_merge(steps, elements_at(inputs, i), limits)
-    }
 
     elements = inputs.map(row => row.curve(x))
     prove elements == elements_at(inputs, x)

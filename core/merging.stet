@@ -47,7 +47,8 @@ pub fn merge(elements: [[Step]], edit merged: List<Step>) fails BadPixel {
     invariant -max_key - 1 <= reached <= max_key and are_cut_at(elements, counts, reached)
     invariant light.is_at(elements, reached) and light.is_sized(elements.size, 0)
     invariant not has_surface(elements, reached)
-    invariant is_curve(merged) and has_depths_of(merged, elements)
+
+    // The steps so far give the merged color at every depth that has been reached.
     invariant follows_up_to(merged, elements, reached)
 
     proof gap_is_followed(merged, elements, counts, reached, depth - 1)
@@ -80,14 +81,6 @@ fn next_depth(elements: [[Step]], counts: [Size]) -> Key? {
 
   var depth = max_key + 1
   for i, curve in elements {
-    invariant every j in 0..i {
-      counts[j] >= elements[j].size or depth <= elements[j][counts[j]].depth
-    }
-
-    invariant depth == max_key + 1 or any j in 0..i {
-      counts[j] < elements[j].size and elements[j][counts[j]].depth == depth
-    }
-
     if curve.get(counts[i]) is some(step) { depth = min(depth, step.depth) }
   }
 
@@ -126,9 +119,6 @@ fn Light.add_steps_at(edit self, depth: Key, elements: [[Step]], edit counts: [S
 
   var is_solid = false
   for i, curve in elements {
-    invariant counts.size == elements.size
-    invariant every j in 0..i { is_cut_at(elements[j], counts[j], depth) }
-    invariant every j in i..elements.size { is_cut_at(elements[j], counts[j], depth - 1) }
     invariant is_solid == has_surface(elements[..i], depth)
     invariant @is_sized(elements.size, i) and @is_partway(elements, i, depth)
 

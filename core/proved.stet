@@ -216,11 +216,7 @@ pub fn merge_keeps_nearest_surface(
   if not (0 <= x < row.width()) { return proof_only(true) }
 
   spec elements = elements_at(inputs, x)
-  prove stand_for_merge(row.steps_of(x), elements, limits)
   prove (row.flatten(x, depth).opacity == full) == has_surface(elements, key_of(depth))
-  prove every i, input in inputs {
-    input.flatten(x, depth) == curves.color_up_to(elements[i], key_of(depth))
-  }
 
   proof_only(
     (row.flatten(x, depth).opacity == full)
@@ -280,7 +276,6 @@ pub fn merge_keeps_total_error(
   spec elements = elements_at(inputs, x)
   spec steps = row.steps_of(x)
   prove stand_for_merge(steps, elements, limits)
-  prove error_bounds.is_thinned_merge(steps, elements, limits)
   proof if inputs_keep_theirs and inputs.size == 1 {
     prove elements == [inputs[0].steps_of(x)] and together(renders.of_row) == renders.of_row[0]
     error_bounds.thinning_again_adds_limits(

@@ -14,14 +14,6 @@ proof fn next_digit(digits: [Int], digit: Int) {
   if digits.size > 0 { next_digit(digits[1..], digit) }
 }
 
-proof fn zeros_are_nothing(digits: [Int]) {
-  require every digit in digits { digit == 0 }
-
-  claim value_of(digits) == 0
-
-  if digits.size > 0 { zeros_are_nothing(digits[1..]) }
-}
-
 proof fn fraction_is_small(digits: [Int]) {
   require every digit in digits { -half <= digit <= half }
 

@@ -99,11 +99,7 @@ proof fn one_element_adds_its_color(curve: [Step], channel: Channel, depth: Int)
 
   claim added_up_to([curve], channel, depth) == channel.of(color_up_to(curve, depth))
 
-  if depth < -max_key {
-    curves.starts_clear(curve, depth)
-  } else {
-    one_element_adds_its_color(curve, channel, depth - 1)
-  }
+  if depth >= -max_key { one_element_adds_its_color(curve, channel, depth - 1) }
 }
 
 // The sizes of the steps up to a depth, added up.
@@ -138,7 +134,6 @@ proof fn one_element_moves_by_its_swing(group: Group, depth: Int) {
   claim group.level(depth) == group.channel.of(color_up_to(curve, depth)) * unit
   claim group.moved(depth) <= swing_up_to(curve, group.channel, depth) * unit
 
-  prove group.elements == [curve]
   one_element_adds_its_color(curve, group.channel, depth)
   if depth >= -max_key {
     one_element_moves_by_its_swing(group, depth - 1)
@@ -165,16 +160,8 @@ proof fn one_element_is_within(group: Group, input: Input) {
       all_light_is_left(group.samples, depth)
     }
 
-    prove is_near_at(
-      color_up_to(curve, depth),
-      group.samples,
-      depth,
-      input.total_error.color + 1,
-      input.total_error.opacity + 1,
-    )
     prove group.light(depth) == passed(curve, depth) * unit
     prove group.true_light(depth) == full * light_left(group.samples, depth)
     prove group.true_level(depth) == full * emitted_up_to(group.samples, group.channel, depth)
-    prove group.moved(depth) <= input.brightness * unit
   }
 }

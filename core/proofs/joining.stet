@@ -112,6 +112,8 @@ proof fn step_adds_error(
 
   spec light_error = other.light(seen) - other.true_light(seen)
   true_light_only_falls(other, seen)
+
+  // The step is dimmed wrongly, and the error in front of it is kept as far as the light falls.
   prove added == group.rise(depth) * light_error + group.error(depth - 1) * fall
   product_is_bounded(
     group.rise(depth),
@@ -170,6 +172,8 @@ proof fn carried_error_is_bounded(
     prove front.error(depth) == 0
       and back.error(depth) == 0
       and front.joined(back).error(depth) == 0
+
+    // Nothing is carried yet, and neither group's bound is negative.
     prove most_carried(front, back, fronts, backs, depth, depth - 1) >= 0
     prove most_carried(back, front, backs, fronts, depth, depth) >= 0
   }
@@ -259,7 +263,6 @@ proof fn joining_adds_errors(front: Group, back: Group, fronts: Bounds, backs: B
   prove every depth in -max_key - 1..max_key + 1 {
     both.is_within_at(fronts.joined(backs), depth)
   } by {
-    prove front.is_within_at(fronts, depth) and back.is_within_at(backs, depth)
     lights_multiply(front, back, depth)
     opacity_errors_add(front, back, fronts, backs, depth)
     prove full * full * both.error(depth).abs() <= fronts.joined(backs).color * both.scale() by {
@@ -270,18 +273,6 @@ proof fn joining_adds_errors(front: Group, back: Group, fronts: Bounds, backs: B
 
     prove full * both.moved(depth) <= (fronts.brightness + backs.brightness) * both.scale() by {
       dimming_moves_no_further(front, back, depth)
-      product_is_bounded(
-        full * front.moved(depth),
-        back.scale(),
-        fronts.brightness * front.scale(),
-        back.scale(),
-      )
-      product_is_bounded(
-        full * back.moved(depth),
-        front.scale(),
-        backs.brightness * back.scale(),
-        front.scale(),
-      )
     }
   }
 }

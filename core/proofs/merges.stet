@@ -21,12 +21,6 @@ proof fn thinning_stands_for_merge(
 
   claim stand_for_merge(kept, elements, limits)
 
-  prove every depth: Int {
-    (color_up_to(curve, depth).opacity == full) == has_surface(elements, depth)
-  } by {
-    unfold merged_color(elements, depth)
-  }
-
   prove follow_merge(kept, elements, limits) by { thinning_keeps_surface(kept, curve) }
   prove every other: List<Step> {
     if follow_merge(other, elements, limits) { thinning.is_thinning_of(other, curve, limits) }
@@ -44,21 +38,10 @@ proof fn thinning_keeps_surface(kept: [Step], curve: [Step]) {
       (color_up_to(kept, depth).opacity == full) == (color_up_to(curve, depth).opacity == full)
     }
 
-  solid_from_last_step(kept)
-  solid_from_last_step(curve)
   if kept.last() is some(a) and curve.last() is some(b) and b.color.opacity == full {
     spec nearer = min(a.depth, b.depth)
     prove (a == b)
       == ((color_up_to(kept, nearer).opacity == full)
         == (color_up_to(curve, nearer).opacity == full))
-  }
-}
-
-proof fn solid_from_last_step(curve: [Step]) {
-  require is_curve(curve)
-
-  claim every depth: Int {
-    (color_up_to(curve, depth).opacity == full)
-      == (curve.last() is some(last) and last.color.opacity == full and last.depth <= depth)
   }
 }

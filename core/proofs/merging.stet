@@ -110,7 +110,7 @@ proof fn light_has_merged_color(light: Light, elements: [[Step]], depth: Int) {
     merged_color(elements, depth) is none
   }
 
-  light_is_in_range(light.unblocked, elements, elements.size, depth)
+  // Each number is rounded by itself.
   whole_part_is_nearest(light.red)
   whole_part_is_nearest(light.green)
   whole_part_is_nearest(light.blue)
@@ -132,11 +132,6 @@ proof fn starts_clear(elements: [[Step]], counts: [Size]) {
   claim not has_surface(elements, -max_key - 1)
 
   clear_in_front(elements, -max_key - 1)
-  prove every depth: Int {
-    if depth < -max_key { merged_color(elements, depth) == Color {} }
-  } by {
-    clear_in_front(elements, depth)
-  }
 }
 
 // Each element has the same color at both depths.
@@ -195,7 +190,6 @@ proof fn gap_is_followed(
 
   claim is_unchanged(elements, front, back) and follows_up_to(merged, elements, back)
 
-  gap_changes_nothing(elements, counts, front, back)
   prove every depth: Int {
     if front < depth <= back {
       merged_color(elements, depth) == merged_color(elements, front)
@@ -239,7 +233,6 @@ proof fn next_step_follows(merged: [Step], step: Step, elements: [[Step]]) {
   spec scale = full.power(elements.size - 1)
   prove nearest(let_through(elements, step.depth), scale)
     <= nearest(let_through(elements, step.depth - 1), scale)
-  prove merged_color(elements, step.depth - 1) == color_up_to(merged, step.depth - 1)
 }
 
 proof fn surface_lets_nothing_through(elements: [[Step]], depth: Int) {
@@ -288,10 +281,6 @@ proof fn clear_in_front(elements: [[Step]], depth: Int) {
 
   claim let_through(elements, depth) == full.power(elements.size)
     and not has_surface(elements, depth)
-
-  prove every curve in elements { color_up_to(curve, depth) == Color {} } by {
-    curves.starts_clear(curve, depth)
-  }
 
   if elements.size > 0 { clear_in_front(elements[..elements.size - 1], depth) }
 }
