@@ -1,5 +1,6 @@
 // Compares what a compositor gets with a plain model of the spec, which calls none of the package.
 
+import big { Integer }
 import codec
 import random
 import ./core/fixtures { any_limits, any_pixel, gray, packed }
@@ -300,6 +301,35 @@ test "a bright surface behind the thickest smoke keeps its color" {
   samples = smoke + [gray(300.0, 50_000.0, 1.0)]
   kept = Row.unpack(packed([samples], Limits { color: 0, opacity: 0 })).samples(0)
   expect true_color(kept, 300.0) == true_color(samples, 300.0)
+}
+
+// Any F32 is a whole number of 2^-149ths.
+fn in_smallest_parts(number: F32) -> Integer {
+  Integer.from_float(F64(number) * F64(2).powi(149)) else panic("test samples are finite")
+}
+
+fn is_within_one(units: Int, amount: Integer, scale: Integer) -> Bool {
+  scale.mul_int(units).sub(amount.mul_int(65_535)).abs().compare(scale) <= 0
+}
+
+// The proof of the total errors takes this as a condition.
+test "a packed color is within 1 of the samples composited in exact fractions" (seed: u64) {
+  var rng = random.new(seed)
+  samples = any_pixel(edit rng).sorted_by(sample => sample.depth)
+  row = Row.unpack(packed([samples], Limits { color: 0, opacity: 0 }))
+
+  one = in_smallest_parts(1.0)
+  var red = Integer.from_int(0), light = Integer.from_int(1), scale = Integer.from_int(1)
+  for at, sample in samples {
+    red = red.mul(one).add(light.mul(in_smallest_parts(sample.red)))
+    light = light.mul(one.sub(in_smallest_parts(sample.alpha)))
+    scale = scale.mul(one)
+    if samples.get(at + 1)?.depth == sample.depth { continue }
+
+    color = row.flatten(0, sample.depth)
+    expect is_within_one(color.red, red, scale)
+      and is_within_one(full - color.opacity, light, scale)
+  }
 }
 
 // A packed row, and all the samples that went into each of its pixels.
