@@ -35,6 +35,7 @@ pub fn merge(elements: [[Step]], edit merged: List<Step>) fails BadPixel {
   }
 
   claim succeeds or any depth: Key { merged_color(elements, depth) is none }
+  claim terminates
 
   merged.clear()
   var light = Light.new(elements.size)
@@ -44,6 +45,7 @@ pub fn merge(elements: [[Step]], edit merged: List<Step>) fails BadPixel {
   spec var reached = -max_key - 1
   proof starts_clear(elements, counts)
   while next_depth(elements, counts) is some(depth) {
+    decreases max_key - reached
     invariant -max_key - 1 <= reached <= max_key and are_cut_at(elements, counts, reached)
     invariant light.is_at(elements, reached) and light.is_sized(elements.size, 0)
     invariant not has_surface(elements, reached)
