@@ -1,5 +1,5 @@
 # deepthin
-Shrinks deep pictures, whose pixels hold many translucent samples of smoke or fur. It turns each pixel into a curve of accumulated color and opacity, and keeps only enough rounded steps to follow that curve within the limits you choose. The flattened color and the depth of the first solid surface stay exact. Each row is packed by itself, so a compositor can read just the rows that it needs.
+Shrinks deep pictures, whose pixels hold many translucent samples of smoke or fur. It turns each pixel into a curve of accumulated color and opacity, and keeps only enough rounded steps to follow that curve within the limits you choose. The flattened color and the depth of the first solid surface stay exact. Each row is packed by itself, so a compositor can read just the rows that it needs. Elements that were rendered separately can be merged, and every row says how wrong it can be.
 
 Add it with `stet add PATH/TO/THIS/FOLDER studio/deepthin`, and then:
 
@@ -36,10 +36,46 @@ A `Sample` holds floats, with premultiplied color. A `Color` and the `Limits` ar
 | `Row.unpack(bytes)`, `row.flatten(x, up_to)` | The same, with a different depth for each pixel. |
 | `row.flatten_with(x, object, depth)` | Returns a pixel's color with an object inserted. |
 | `row.samples(x)` | Returns the thinned samples, for another deep compositor. |
+| `merge_rows(rows, limits)` | Merges packed rows of one width into a packed row. At the same depth, the row listed first is in front. One row alone is thinned again. |
+| `merge_pictures(pictures, limits)` | Merges pictures of one size, row by row. |
+| `row.limits`, `row.total_error` | Say what a row was last thinned within, and how far it can be from the samples that were rendered. |
 
-A sample that can't be used fails with `BadPixel`, and bytes that can't be read with `Damaged`. Other arguments have to be in range, or your program panics: an `x` or `y` has to be inside the picture, a depth can't be NaN, and a `Color` or `Limits` has to fit its type. `Depth.of(z)` tests a depth that comes from outside.
+A sample that can't be used fails with `BadPixel`, and bytes that can't be read with `Damaged`. A merge fails with `BadMerge`, which has the `problem`, and the `input`, `row` and `pixel` where it has them. Other arguments have to be in range, or your program panics: an `x` or `y` has to be inside the picture, a depth can't be NaN, and a `Color` or `Limits` has to fit its type. `Depth.of(z)` tests a depth that comes from outside.
 
 The format is described at the top of core/pictures.stet, rows.stet, pixels.stet and blocks.stet.
+
+## Merging
+    import studio/deepthin { Index, Limits, Row, RowPacker, Sample, full }
+
+    fn packed(samples: [Sample], limits: Limits) -> List<u8> {
+      var packer = RowPacker.new(limits)
+      packer.add_pixel(samples)
+      packer.finish()
+    }
+
+    fn main() {
+      haze = Sample { depth: 1.0, red: 0.0, green: 0.0, blue: 0.0, alpha: 0.009 }
+      flame = Sample { depth: 2.0, red: 30.0, green: 0.0, blue: 0.0, alpha: 0.0 }
+      exact = Limits { color: 0, opacity: 0 }
+      smoke = packed([haze, Sample { ..haze, depth: 3.0 }], Limits { color: 655, opacity: 655 })
+      fire = packed([flame], exact)
+
+      // This prints 1930830 and 20338. The original samples give 1948356.
+      row = Row.unpack(deepthin.merge_rows([smoke, fire], exact))
+      Console.print("The red is {row.flatten(0).red}, give or take {row.total_error.color}.")
+
+      // Merge whole pictures, and then thin the result to 5% for a preview.
+      pictures = [smoke, fire].map(bytes => deepthin.join_rows([bytes]))
+      picture = deepthin.merge_pictures(pictures, exact)
+      preview = deepthin.merge_pictures([picture], Limits { color: full / 20, opacity: full / 20 })
+      Console.print("{Row.unpack(Index.read(preview).row(preview, 0)).total_error}")
+    }
+
+A merged row is a packed row like any other. Its limits are measured from the *merged color*: all the rows' kept steps in depth order, each dimmed by what the other rows block in front of it, and rounded once. Its `total_error` is measured from all the original samples composited together, and holds when it's fully flattened too. For a row that's packed from samples, the two are the same.
+
+The total error adds up the rows' own, the new limits and a little rounding. An error in one row's opacity also counts as far as the other rows are bright, so pack smoke with a small opacity limit if it will be merged with fire. NOTES.md has the formula.
+
+Copies of this package from before merging was added refuse a row whose total errors differ from its limits.
 
 ## Demo and speed
 The demo packs a scene of smoke and fur, inserts five balls at different depths, and saves demo.ppm.
@@ -56,6 +92,8 @@ The benchmark uses that scene at 1920 × 1080, where it has 97 million samples i
 | 1% | 43 million | 178 MB | 5.6 s | 1.3 s | 0.3 s |
 | 5% | 14 million | 52 MB | 4.1 s | 0.6 s | 0.3 s |
 
+It then merges that frame with its mirror image, with all limits at 1%. That takes about 2.4 times as long as packing one of them, and gives 237 MB, with total errors of up to 3,316 for color and 1,968 for opacity. Each step takes longer the more rows are merged at once: one pixel of 1,000 rows with a step each takes 25 ms, and of 10,000 rows 2.4 s.
+
 ## What's proved
 A pixel's *true color* up to a depth is what the plain compositor in core/compositing.stet gives: its samples sorted, composited in 64-bit floats, and rounded once. Its opacity stops at 65534 unless a sample's alpha is exactly 1. core/proved.stet states most of these rules of the public calls, from samples to packed bytes and back.
 
@@ -69,7 +107,16 @@ For any limits, and any row of pixels that `add_pixel` accepts:
 - Inserting an object composites the front, the object and the rest, and rounds the color to the nearest unit. The result is solid just if the pixel or the object is.
 - `row.flatten_with` gives the same opacity as inserting the object between the true colors would. Each color channel is off from that by less than the color limit times the object's opacity, plus the opacity limit times the object's brightness, plus 1/65535. This holds where neither is refused.
 
+For any limits, and any rows that `merge_rows` accepts, with the merged color as core/merged_colors.stet defines it in exact fractions:
+- The merged row can be read by itself, and has the rows' width and the new limits.
+- At every depth, it's within those limits of the merged color. Fully flattened, it's exactly that.
+- A pixel is solid just where one of the rows is. So however often you merge, it's solid from exactly the nearest solid sample, and nowhere else.
+- Every step is at a depth that one of the rows kept, and no fewer steps on the same grid could keep the limits, the flattened color and the surface.
+- The total errors are those of the formula in NOTES.md, and the row's bytes carry them. For a row that's packed from samples, they're its limits.
+- However often you merge, every color and opacity is within the total errors of all the original samples, composited in exact fractions as in core/renders.stet. A row that has only been packed and thinned again may be 1 further, since its limits are measured from a rounded color. This has one condition, which is only tested: each packed pixel's true color is within 1 of the exact one.
+
 For any input:
+- `merge_rows` refuses just if there are no rows, `Row.unpack` refuses one, their widths differ, or the merged color or the total color error would pass 2^36.
 - `add_pixel` refuses a pixel just if a sample is invalid or its true color is too bright at some depth, and then the row stays as it was.
 - `join_rows` accepts packed rows of one width, up to 2^56 bytes in all. The picture's index alone finds each row, and it's the row that was joined.
 - A row, a header or an index that doesn't match its checksum is refused.
@@ -80,11 +127,15 @@ The proofs are about calls that finish without running out of memory, and a forg
 
 ## What's only tested
 - The true color is what a compositor expects. A second plain compositor, in deepthin.tests, is compared with the package on generated pixels.
+- The true color is within 1 of the samples composited in exact fractions. That can be false if samples of billions of times white cancel at one depth (see NOTES.md).
+- After repeated merges, a row is within its total errors of the true color of all its samples, as 64-bit floats give it.
+- `merge_pictures` gives the picture of the merged rows, and refuses pictures that are damaged or differ in size.
+- In a merged row, `row.flatten_with` is off from the original samples by at most the total color error, plus the object's brightness times (the total opacity error plus 1), plus 1.5.
 - `row.flatten_with` looks as the object would among the original float samples, for objects of any color and opacity. The bound above then grows by up to half a unit, plus the object's brightness in units, since the true colors are rounded. That it's only refused when it's too bright is tested too.
 - Compositing `row.samples(x)` gives the row's colors. That's exact unless one step adds 128 times white or more, and then it's only off where no float would give the color.
 - If no sample has a negative color, no step takes light away, and no sample comes back negative.
 - The checksum notices damage, such as any one flipped bit. It doesn't notice a whole row in the place of another of the same size.
 - Forged rows and indexes that break the format are refused. But `join_rows` and `index.row` don't look at a row's pixels, and a full `flatten_row` skips its rounded steps.
-- A refusal names the right problem, and the right sample.
-- The format hasn't changed. The writer and the reader share their grids, guesses and codes, so no proof would notice a change to those. A saved picture and a checksum of pixels on every grid do.
+- A refusal names the right problem, and the right sample, input, row or pixel.
+- The format hasn't changed. The writer and the reader share their grids, guesses and codes, so no proof would notice a change to those. A saved picture, a saved merged row and a checksum of pixels on every grid do.
 - How small the rows are. Speed is only measured.
