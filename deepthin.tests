@@ -203,18 +203,22 @@ test "compositing the samples gives the row's colors" (seed: u64) {
   var rng = random.new(seed)
   pixels = List.filled_by(4, _ => any_pixel(edit rng))
   row = Row.unpack(packed(pixels, any_limits(edit rng)))
-  for x in 0..row.width() {
-    kept = row.samples(x)
-    var before = Color {}
-    for sample in kept {
-      found = true_color(kept, sample.depth)
-      color = row.flatten(x, sample.depth)
-      expect is_near_as_float(found.red, color.red, before.red)
-      expect is_near_as_float(found.green, color.green, before.green)
-      expect is_near_as_float(found.blue, color.blue, before.blue)
-      expect found.opacity == color.opacity
-      before = found
-    }
+  for x in 0..row.width() { expect_samples_give_colors(row, x) }
+}
+
+fn expect_samples_give_colors(row: Row, x: Int) {
+  require 0 <= x < row.width()
+
+  kept = row.samples(x)
+  var before = Color {}
+  for sample in kept {
+    found = true_color(kept, sample.depth)
+    color = row.flatten(x, sample.depth)
+    expect is_near_as_float(found.red, color.red, before.red)
+    expect is_near_as_float(found.green, color.green, before.green)
+    expect is_near_as_float(found.blue, color.blue, before.blue)
+    expect found.opacity == color.opacity
+    before = found
   }
 }
 
@@ -410,6 +414,19 @@ test "thinning an exact row again keeps as few steps as packing would" (seed: u6
   // Packing may put its only step at a first sample that's too faint for the exact row to keep.
   nearest = samples.min_by(sample => sample.depth)?.depth
   if Row.unpack(exact).samples(0).first()?.depth == nearest { expect thinned == direct }
+}
+
+test "a merged row's samples give its colors, and aren't negative if none was rendered" (
+  seed: u64,
+) {
+  var rng = random.new(seed)
+  inputs = List.filled_by(rng.between(1, 4), _ => {
+    packed([any_pixel(edit rng, max_samples: 12).filter(adds_light)], often_exact_limits(edit rng))
+  })
+
+  row = Row.unpack(merge_rows(inputs, often_exact_limits(edit rng)))
+  expect row.samples(0).all(adds_light)
+  expect_samples_give_colors(row, 0)
 }
 
 test "an object in a merged row looks as it would among the original samples" (seed: u64) {
