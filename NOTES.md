@@ -1,7 +1,7 @@
 # Notes
 
 ## Open questions
-- **Does a total error have to cover samples that are too large for 64-bit floats?** It doesn't. Two samples at one depth, of 1e30 and -1e30, are accepted since they cancel, but adding them wipes out the light in front of them. The "true color" of several renders together is then wrong itself, and a packed row holds no trace of that. The alternative is to refuse such samples when they're packed, which changes what's accepted today.
+None.
 
 ## Rules that must always hold
 1. Wherever I insert an object, the color and opacity in front of it are within the limits that I chose. In a merged row, they're measured from the merged color.
@@ -12,6 +12,8 @@
 6. I can read any row by itself, and it gives back exactly the steps that were kept.
 7. Damaged bytes are refused, and never crash my compositor.
 8. However often I merge, no color or opacity, at any depth, is further from my original renders than the row's total error says.
+9. A row in which I rendered nothing makes no difference to a merge of other rows.
+10. A damaged row is refused, whether or not it's empty.
 
 ## Other rules
 Samples and colors:
@@ -23,6 +25,7 @@ Samples and colors:
 - Samples behind the first solid one are dropped. They still have to be valid.
 - A depth may be negative or infinite, and a color may be negative or brighter than white.
 - A pixel is refused if a depth isn't a number, an alpha is outside 0 to 1, a color isn't finite, or the color adds up to more than 2^36 units (about a million times white). The row is left as it was.
+- Huge samples that cancel at one depth, such as 1e30 and -1e30, are accepted. Adding them in 64-bit floats wipes out the light in front of them, and a total error doesn't cover that.
 - Inserting an object is refused if the color then adds up to more than 2^36 units.
 - Every kept step is at the depth of one of the pixel's samples.
 - If no sample has a negative color, no step takes light away, and no sample comes back with one.
@@ -34,9 +37,14 @@ Rows and pictures:
 - Each row has only its own checksum, so two rows of the same size can change places unnoticed, and an old index can find rows in a new file.
 - Pictures are assumed not to come from strangers. A forged row of 4 MB, with a good checksum, takes 1.2 GB to unpack, merge or flatten to a depth, even if it's then refused.
 - A full `flatten_row` checks the row's checksum, but skips the rounded steps. So it may accept a forged row that `Row.unpack` and a merge refuse.
-- A row whose total errors equal its limits is written in version 1 of the format, as before. Any other is in version 2, which older copies of the package refuse.
+- An empty row is written in version 3 of the format. Any other is in version 1 if its total errors equal its limits, and else in version 2. An older copy of the package refuses a version that it doesn't know.
 
 Merging:
+- A row is *empty* if none of its pixels was given a sample, even if it has no pixels. A refused pixel doesn't count.
+- A row whose samples were all thinned or rounded away isn't empty, though it has no steps. Its total errors have to cover those samples (rule 8).
+- A row that was saved in version 1 or 2 is never empty, since its bytes don't say whether it had samples. It counts in a merge until it's packed again from its samples.
+- Empty rows are checked like any others, and then left out, so the result has the same bytes as a merge of the rest. The total errors below count only the rest.
+- If all the rows are empty, the result is an empty row of their width, packed with the new limits.
 - A pixel's merged color up to a depth comes from all the rows' kept steps, in depth order. Each adds its light, dimmed by what the other rows block in front of it, and the light let through is the product of the rows'. At the same depth, the row listed first is in front.
 - The merged color is worked out exactly, for any number of rows, and rounded once to the nearest unit.
 - Every step of a merged row is at a depth that one of the rows kept.
@@ -45,4 +53,4 @@ Merging:
 - For several rows, each is the new limit, plus the rows' total errors, plus 1 for each row, plus 1. For color, add for every pair of different rows, in both orders, the first's brightness times (the second's total opacity error plus 1), and round that sum up. A row's brightness is the most that one channel's steps add up to in one pixel, up or down, in multiples of white.
 - The total opacity error is never above 65535.
 - A merge is refused if the list is empty, the sizes differ, a row or picture is damaged, the total color error would pass 2^36 units, or the merged color would at any depth. Light behind a solid surface doesn't count toward the merged color.
-- A refusal names its problem, and its input, row and pixel where it has them, each counted from 0. An input has the wrong size if it differs from the first.
+- A refusal names its problem, and its input, row and pixel where it has them, each counted from 0, with empty rows included. An input has the wrong size if it differs from the first, even if either is empty.
