@@ -76,7 +76,9 @@ pub spec fn stand_for_merge(steps: [Step], elements: [[Step]], limits: Limits) -
 
 // At the same depth, the row that's listed first is in front.
 pub fn merge_rows(packed_rows: [List<u8>], limits: Limits) -> List<u8> fails BadMerge {
-  merged(unpack_all(packed_rows), limits).finish()
+  inputs = unpack_all(packed_rows)
+  if inputs.all(row => row.is_empty) { return rows.empty_row(inputs[0].width(), limits) }
+  merged(inputs, limits).finish()
 }
 
 internal fn unpack_all(packed_rows: [List<u8>]) -> List<Row> fails BadMerge {

@@ -101,6 +101,18 @@ test "rows with no pixels can be merged" {
   expect unpacked_merge([packed([], zero), packed([], both(9))]).width() == 0
 }
 
+fn empty(limit: Int, width: Size = 1) -> List<u8> { packed(List.filled(width, []), both(limit)) }
+
+test "empty rows merge to an empty row with the new limits" {
+  width = each(0, 1, 100)
+  expect merge_rows([empty(0, width), empty(655, width), empty(3276, width)], both(257))
+    == empty(257, width)
+
+  loosest = Limits { color: max_level, opacity: full }
+  expect merge_rows(List.filled(each(1, 2), packed([[]], loosest)), loosest)
+    == packed([[]], loosest)
+}
+
 fn refusal_of_rows(packed_rows: [List<u8>], limits: Limits = zero) -> BadMerge {
   _ = merge_rows(packed_rows, limits) catch e { return e }
   panic("the rows were merged")
@@ -162,7 +174,7 @@ test "a refusal of pictures names its problem, and its input, row or pixel" {
   expect refusal_of_pictures([bright, bright])
     == BadMerge { problem: :too_bright, row: 2, pixel: 1 }
 
-  rough = join_rows([smoke(), packed([[]], Limits { color: max_level, opacity: 0 })])
+  rough = join_rows([smoke(), packed([[glow(1.0, 1.0)]], Limits { color: max_level, opacity: 0 })])
   expect refusal_of_pictures([rough], both(1)) == BadMerge { problem: :error_too_large, row: 1 }
 }
 

@@ -13,13 +13,15 @@ import ./inserting
 import ./merged_colors { has_surface, merged_color }
 import ./merges { elements_at, input_of, stand_for_merge, unpack_all }
 import ./renders { ExactSample, is_near, is_near_at, together }
-import ./rows { Accuracy, stand_for }
+import ./rows { stand_for }
 import ./thinning { is_close }
 import ./total_errors { is_total_error }
 
 fn packer_of(pixels: [List<Sample>], limits: Limits) -> RowPacker fails BadPixel {
   claim if succeeds {
-    result.accuracy == Accuracy { limits, total_error: limits }
+    result.accuracy.limits == limits
+      and result.accuracy.total_error == limits
+      and result.accuracy.is_empty == (every samples in pixels { samples.is_empty() })
       and result.pixels.size == pixels.size
       and every x, samples in pixels { stand_for(result.pixels[x], samples, limits) }
   }

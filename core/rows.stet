@@ -1,6 +1,7 @@
 // Packs a row of pixels into bytes that can be read without any other row.
 //
-//   1 byte    the format's version, which is 1 if the total errors equal the limits, and else 2
+//   1 byte    the format's version, which is 3 if the row is empty. For any other row, it's 1 if
+//             the total errors equal the limits, and else 2
 //   LEB128    the number of pixels
 //   LEB128    the limit on color
 //   LEB128    the limit on opacity
@@ -25,8 +26,13 @@ import ./thinning { Grid, grid_for }
 
 // A row's steps were thinned within `limits`. If it was merged from other rows, it has their errors
 // too, so `total_error` says how far it may be from the samples that were rendered.
-pub data Accuracy { limits: Limits, total_error: Limits }
-  where limits.color <= total_error.color and limits.opacity <= total_error.opacity
+//
+// A row is empty if nothing was rendered in it, so it's exact whatever its limits are. The steps
+// can't tell us that, since faint samples may leave none.
+pub data Accuracy { limits: Limits, total_error: Limits, is_empty: Bool = false }
+  where limits.color <= total_error.color
+    and limits.opacity <= total_error.opacity
+    and (not is_empty or total_error == limits)
 
 pub type Damaged = truncated | bad_checksum | unknown_version(u8) | wrong_width | malformed
 
@@ -35,7 +41,7 @@ Damaged is Shown {
     match self {
       :truncated => "the data ends too soon"
       :bad_checksum => "the data doesn't match its checksum"
-      :unknown_version(number) => "the data is in version {number} of the format, not 1 or 2"
+      :unknown_version(number) => "the data is in version {number} of the format, not 1 to 3"
       :wrong_width => "a row isn't as wide as its picture"
       :malformed => "the data wasn't written by this package"
     }
@@ -53,6 +59,7 @@ pub spec fn is_packing_of(row: [u8], accuracy: Accuracy, pixels: [List<Step>]) -
     and row.size <= Size.max_items()
     and row[..header.size] == header
     and can_pack_all(grid, pixels)
+    and (not accuracy.is_empty or have_no_steps(pixels))
     and streams.is_padded(row[header.size..end], encoding_before(grid, pixels, pixels.size))
     and has_checksum(row)
 }
@@ -88,11 +95,13 @@ pub type RowPacker {
     only_last: false,
   )
   claim written(@bits) == encoding_before(grid_for(@accuracy.limits), @pixels, @width)
+  claim if @accuracy.is_empty { have_no_steps(@pixels) }
 
 pub fn RowPacker.new(limits: Limits) -> RowPacker {
-  claim result.accuracy == Accuracy { limits, total_error: limits } and result.pixels.size == 0
+  claim result.accuracy == Accuracy { limits, total_error: limits, is_empty: true }
+  claim result.pixels.size == 0
 
-  RowPacker.with_accuracy(Accuracy { limits, total_error: limits })
+  RowPacker.with_accuracy(Accuracy { limits, total_error: limits, is_empty: true })
 }
 
 internal fn RowPacker.with_accuracy(accuracy: Accuracy) -> RowPacker {
@@ -103,7 +112,9 @@ internal fn RowPacker.with_accuracy(accuracy: Accuracy) -> RowPacker {
 
 // The samples may be in any order. If this fails, no pixel is added.
 pub fn RowPacker.add_pixel(edit self, samples: [Sample]) fails BadPixel {
-  claim @accuracy == old @accuracy
+  claim @accuracy.limits == old @accuracy.limits
+  claim @accuracy.total_error == old @accuracy.total_error
+  claim @accuracy.is_empty == (old @accuracy.is_empty and (fails or samples.is_empty()))
   claim if succeeds {
     @pixels == old @pixels + [@kept] and stand_for(@kept, samples, @accuracy.limits)
   } else {
@@ -121,13 +132,14 @@ pub fn RowPacker.add_pixel(edit self, samples: [Sample]) fails BadPixel {
   }
 
   curves.accumulate(samples, edit @curve)
+  if not samples.is_empty() { @accuracy.is_empty = false }
   thinning.thin(@curve, @accuracy.limits, edit @kept)
   @add_kept()
 }
 
 // Adds a pixel whose curve has already been worked out.
 internal fn RowPacker.add_curve(edit self, curve: [Step]) {
-  proved require is_curve(curve)
+  proved require is_curve(curve), not @accuracy.is_empty or curve.is_empty()
 
   claim @accuracy == old @accuracy and @pixels == old @pixels + [@kept]
   claim thinning.is_thinning_of(@kept, curve, @accuracy.limits)
@@ -145,6 +157,7 @@ internal fn RowPacker.add_curve(edit self, curve: [Step]) {
 
 inline fn RowPacker.add_kept(edit self) {
   proved require grid_for(@accuracy.limits).can_pack(@kept)
+  proved require not @accuracy.is_empty or @kept.is_empty()
 
   @coder.put(edit @bits, @kept)
   proof later_pixels_are_ignored(grid_for(@accuracy.limits), @pixels, @kept, @width)
@@ -155,8 +168,8 @@ inline fn RowPacker.add_kept(edit self) {
 pub fn RowPacker.finish(take self) -> List<u8> {
   claim is_packing_of(result, (old self).accuracy, (old self).pixels)
 
-  Accuracy { limits, total_error } = @accuracy
-  version: u8 = if total_error == limits { 1 } else { 2 }
+  Accuracy { limits, total_error, is_empty } = @accuracy
+  version: u8 = if is_empty { 3 } else if total_error == limits { 1 } else { 2 }
   var row: List<u8> = [version]
   leb128.put(edit row, u64(@width))
   leb128.put(edit row, u64(limits.color))
@@ -169,6 +182,13 @@ pub fn RowPacker.finish(take self) -> List<u8> {
   row.append(streams.finish(@bits))
   add_checksum(edit row)
   row
+}
+
+// Packs a row in which nothing was rendered.
+pub fn empty_row(width: Size, limits: Limits) -> List<u8> {
+  var packer = RowPacker.new(limits)
+  for _ in 0..width { packer.add_curve([]) }
+  packer.finish()
 }
 
 // The last four bytes are the checksum of the others.
@@ -211,7 +231,7 @@ fn PackedRow.read(row: [u8]) -> PackedRow fails Damaged {
 
   body = checked(row)
   version = body.first() else fail :truncated
-  if version != 1 and version != 2 { fail :unknown_version(version) }
+  if not (1 <= version <= 3) { fail :unknown_version(version) }
 
   // Each pixel takes at least a bit, so a small row can't make its reader reserve much memory.
   var at = 1
@@ -225,10 +245,16 @@ fn PackedRow.read(row: [u8]) -> PackedRow fails Damaged {
     total_error.opacity += read_number(body, edit at, full - opacity)
   }
 
-  PackedRow { width, accuracy: Accuracy { limits, total_error }, pixels: body[at..] }
+  accuracy = Accuracy { limits, total_error, is_empty: version == 3 }
+  PackedRow { width, accuracy, pixels: body[at..] }
 }
 
 fn PackedRow.grid(self) -> Grid { grid_for(@accuracy.limits) }
+
+// An empty row has no steps, or a merge would lose them.
+fn PackedRow.check_steps(self, steps: [Step]) fails Damaged {
+  if @accuracy.is_empty and not steps.is_empty() { fail :malformed }
+}
 
 pub fn width_of(row: [u8]) -> Size fails Damaged {
   claim if succeeds { has_checksum(row) }
@@ -323,6 +349,7 @@ pub fn flatten_row(row: [u8], up_to: Depth = F32.infinity()) -> List<Color> fail
     }
 
     reader.next(edit steps)
+    packed.check_steps(steps)
     flat.push(curves.color_at(steps, depth))
   }
 
@@ -336,11 +363,14 @@ pub type Row {
   pub readonly limits: Limits,
   // How far the row may be from the samples that were rendered, after any number of merges.
   pub readonly total_error: Limits,
+  // Whether its bytes say that nothing was rendered in it.
+  internal readonly is_empty: Bool,
   steps: List<Step>,
   // Where each pixel's steps end.
   ends: List<Size>,
 }
   claim holds_curves(@steps, @ends)
+  claim if @is_empty { @steps.is_empty() }
 
 internal spec fn Row.steps_of(self, x: Int) -> [Step] {
   claim is_curve(result)
@@ -362,6 +392,7 @@ pub fn Row.unpack(row: [u8]) -> Row fails Damaged {
         succeeds
           and result.limits == accuracy.limits
           and result.total_error == accuracy.total_error
+          and result.is_empty == accuracy.is_empty
           and result.holds(pixels)
       }
     }
@@ -380,13 +411,14 @@ pub fn Row.unpack(row: [u8]) -> Row fails Damaged {
     }
 
     reader.next(edit steps)
+    packed.check_steps(steps)
     all_steps.extend(steps)
     ends.push(all_steps.size)
   }
 
   reader.finish()
-  Accuracy { limits, total_error } = packed.accuracy
-  Row { limits, total_error, steps: all_steps, ends }
+  Accuracy { limits, total_error, is_empty } = packed.accuracy
+  Row { limits, total_error, is_empty, steps: all_steps, ends }
 }
 
 pub fn Row.width(self) -> Size { @ends.size }

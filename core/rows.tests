@@ -53,8 +53,42 @@ test "a refused pixel leaves the row as it was" {
   expect packer.finish() == packed([[gray(1.0, 0.2, 0.5)], []], percent)
 }
 
+test "a row in which nothing was rendered says so" {
+  width = each(0, 1, 100)
+  bytes = packed(List.filled(width, []), percent)
+  row = Row.unpack(bytes)
+  expect row.is_empty and row.width() == width
+  expect row.limits == percent and row.total_error == percent
+  expect flatten_row(bytes, each(1.0, F32.infinity())) == List.filled(width, Color {})
+  expect bytes[0] == 3
+}
+
+test "a row whose samples leave no steps isn't empty" {
+  clear = gray(1.0, 0.0, 0.0)
+  faint = gray(1.0, 0.0, 0.000007)
+  samples: List<Sample> = each([clear], [faint], [gray(1.0, 0.009, 0.0), gray(3.0, -0.009, 0.0)])
+  bytes = packed([[], samples, []], percent)
+  row = Row.unpack(bytes)
+  expect row.samples(1).is_empty() and not row.is_empty
+  expect bytes[0] == 1
+}
+
+test "a refused pixel leaves an empty row empty" {
+  var packer = RowPacker.new(percent)
+  expect packer.add_pixel([each(gray(1.0, 0.2, 2.0), gray(1.0, 1e30, 0.5))]) fails _
+  packer.add_pixel([])
+  expect packer.finish() == packed([[]], percent)
+}
+
+test "a row that says it's empty is refused if it has a step" {
+  var body = copy checked(each(sample_row(), packed([[], [gray(1.0, 0.2, 0.5)]], percent)))
+  body[0] = 3
+  expect Row.unpack(sealed(body)) fails :malformed
+  expect flatten_row(sealed(body), each(0.0, F32.infinity())) fails :malformed
+}
+
 test "a row with a flipped bit, or that's cut short, is refused" {
-  row = sample_row()
+  row = each(sample_row(), packed([[], []], percent))
   for bit in 0..8 * row.size {
     var damaged = copy row
     damaged[bit / 8] ^= u8(1 << (bit % 8))
@@ -68,7 +102,7 @@ test "a row that has a good checksum is still checked" {
   expect flatten_row(sealed([1, 1, 0, 0, 1])) == [Color {}]
   expect flatten_row(sealed([])) fails :truncated
   expect flatten_row(sealed([0, 1, 0, 0, 1])) fails :unknown_version(0)
-  expect flatten_row(sealed([3, 1, 0, 0, 1])) fails :unknown_version(3)
+  expect flatten_row(sealed([4, 1, 0, 0, 1])) fails :unknown_version(4)
   expect flatten_row(sealed([1, 1, 0])) fails :malformed  // The header is cut short.
   expect flatten_row(sealed([1, 2, 0, 0, 1])) fails :malformed  // A pixel is missing.
   expect flatten_row(sealed([1, 1, 0, 0, 3])) fails :malformed  // The padding isn't zero.

@@ -5,8 +5,9 @@ part of rows
 spec fn header_for(width: Int, accuracy: Accuracy) -> [u8] {
   require width >= 0
 
-  Accuracy { limits, total_error } = accuracy
+  Accuracy { limits, total_error, is_empty } = accuracy
   numbers = leb128.encoding(width) + leb128.encoding(limits.color) + leb128.encoding(limits.opacity)
+  if is_empty { return [u8(3)] + numbers }
   if total_error == limits { return [u8(1)] + numbers }
 
   [u8(2)]
@@ -17,6 +18,10 @@ spec fn header_for(width: Int, accuracy: Accuracy) -> [u8] {
 
 spec fn can_pack_all(grid: Grid, pixels: [List<Step>]) -> Bool {
   every steps in pixels { grid.can_pack(steps) }
+}
+
+spec fn have_no_steps(pixels: [List<Step>]) -> Bool {
+  every steps in pixels { steps.size == 0 }
 }
 
 // The coder that writes pixel `x`.
@@ -63,6 +68,7 @@ spec fn PackedRow.holds(self, pixels: [List<Step>]) -> Bool {
   grid = @grid()
   @width == pixels.size
     and can_pack_all(grid, pixels)
+    and (not @accuracy.is_empty or have_no_steps(pixels))
     and streams.is_padded(@pixels, encoding_before(grid, pixels, pixels.size))
 }
 
