@@ -360,7 +360,12 @@ fn merged_element(elements: [Element], limits: Limits) -> Element {
 
 test "however often rows are merged, they keep their total errors and their surfaces" (seed: u64) {
   var rng = random.new(seed)
-  var elements = List.filled_by(rng.between(1, 7), _ => any_element(edit rng))
+  elements = List.filled_by(rng.between(1, 7), _ => any_element(edit rng))
+  expect_merges_keep_total_errors(edit rng, elements)
+}
+
+fn expect_merges_keep_total_errors(edit rng: random.Rng, take originals: List<Element>) {
+  var elements = originals
   for _ in 0..5 {
     rng.shuffle(edit elements)
     inputs = elements.split_off(max(elements.size - rng.between(1, 4), 0))
@@ -369,6 +374,48 @@ test "however often rows are merged, they keep their total errors and their surf
     expect_near_samples(row, merged.pixels, row.total_error)
     elements.push(merged)
   }
+}
+
+fn empty_element(limits: Limits) -> Element {
+  Element { bytes: packed([[], []], limits), pixels: [[], []] }
+}
+
+test "empty rows make no difference to a merge" (seed: u64) {
+  var rng = random.new(seed)
+  others = List.filled_by(rng.between(1, 4), _ => any_element(edit rng))
+  var elements = copy others
+  for _ in 0..rng.between(1, 5) {
+    elements.insert(rng.below(elements.size + 1), empty_element(any_limits(edit rng)))
+  }
+
+  limits = often_exact_limits(edit rng)
+  expect merged_element(elements, limits).bytes == merged_element(others, limits).bytes
+}
+
+// It has samples, but they're too faint to leave a step, or cancel within its limits.
+fn stepless_element(edit rng: random.Rng) -> Element {
+  depth = F32(rng.between(-2, 5))
+  samples: List<Sample> = if rng.chance(0.5) {
+    [gray(depth, 0.000007, 0.000007)]
+  } else {
+    [gray(depth, 0.009, 0.0), gray(depth + 50.0, -0.009, 0.0)]
+  }
+
+  pixels: List<List<Sample>> = [samples, []]
+  Element { bytes: packed(pixels, Limits { color: 655, opacity: 0 }), pixels }
+}
+
+test "total errors hold over repeated merges with empty rows, and ones that look it" (seed: u64) {
+  var rng = random.new(seed)
+  elements = List.filled_by(rng.between(1, 7), _ => {
+    match rng.below(3) {
+      0 => empty_element(any_limits(edit rng))
+      1 => stepless_element(edit rng)
+      else => any_element(edit rng)
+    }
+  })
+
+  expect_merges_keep_total_errors(edit rng, elements)
 }
 
 test "the total error covers a bright light behind the thickest smoke, and one that flickers" {
@@ -487,6 +534,16 @@ test "a saved merged row has the same bytes, and the same meaning" {
   row = Row.unpack(codec.from_hex(saved_merged_row) else panic("it's written in hex"))
   expect row.limits == Limits { color: 10, opacity: 20 }
   expect row.total_error == Limits { color: 386, opacity: 423 }
+}
+
+const saved_empty_row = "03030a140786d7d8bd"
+
+test "a saved empty row has the same bytes, and the same meaning" {
+  limits = Limits { color: 10, opacity: 20 }
+  expect codec.hex(packed([[], [], []], limits)) == saved_empty_row
+
+  saved = codec.from_hex(saved_empty_row) else panic("it's written in hex")
+  expect merge_rows([saved, saved], limits) == saved
 }
 
 test "a row can be read from a file a piece at a time" {

@@ -74,11 +74,13 @@ pub spec fn stand_for_merge(steps: [Step], elements: [[Step]], limits: Limits) -
     }
 }
 
-// At the same depth, the row that's listed first is in front.
+// Empty rows are checked, and then left out. At the same depth, the row that's listed first is in
+// front.
 pub fn merge_rows(packed_rows: [List<u8>], limits: Limits) -> List<u8> fails BadMerge {
-  inputs = unpack_all(packed_rows)
-  if inputs.all(row => row.is_empty) { return rows.empty_row(inputs[0].width(), limits) }
-  merged(inputs, limits).finish()
+  var inputs = unpack_all(packed_rows)
+  width = inputs[0].width()
+  inputs.retain(row => not row.is_empty)
+  if inputs.is_empty() { rows.empty_row(width, limits) } else { merged(inputs, limits).finish() }
 }
 
 internal fn unpack_all(packed_rows: [List<u8>]) -> List<Row> fails BadMerge {

@@ -1,3 +1,4 @@
+import codec
 import ./colors { Color, full, max_level }
 import ./curves { Sample }
 import ./fixtures { gray, packed }
@@ -113,6 +114,67 @@ test "empty rows merge to an empty row with the new limits" {
     == packed([[]], loosest)
 }
 
+fn fire(limit: Int = 0) -> List<u8> { packed([[glow(2.0, 30.0)]], both(limit)) }
+
+fn haze() -> List<u8> {
+  packed([[gray(1.0, 0.0, 0.009), gray(3.0, 0.0, 0.009)]], both(655))
+}
+
+test "one row among empty ones is thinned again, wherever it's listed" {
+  var inputs = List.filled(5, empty(655))
+  inputs.insert(each(0..=5), fire(655))
+  expect merge_rows(inputs, both(655)) == merge_rows([fire(655)], both(655))
+
+  row = unpacked_merge(inputs, both(655))
+  expect row.flatten(0) == color(1_966_050, 0, 0, 0) and row.total_error == both(1310)
+}
+
+test "an empty row between two others changes nothing" {
+  bytes = merge_rows([haze(), empty(3276), fire()], zero)
+  expect bytes == merge_rows([haze(), fire()], zero)
+
+  row = Row.unpack(bytes)
+  expect row.flatten(0) == color(1_930_830, 0, 0, 1174)
+  expect row.total_error == Limits { color: 20_338, opacity: 658 }
+}
+
+test "a merge of empty rows is left out of the next merge" {
+  nothing = merge_rows([empty(0), empty(655), empty(3276)], both(257))
+  expect unpacked_merge([nothing, fire()]).total_error == zero
+}
+
+test "an empty row's limits can't make the total error too large" {
+  loosest = packed([[]], Limits { color: max_level, opacity: 0 })
+  expect unpacked_merge([loosest, fire()]).total_error == zero
+}
+
+test "a row with only some empty pixels counts, and gives the bytes that it always has" {
+  right = packed([[], [sample(5.0, 0.0, 1.0, 0.0, 1.0)]], both(655))
+  left = packed([[glow(2.0, 30.0)], []], zero)
+  bytes = merge_rows([right, left], zero)
+  expect Row.unpack(bytes).total_error == Limits { color: 20_339, opacity: 658 }
+  expect codec.hex(bytes)
+    == "02020000f39e0192051e00002cfedf01000000030000000100feff0300fcff0700"
+      + "c0e2ff0e00d0ff1f0000003000002800b5b21698"
+}
+
+// At depth 2, the samples are 590 units redder than the row, which has no steps.
+fn flicker() -> List<u8> { packed([[glow(1.0, 0.009), glow(3.0, -0.009)]], both(655)) }
+
+test "a row whose samples left no steps still counts" {
+  expect unpacked_merge([flicker(), fire()]).total_error == Limits { color: 20_338, opacity: 658 }
+
+  // This rounds to no opacity, but takes 14 units from the fire.
+  faint = row_of([gray(1.0, 0.0, 0.000007)])
+  expect unpacked_merge([faint, fire()]).total_error == Limits { color: 33, opacity: 3 }
+}
+
+test "a merge that leaves no steps isn't empty, if any of its rows had samples" {
+  stepless = merge_rows([empty(0), flicker()], zero)
+  expect Row.unpack(stepless).samples(0).is_empty()
+  expect unpacked_merge([stepless, fire()]).total_error == Limits { color: 20_338, opacity: 658 }
+}
+
 fn refusal_of_rows(packed_rows: [List<u8>], limits: Limits = zero) -> BadMerge {
   _ = merge_rows(packed_rows, limits) catch e { return e }
   panic("the rows were merged")
@@ -135,6 +197,26 @@ test "a refusal of rows names its problem, and its input or pixel" {
     == BadMerge { problem: :error_too_large }
 }
 
+test "an empty row is still checked, and a refusal counts it" {
+  expect refusal_of_rows([empty(0, width: 2), fire()])
+    == BadMerge { problem: :wrong_width, input: 1 }
+  expect refusal_of_rows([empty(0), each(fire(), empty(0)), empty(0, width: each(0, 2))])
+    == BadMerge { problem: :wrong_width, input: 2 }
+
+  for bit in 0..8 * empty(0).size {
+    var damaged = empty(0)
+    damaged[bit / 8] ^= u8(1 << (bit % 8))
+    expect refusal_of_rows([empty(0), fire(), damaged])
+      == BadMerge { problem: :damaged(:bad_checksum), input: 2 }
+  }
+
+  // This has a good checksum, but one of its two pixels is missing.
+  var forged: List<u8> = [3, 2, 0, 0, 1]
+  rows.add_checksum(edit forged)
+  expect refusal_of_rows([empty(0, width: 2), forged])
+    == BadMerge { problem: :damaged(:malformed), input: 1 }
+}
+
 fn smoke_picture() -> List<u8> { join_rows([smoke(), red_smoke()]) }
 
 fn wall_picture() -> List<u8> { join_rows([wall(2.0), blue_smoke()]) }
@@ -146,6 +228,27 @@ test "a merged picture is made of the merged rows" {
     merge_rows([red_smoke(), blue_smoke()], limits),
   ])
   expect merge_pictures([join_rows([]), join_rows([])], limits) == join_rows([])
+}
+
+test "pictures leave out their empty rows, row by row" {
+  picture = merge_pictures([join_rows([fire(), empty(655)]), join_rows([empty(655), haze()])], zero)
+  index = Index.read(picture)
+  expect Row.unpack(index.row(picture, 0)).total_error == zero
+  expect Row.unpack(index.row(picture, 1)).total_error == both(655)
+}
+
+// This was written before version 3, from the samples of `empty(655)` above those of `flicker()`.
+const old_picture = "44504c3101000000000000000200000000000000e41569620b00000000000000"
+  + "1600000000000000a9a47eef01018f058f050139311cf101018f058f050139311cf1"
+
+test "a picture from before empty rows were marked merges as it did" {
+  saved = codec.from_hex(old_picture) else panic("it's written in hex")
+  index = Index.read(saved)
+  expect index.row(saved, 0) == index.row(saved, 1)
+
+  picture = merge_pictures([saved, join_rows([fire(), fire()])], zero)
+  expect codec.hex(Index.read(picture).row(picture, each(0, 1)))
+    == "02010000f29e0192051e00002cfedf010000000300000034ac4ec7"
 }
 
 test "a flipped bit in a picture is refused, with its input and its row" {
