@@ -1,11 +1,13 @@
 // Merges packed rows, and pictures of them.
 
-part proofs/merges
+part proofs/merges, proofs/empty_rows
 
-import ./colors { Limits, full, max_level }
+import ./colors { Color, Limits, full, max_level }
 import ./curves { Step, color_up_to, is_curve }
 import ./depths { Key, max_key }
-import ./merged_colors { Channel, has_surface, merged_color }
+import ./merged_colors {
+  Channel, added_at, added_up_to, has_surface, let_through, merged_color, nearest,
+}
 import ./merging
 import ./pictures { Index }
 import ./rows { Accuracy, Damaged, Row, RowPacker }
@@ -52,6 +54,9 @@ BadMerge is Shown {
 // The curves that the rows have for one pixel.
 pub spec fn elements_at(inputs: [Row], x: Int) -> [[Step]] { inputs.map(row => row.steps_of(x)) }
 
+// The rows that count in a merge.
+pub spec fn without_empty(inputs: [Row]) -> [Row] { inputs.filter(row => not row.is_empty) }
+
 // Whether `steps` can be packed, and keep every rule of a merged pixel but being few.
 pub spec fn follow_merge(steps: [Step], elements: [[Step]], limits: Limits) -> Bool {
   grid_for(limits).can_pack(steps)
@@ -80,7 +85,8 @@ pub fn merge_rows(packed_rows: [List<u8>], limits: Limits) -> List<u8> fails Bad
   var inputs = unpack_all(packed_rows)
   width = inputs[0].width()
   inputs.retain(row => not row.is_empty)
-  if inputs.is_empty() { rows.empty_row(width, limits) } else { merged(inputs, limits).finish() }
+  packer = if inputs.is_empty() { RowPacker.empty(width, limits) } else { merged(inputs, limits) }
+  packer.finish()
 }
 
 internal fn unpack_all(packed_rows: [List<u8>]) -> List<Row> fails BadMerge {
@@ -135,6 +141,7 @@ fn merged(inputs: [Row], limits: Limits) -> RowPacker fails BadMerge {
   claim fails == is_out_of_range(inputs, limits)
   claim if succeeds {
     result.accuracy.limits == limits
+      and not result.accuracy.is_empty
       and is_total_error(result.accuracy.total_error, inputs.map(input_of), limits)
       and result.pixels.size == inputs[0].width()
       and every x, steps in result.pixels { stand_for_merge(steps, elements_at(inputs, x), limits) }

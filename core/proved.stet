@@ -1,18 +1,20 @@
 // The package's rules, each stated of the calls that a user makes from start to finish. Nothing
 // calls these functions. They're here to be proved.
 
+part proofs/proved
+
 import /deepthin {
   BadPixel, Color, Damaged, Depth, Index, Limits, Row, RowPacker, Sample, flatten_row, full,
   header_size, index_size, join_rows, merge_rows,
 }
 import ./compositing { true_color }
-import ./curves
-import ./depths { Key, depth_of, key_of }
+import ./curves { Step }
+import ./depths { Key, depth_of, key_of, max_key }
 import ./error_bounds
 import ./inserting
-import ./merged_colors { has_surface, merged_color }
-import ./merges { elements_at, input_of, stand_for_merge, unpack_all }
-import ./renders { ExactSample, is_near, is_near_at, together }
+import ./merged_colors { Channel, has_surface, merged_color }
+import ./merges { elements_at, input_of, stand_for_merge, unpack_all, without_empty }
+import ./renders { ExactSample, emitted_up_to, is_near, is_near_at, together }
 import ./rows { stand_for }
 import ./thinning { is_close }
 import ./total_errors { is_total_error }
@@ -164,18 +166,28 @@ pub fn picture_gives_back_row(packed_rows: [List<u8>], y: Int) -> Bool fails Dam
 // `inputs` are the rows that were given, unpacked.
 type Merge { inputs: List<Row>, row: Row }
 
+spec fn is_in_range(inputs: [Row], limits: Limits) -> Bool {
+  rest = without_empty(inputs)
+  rest.size == 0 or not merges.is_out_of_range(rest, limits)
+}
+
 // Returns none if the merge is refused.
 fn merge_of(packed_rows: [List<u8>], limits: Limits) -> Merge? fails Damaged {
   claim succeeds
     and (result is not none)
-      == (unpack_all(packed_rows) returns inputs and not merges.is_out_of_range(inputs, limits))
+      == (unpack_all(packed_rows) returns inputs and is_in_range(inputs, limits))
   claim if succeeds and result is some(Merge { inputs, row }) {
+    spec rest = without_empty(inputs)
     merges.can_merge(inputs)
       and row.limits == limits
-      and is_total_error(row.total_error, inputs.map(input_of), limits)
       and row.width() == inputs[0].width()
-      and every x in 0..row.width() {
-        stand_for_merge(row.steps_of(x), elements_at(inputs, x), limits)
+      and row.is_empty == (rest.size == 0)
+      and if row.is_empty {
+        row.total_error == limits
+      } else {
+        is_total_error(row.total_error, rest.map(input_of), limits) and every x in 0..row.width() {
+          stand_for_merge(row.steps_of(x), elements_at(rest, x), limits)
+        }
       }
   }
 
@@ -197,6 +209,7 @@ pub fn merge_stays_within_limits(
   Merge { inputs, row } = merge_of(packed_rows, limits) else return proof_only(true)
   if not (0 <= x < row.width()) { return proof_only(true) }
 
+  proof merges.empty_rows_change_nothing(row.steps_of(x), inputs, x, limits)
   proof_only(
     merged_color(elements_at(inputs, x), key_of(depth)) is some(color)
       and is_close(row.flatten(x, depth), color, limits)
@@ -217,6 +230,7 @@ pub fn merge_keeps_nearest_surface(
   Merge { inputs, row } = merge_of(packed_rows, limits) else return proof_only(true)
   if not (0 <= x < row.width()) { return proof_only(true) }
 
+  proof merges.empty_rows_change_nothing(row.steps_of(x), inputs, x, limits)
   spec elements = elements_at(inputs, x)
   prove (row.flatten(x, depth).opacity == full) == has_surface(elements, key_of(depth))
 
@@ -247,14 +261,20 @@ pub fn merged_row_is_a_packed_row(
 pub spec data Renders { of_row: List<List<ExactSample>> }
 
 // The pixel is within the row's total errors of these samples, composited exactly, with `allowance`
-// more units for the rounding of the true color.
+// more units for the rounding of the true color. If the row says that it's empty, there are none.
 pub spec fn keeps_total_error(row: Row, x: Int, samples: [ExactSample], allowance: Int) -> Bool {
-  is_near(
-    row.steps_of(x),
-    samples,
-    row.total_error.color + allowance,
-    row.total_error.opacity + allowance,
-  )
+  (not row.is_empty or samples.size == 0)
+    and is_near(
+      row.steps_of(x),
+      samples,
+      row.total_error.color + allowance,
+      row.total_error.opacity + allowance,
+    )
+}
+
+spec fn keep_total_errors(inputs: [Row], x: Int, renders: [[ExactSample]], allowance: Int) -> Bool {
+  renders.size == inputs.size
+    and every i, input in inputs { keeps_total_error(input, x, renders[i], allowance) }
 }
 
 // If its inputs keep their total errors, a merged row keeps its own, measured from all their
@@ -273,68 +293,33 @@ pub fn merge_keeps_total_error(
   Merge { inputs, row } = merge_of(packed_rows, limits) else return proof_only(true)
   if not (0 <= x < row.width()) { return proof_only(true) }
 
-  spec inputs_keep_theirs = renders.of_row.size == inputs.size
-    and every i, input in inputs { keeps_total_error(input, x, renders.of_row[i], allowance) }
-  spec elements = elements_at(inputs, x)
-  spec steps = row.steps_of(x)
-  prove stand_for_merge(steps, elements, limits)
-  proof if inputs_keep_theirs and inputs.size == 1 {
-    prove elements == [inputs[0].steps_of(x)] and together(renders.of_row) == renders.of_row[0]
-    error_bounds.thinning_again_adds_limits(
-      steps,
-      elements[0],
-      renders.of_row[0],
-      limits,
-      inputs[0].total_error.color + allowance,
-      inputs[0].total_error.opacity + allowance,
-    )
-    error_bounds.larger_errors_hold(
-      steps,
-      renders.of_row[0],
-      inputs[0].total_error.color + allowance + limits.color,
-      min(inputs[0].total_error.opacity + allowance + limits.opacity, full),
-      row.total_error.color + allowance,
-      row.total_error.opacity + allowance,
-    )
-  } else if inputs_keep_theirs {
-    prove every i, input in inputs {
-      error_bounds.is_described_by(elements[i], renders.of_row[i], input_of(input))
-    } by {
-      error_bounds.larger_errors_hold(
-        elements[i],
-        renders.of_row[i],
-        input.total_error.color + allowance,
-        input.total_error.opacity + allowance,
-        input.total_error.color + 1,
-        input.total_error.opacity + 1,
+  spec inputs_keep_theirs = keep_total_errors(inputs, x, renders.of_row, allowance)
+  spec rest = without_empty(inputs)
+  proof if inputs_keep_theirs {
+    empty_rows_have_no_samples(inputs, x, renders.of_row, allowance)
+    if rest.size > 0 {
+      total_errors_add_up(row, rest, x, renders_without_empty(inputs, renders.of_row), allowance)
+    } else {
+      no_steps_are_exact(
+        row.steps_of(x),
+        together(renders.of_row),
+        limits.color + allowance,
+        limits.opacity + allowance,
       )
     }
-
-    error_bounds.merge_is_near_renders(
-      steps,
-      elements,
-      renders.of_row,
-      inputs.map(input_of),
-      limits,
-      row.total_error,
-    )
   }
 
   // Several rows need no allowance, since their total errors have room for it.
   proof_only(
     if inputs_keep_theirs {
-      keeps_total_error(
-        row,
-        x,
-        together(renders.of_row),
-        if inputs.size > 1 { 0 } else { allowance },
-      )
+      keeps_total_error(row, x, together(renders.of_row), if rest.size > 1 { 0 } else { allowance })
     }
   )
 }
 
 // Where merging starts: a row that's packed from samples keeps its total errors, so long as
-// compositing in 64-bit floats gives a true color that's within 1 of the exact one.
+// compositing in 64-bit floats gives a true color that's within 1 of the exact one. `render` is
+// the pixel's samples, as exact fractions.
 pub fn packing_keeps_total_error(
   pixels: [List<Sample>],
   limits: Limits,
@@ -375,5 +360,7 @@ pub fn packing_keeps_total_error(
     )
   }
 
-  proof_only(if floats_are_precise { keeps_total_error(row, x, render, 1) })
+  proof_only(
+    if render.size == pixels[x].size and floats_are_precise { keeps_total_error(row, x, render, 1) }
+  )
 }

@@ -110,6 +110,16 @@ internal fn RowPacker.with_accuracy(accuracy: Accuracy) -> RowPacker {
   RowPacker { accuracy, coder: PixelCoder.new(grid_for(accuracy.limits)) }
 }
 
+// Returns a packer that has been given `width` pixels with no samples.
+internal fn RowPacker.empty(width: Size, limits: Limits) -> RowPacker {
+  claim result.accuracy == Accuracy { limits, total_error: limits, is_empty: true }
+  claim result.pixels.size == width and every steps in result.pixels { steps.size == 0 }
+
+  var packer = RowPacker.new(limits)
+  for _ in 0..width { packer.add_curve([]) }
+  packer
+}
+
 // The samples may be in any order. If this fails, no pixel is added.
 pub fn RowPacker.add_pixel(edit self, samples: [Sample]) fails BadPixel {
   claim @accuracy.limits == old @accuracy.limits
@@ -182,13 +192,6 @@ pub fn RowPacker.finish(take self) -> List<u8> {
   row.append(streams.finish(@bits))
   add_checksum(edit row)
   row
-}
-
-// Packs a row in which nothing was rendered.
-pub fn empty_row(width: Size, limits: Limits) -> List<u8> {
-  var packer = RowPacker.new(limits)
-  for _ in 0..width { packer.add_curve([]) }
-  packer.finish()
 }
 
 // The last four bytes are the checksum of the others.
@@ -374,6 +377,7 @@ pub type Row {
 
 internal spec fn Row.steps_of(self, x: Int) -> [Step] {
   claim is_curve(result)
+  claim if @is_empty { result.size == 0 }
 
   steps_at(@steps, @ends, x)
 }

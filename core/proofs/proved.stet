@@ -1,0 +1,115 @@
+// Why a merged row keeps its total errors, though its empty rows are left out.
+
+part of proved
+
+proof fn total_errors_add_up(
+  row: Row,
+  inputs: [Row],
+  x: Int,
+  renders: [[ExactSample]],
+  allowance: Int,
+) {
+  spec limits = row.limits
+  spec elements = elements_at(inputs, x)
+  spec steps = row.steps_of(x)
+
+  require allowance == 0 or allowance == 1
+  require inputs.size > 0, every input in inputs { 0 <= x < input.width() }
+  require keep_total_errors(inputs, x, renders, allowance), not row.is_empty
+  require is_total_error(row.total_error, inputs.map(input_of), limits)
+  require stand_for_merge(steps, elements, limits)
+
+  claim keeps_total_error(row, x, together(renders), if inputs.size > 1 { 0 } else { allowance })
+
+  if inputs.size == 1 {
+    prove elements == [inputs[0].steps_of(x)] and together(renders) == renders[0]
+    error_bounds.thinning_again_adds_limits(
+      steps,
+      elements[0],
+      renders[0],
+      limits,
+      inputs[0].total_error.color + allowance,
+      inputs[0].total_error.opacity + allowance,
+    )
+    error_bounds.larger_errors_hold(
+      steps,
+      renders[0],
+      inputs[0].total_error.color + allowance + limits.color,
+      min(inputs[0].total_error.opacity + allowance + limits.opacity, full),
+      row.total_error.color + allowance,
+      row.total_error.opacity + allowance,
+    )
+  } else {
+    prove every i, input in inputs {
+      error_bounds.is_described_by(elements[i], renders[i], input_of(input))
+    } by {
+      error_bounds.larger_errors_hold(
+        elements[i],
+        renders[i],
+        input.total_error.color + allowance,
+        input.total_error.opacity + allowance,
+        input.total_error.color + 1,
+        input.total_error.opacity + 1,
+      )
+    }
+
+    error_bounds.merge_is_near_renders(
+      steps,
+      elements,
+      renders,
+      inputs.map(input_of),
+      limits,
+      row.total_error,
+    )
+  }
+}
+
+// The renders of the rows that aren't empty.
+spec fn renders_without_empty(inputs: [Row], renders: [[ExactSample]]) -> [[ExactSample]] {
+  require renders.size == inputs.size
+
+  last = inputs.last() else return []
+  front = renders_without_empty(inputs[..inputs.size - 1], renders[..inputs.size - 1])
+  if last.is_empty { front } else { front + [renders[inputs.size - 1]] }
+}
+
+// Leaving out the empty rows loses no sample.
+proof fn empty_rows_have_no_samples(
+  inputs: [Row],
+  x: Int,
+  renders: [[ExactSample]],
+  allowance: Int,
+) {
+  require keep_total_errors(inputs, x, renders, allowance)
+
+  spec rest = renders_without_empty(inputs, renders)
+  claim together(rest) == together(renders)
+  claim keep_total_errors(without_empty(inputs), x, rest, allowance)
+
+  if inputs.last() is some(last) {
+    spec front = inputs[..inputs.size - 1]
+    empty_rows_have_no_samples(front, x, renders[..front.size], allowance)
+    prove without_empty(inputs) == without_empty(front) + if last.is_empty { [] } else { [last] }
+  }
+}
+
+proof fn no_steps_are_exact(steps: [Step], samples: [ExactSample], color: Int, opacity: Int) {
+  require steps.size == 0, samples.size == 0, color >= 0, opacity >= 0
+
+  claim is_near(steps, samples, color, opacity)
+
+  prove every depth: Key {
+    every channel: Channel { emitted_up_to(samples, channel, depth) == 0 }
+  } by {
+    no_samples_emit_nothing(samples, channel, depth)
+  }
+}
+
+proof fn no_samples_emit_nothing(samples: [ExactSample], channel: Channel, depth: Int) {
+  require samples.size == 0
+  decreases depth + max_key + 1
+
+  claim emitted_up_to(samples, channel, depth) == 0
+
+  if depth >= -max_key { no_samples_emit_nothing(samples, channel, depth - 1) }
+}
