@@ -257,6 +257,39 @@ pub fn merged_row_is_a_packed_row(
     and (not (0 <= x < flat.size) or flat[x] == row.flatten(x, depth))
 }
 
+// A row is empty just if none of its pixels was given a sample, however faint.
+pub fn row_is_empty_if_nothing_was_rendered(pixels: [List<Sample>], limits: Limits) -> Bool
+    fails Damaged {
+  claim succeeds and result
+
+  packer = packer_of(pixels, limits) catch _ { return true }
+  Row.unpack(packer.finish()).is_empty == pixels.all(samples => samples.is_empty())
+}
+
+// With an empty row of the same width anywhere among them, rows merge to the same bytes, or are
+// refused both times.
+pub fn empty_row_makes_no_difference(
+  packed_rows: [List<u8>],
+  empty: [u8],
+  at: Int,
+  limits: Limits,
+) -> Bool {
+  require 0 <= at <= packed_rows.size
+
+  claim result
+
+  inputs = unpack_all(packed_rows) catch _ { return true }
+  row = Row.unpack(empty) catch _ { return true }
+  if not row.is_empty or row.width() != inputs[0].width() { return true }
+
+  var longer = copy packed_rows
+  longer.insert(at, empty)
+  all = unpack_all(longer) catch _ { return false }
+  proof merges.empty_row_is_left_out(all, inputs, at)
+  (merge_rows(longer, limits) catch _ { none })
+    == (merge_rows(packed_rows, limits) catch _ { none })
+}
+
 // The samples that went into one pixel of each row.
 pub spec data Renders { of_row: List<List<ExactSample>> }
 

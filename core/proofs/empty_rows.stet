@@ -36,6 +36,23 @@ internal proof fn empty_rows_change_nothing(steps: [Step], inputs: [Row], x: Int
   }
 }
 
+// `all` is `inputs` with an empty row inserted.
+internal proof fn empty_row_is_left_out(all: [Row], inputs: [Row], at: Int) {
+  require 0 <= at <= inputs.size, all.size == inputs.size + 1, all[at].is_empty
+  require every i, row in inputs {
+    row == all[if i < at { i } else { i + 1 }]
+  }
+
+  claim identical(without_empty(all), without_empty(inputs))
+
+  prove all == inputs[..at] + [all[at]] + inputs[at..]
+  prove inputs == inputs[..at] + inputs[at..]
+
+  filter_join(inputs[..at], inputs[at..], row => not row.is_empty)
+  filter_join(inputs[..at] + [all[at]], inputs[at..], row => not row.is_empty)
+  filter_join(inputs[..at], [all[at]], row => not row.is_empty)
+}
+
 proof fn merged_color_is_kept(inputs: [Row], x: Int, depth: Int) {
   require inputs.size > 0
 
