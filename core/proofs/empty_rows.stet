@@ -44,13 +44,6 @@ internal proof fn empty_row_is_left_out(all: [Row], inputs: [Row], at: Int) {
   }
 
   claim identical(without_empty(all), without_empty(inputs))
-
-  prove all == inputs[..at] + [all[at]] + inputs[at..]
-  prove inputs == inputs[..at] + inputs[at..]
-
-  filter_join(inputs[..at], inputs[at..], row => not row.is_empty)
-  filter_join(inputs[..at] + [all[at]], inputs[at..], row => not row.is_empty)
-  filter_join(inputs[..at], [all[at]], row => not row.is_empty)
 }
 
 proof fn merged_color_is_kept(inputs: [Row], x: Int, depth: Int) {
@@ -74,17 +67,12 @@ proof fn merged_color_is_kept(inputs: [Row], x: Int, depth: Int) {
     factor_cancels(added_up_to(others, :red, depth), scale, factor)
     factor_cancels(added_up_to(others, :green, depth), scale, factor)
     factor_cancels(added_up_to(others, :blue, depth), scale, factor)
-    unfold merged_color(all, depth)
-    unfold merged_color(others, depth)
   } else {
     no_elements_add_nothing(others, :red, depth)
     no_elements_add_nothing(others, :green, depth)
     no_elements_add_nothing(others, :blue, depth)
     spec scale = full.power(all.size - 1)
-    prove factor == full * scale
     factor_cancels(full, 1, scale)
-    factor_cancels(0, 1, scale)
-    unfold merged_color(all, depth)
   }
 }
 

@@ -89,7 +89,6 @@ proof fn empty_rows_have_no_samples(
   if inputs.last() is some(last) {
     spec front = inputs[..inputs.size - 1]
     empty_rows_have_no_samples(front, x, renders[..front.size], allowance)
-    prove without_empty(inputs) == without_empty(front) + if last.is_empty { [] } else { [last] }
   }
 }
 
