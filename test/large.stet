@@ -103,10 +103,25 @@ fn merged_rows_of_an_8k_frame() {
   }
 }
 
+fn an_8k_row_among_a_thousand_empty_ones() {
+  frame = Frame { width: 7680, height: 4320 }
+  limit = full / 100
+  limits = Limits { color: limit, opacity: limit }
+  row = packed(frame.render_row(2000), limit)
+  empty = packed(List.filled(frame.width, []), limit)
+  var rows = List.filled(1000, empty)
+  check(deepthin.merge_rows(rows, limits) == empty, "empty rows merge to an empty row")
+
+  rows.insert(500, row)
+  alone = deepthin.merge_rows([row], limits)
+  check(deepthin.merge_rows(rows, limits) == alone, "empty rows make no difference")
+}
+
 fn main() {
   a_million_samples_from_back_to_front()
   rows_of_an_8k_frame()
   two_merged_pixels_of_a_million_steps()
   a_thousand_merged_rows()
   merged_rows_of_an_8k_frame()
+  an_8k_row_among_a_thousand_empty_ones()
 }
