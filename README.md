@@ -36,7 +36,7 @@ A `Sample` holds floats, with premultiplied color. A `Color` and the `Limits` ar
 | `Row.unpack(bytes)`, `row.flatten(x, up_to)` | The same, with a different depth for each pixel. |
 | `row.flatten_with(x, object, depth)` | Returns a pixel's color with an object inserted. |
 | `row.samples(x)` | Returns the thinned samples, for another deep compositor. |
-| `merge_rows(rows, limits)` | Merges packed rows of one width into a packed row. At the same depth, the row listed first is in front. One row alone is thinned again. |
+| `merge_rows(rows, limits)` | Merges packed rows of one width into a packed row. At the same depth, the row listed first is in front. Empty rows are left out. One row alone is thinned again. |
 | `merge_pictures(pictures, limits)` | Merges pictures of one size, row by row. |
 | `row.limits`, `row.total_error` | Say what a row was last thinned within, and how far it can be from the samples that were rendered. |
 
@@ -75,7 +75,11 @@ A merged row is a packed row like any other. Its limits are measured from the *m
 
 The total error adds up the rows' own, the new limits and a little rounding. An error in one row's opacity also counts as far as the other rows are bright, so pack smoke with a small opacity limit if it will be merged with fire. NOTES.md has the formula.
 
-Copies of this package from before merging was added refuse a row whose total errors differ from its limits.
+**Empty rows are left out of a merge,** whatever their limits, so they add nothing to its total errors. A row is *empty* if you gave none of its pixels a sample. The result has the same bytes as a merge of just the other rows, or if there are none, as an empty row packed with the new limits. Pictures leave them out row by row. An empty row is still refused if it's damaged or has the wrong width.
+
+A row whose samples were too faint to keep isn't empty, since the total errors have to cover those samples. Rows that were saved before this package marked the empty ones don't say which kind they are. They still open and merge as they did, but to have the empty ones left out, pack them again from the rendered samples.
+
+Copies of this package from before empty rows were marked refuse an empty row. Those from before merging was added also refuse a row whose total errors differ from its limits.
 
 ## Demo and speed
 The demo packs a scene of smoke and fur, inserts five balls at different depths, and saves demo.ppm.
@@ -98,7 +102,7 @@ It then merges that frame with its mirror image, with all limits at 1%. That tak
 A pixel's *true color* up to a depth is what the plain compositor in core/compositing.stet gives: its samples sorted, composited in 64-bit floats, and rounded once. Its opacity stops at 65534 unless a sample's alpha is exactly 1. core/proved.stet states most of these rules of the public calls, from samples to packed bytes and back.
 
 For any limits, and any row of pixels that `add_pixel` accepts:
-- The packed row can be read by itself, and gives back its width, its limits and exactly the steps that were kept.
+- The packed row can be read by itself, and gives back its width, its limits and exactly the steps that were kept. It's marked as empty just if no pixel was given a sample.
 - At every depth, `flatten_row` and `row.flatten` give the same color and opacity, which are within the limits of the true ones.
 - Fully flattened, they're exactly the true ones.
 - A pixel is solid from exactly the depth of its first solid sample, and nowhere else.
@@ -112,11 +116,13 @@ For any limits, and any rows that `merge_rows` accepts, with the merged color as
 - At every depth, it's within those limits of the merged color. Fully flattened, it's exactly that.
 - A pixel is solid just where one of the rows is. So however often you merge, it's solid from exactly the nearest solid sample, and nowhere else.
 - Every step is at a depth that one of the rows kept, and no fewer steps on the same grid could keep the limits, the flattened color and the surface.
-- The total errors are those of the formula in NOTES.md, and the row's bytes carry them. For a row that's packed from samples, they're its limits.
-- However often you merge, every color and opacity is within the total errors of all the original samples, composited in exact fractions as in core/renders.stet. A row that has only been packed and thinned again may be 1 further, since its limits are measured from a rounded color. This has one condition, which is only tested: each packed pixel's true color is within 1 of the exact one.
+- The total errors are those of the formula in NOTES.md, for the rows that aren't empty, and the row's bytes carry them. For a row that's packed from samples, they're its limits.
+- The merged row is empty just if all the rows are, and then its total errors are its limits.
+- However often you merge, every color and opacity is within the total errors of all the original samples, composited in exact fractions as in core/renders.stet. A row that has only been packed and thinned again, alone or among empty rows, may be 1 further, since its limits are measured from a rounded color. This has one condition, which is only tested: each packed pixel's true color is within 1 of the exact one.
 
 For any input:
-- `merge_rows` refuses just if there are no rows, `Row.unpack` refuses one, their widths differ, or the merged color or the total color error would pass 2^36.
+- `merge_rows` refuses just if there are no rows, `Row.unpack` refuses one, their widths differ, or the merged color or the total color error would pass 2^36. An empty row is checked like any other, but doesn't count toward that error.
+- Adding an empty row of the same width, anywhere among other rows, doesn't change the bytes that `merge_rows` gives, or whether it refuses.
 - `add_pixel` refuses a pixel just if a sample is invalid or its true color is too bright at some depth, and then the row stays as it was.
 - `join_rows` accepts packed rows of one width, up to 2^56 bytes in all. The picture's index alone finds each row, and it's the row that was joined.
 - A row, a header or an index that doesn't match its checksum is refused.
@@ -127,8 +133,10 @@ The proofs are about calls that finish without running out of memory, and a forg
 
 ## What's only tested
 - The true color is what a compositor expects. A second plain compositor, in deepthin.tests, is compared with the package on generated pixels.
-- The true color is within 1 of the samples composited in exact fractions. That can be false if samples of billions of times white cancel at one depth (see NOTES.md).
+- The true color is within 1 of the samples composited in exact fractions. That can be false if samples of billions of times white cancel at one depth, such as 1e30 and -1e30. They're accepted, but the total errors don't cover the light that they wipe out.
 - After repeated merges, a row is within its total errors of the true color of all its samples, as 64-bit floats give it.
+- A merge of only empty rows has the same bytes as an empty row that's packed with the new limits.
+- Rows that were saved before empty ones were marked merge to the same bytes as they did.
 - `merge_pictures` gives the picture of the merged rows, and refuses pictures that are damaged or differ in size.
 - In a merged row, `row.flatten_with` is off from the original samples by at most the total color error, plus the object's brightness times (the total opacity error plus 1), plus 1.5.
 - `row.flatten_with` looks as the object would among the original float samples, for objects of any color and opacity. The bound above then grows by up to half a unit, plus the object's brightness in units, since the true colors are rounded. That it's only refused when it's too bright is tested too.
@@ -137,5 +145,5 @@ The proofs are about calls that finish without running out of memory, and a forg
 - The checksum notices damage, such as any one flipped bit. It doesn't notice a whole row in the place of another of the same size.
 - Forged rows and indexes that break the format are refused. But `join_rows` and `index.row` don't look at a row's pixels, and a full `flatten_row` skips its rounded steps.
 - A refusal names the right problem, and the right sample, input, row or pixel.
-- The format hasn't changed. The writer and the reader share their grids, guesses and codes, so no proof would notice a change to those. A saved picture, a saved merged row and a checksum of pixels on every grid do.
+- The format hasn't changed. The writer and the reader share their grids, guesses and codes, so no proof would notice a change to those. A saved picture, a saved merged row, a saved empty row and a checksum of pixels on every grid do.
 - How small the rows are. Speed is only measured.
