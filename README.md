@@ -101,15 +101,17 @@ It then merges that frame with its mirror image, with all limits at 1%. That tak
 ## What's proved
 A pixel's *true color* up to a depth is what the plain compositor in core/compositing.stet gives: its samples sorted, composited in 64-bit floats, and rounded once. Its opacity stops at 65534 unless a sample's alpha is exactly 1. core/proved.stet states most of these rules of the public calls, from samples to packed bytes and back.
 
+A *unit* is 1/65535. A *step* is a depth at which a packed pixel's color or opacity changes. All of a pixel's steps but the last are rounded to a *grid*, which depends on the limits. An *empty* row is one that's marked as empty, so a row that was saved before that mark existed isn't one.
+
 For any limits, and any row of pixels that `add_pixel` accepts:
 - The packed row can be read by itself, and gives back its width, its limits and exactly the steps that were kept. It's marked as empty just if no pixel was given a sample.
 - At every depth, `flatten_row` and `row.flatten` give the same color and opacity, which are within the limits of the true ones.
 - Fully flattened, they're exactly the true ones.
 - A pixel is solid from exactly the depth of its first solid sample, and nowhere else.
-- `row.samples` are in depth order, and there are no more of them than were given. Each is at the depth of a given sample, with an alpha from 0 to 1. If the pixel has a solid surface, the last is solid and at its depth. No other is solid.
-- No fewer steps could keep the limits, the flattened color and the surface, if all but the last are rounded to the same grid. Its spacing is the largest power of two that's at most half of the limit, or else 1.
+- `row.samples` are in depth order, and there are no more of them than were given. Each is at the depth of a given sample, with an alpha from 0 to 1. If the pixel has a solid surface, the last is solid and at its depth. No other is solid. That compositing them gives the row's colors is only tested.
+- No fewer steps on the same grid could keep the limits, the flattened color and the surface. How fine the grid is, here and in a merge, is only tested.
 - Inserting an object composites the front, the object and the rest, and rounds the color to the nearest unit. The result is solid just if the pixel or the object is.
-- `row.flatten_with` gives the same opacity as inserting the object between the true colors would. Each color channel is off from that by less than the color limit times the object's opacity, plus the opacity limit times the object's brightness, plus 1/65535. This holds where neither is refused.
+- `row.flatten_with` gives the same opacity as inserting the object between the true colors would. Each color channel is off from that by less than the color limit times the object's opacity, plus the opacity limit times the object's brightness, plus 1 unit. Here a solid object's opacity is 1, and so is a white one's brightness. This holds where neither insertion is refused.
 
 For any limits, and any rows that `merge_rows` accepts, with the merged color as core/merged_colors.stet defines it in exact fractions:
 - The merged row can be read by itself, and has the rows' width and the new limits.
@@ -118,18 +120,22 @@ For any limits, and any rows that `merge_rows` accepts, with the merged color as
 - Every step is at a depth that one of the rows kept, and no fewer steps on the same grid could keep the limits, the flattened color and the surface.
 - The total errors are those of the formula in NOTES.md, for the rows that aren't empty, and the row's bytes carry them. For a row that's packed from samples, they're its limits.
 - The merged row is empty just if all the rows are, and then its total errors are its limits.
-- However often you merge, every color and opacity is within the total errors of all the original samples, composited in exact fractions as in core/renders.stet. A row that has only been packed and thinned again, alone or among empty rows, may be 1 further, since its limits are measured from a rounded color. This has one condition, which is only tested: each packed pixel's true color is within 1 of the exact one.
+- However often you merge, every color and opacity is within the total errors of all the original samples, composited in exact fractions as in core/renders.stet.
+  - The proof assumes that each packed pixel's true color is within 1 unit of the exact one. That's only tested, and it's false for huge samples that cancel.
+  - A row that was never merged with any but empty rows may be 1 unit further off, since its limits are measured from a rounded color.
 
 For any input:
-- `merge_rows` refuses just if there are no rows, `Row.unpack` refuses one, their widths differ, or the merged color or the total color error would pass 2^36. An empty row is checked like any other, but doesn't count toward that error.
+- `merge_rows` refuses just if there are no rows, `Row.unpack` refuses one, their widths differ, or the merged color or the total color error would pass 2^36 units. An empty row is checked like any other, but doesn't count toward that error.
 - Adding an empty row of the same width, anywhere among other rows, doesn't change the bytes that `merge_rows` gives, or whether it refuses.
 - `add_pixel` refuses a pixel just if a sample is invalid or its true color is too bright at some depth, and then the row stays as it was.
 - `join_rows` accepts packed rows of one width, up to 2^56 bytes in all. The picture's index alone finds each row, and it's the row that was joined.
-- A row, a header or an index that doesn't match its checksum is refused.
+- A row that doesn't match its checksum is refused, and `Index.read` refuses such a header or index. `index_size` checks the header too, but no proof or test covers that.
 - The steps that are read for a pixel are in depth order, even if the bytes were forged.
 - No call panics if its arguments are in range. That includes any samples and any bytes.
 
-The proofs are about calls that finish without running out of memory, and a forged row can take about 300 times its size to read. They rely on the claims of Stet's own libraries for bits, sorting, varints and checksums.
+The rules of merging are proved for `merge_rows`. Of `merge_pictures`, it's only proved that it doesn't panic.
+
+The proofs are about calls that finish without running out of memory, and a forged row can take about 300 times its size to read. The proofs also rely on the claims of Stet's own libraries for bits, sorting, varints and checksums.
 
 ## What's only tested
 - The true color is what a compositor expects. A second plain compositor, in deepthin.tests, is compared with the package on generated pixels.
@@ -145,5 +151,6 @@ The proofs are about calls that finish without running out of memory, and a forg
 - The checksum notices damage, such as any one flipped bit. It doesn't notice a whole row in the place of another of the same size.
 - Forged rows and indexes that break the format are refused. But `join_rows` and `index.row` don't look at a row's pixels, and a full `flatten_row` skips its rounded steps.
 - A refusal names the right problem, and the right sample, input, row or pixel.
+- The grid's spacing is the largest power of two that's at most half of the limit, or else 1. The claims take the grid from the code, so they don't say how fine it is.
 - The format hasn't changed. The writer and the reader share their grids, guesses and codes, so no proof would notice a change to those. A saved picture, a saved merged row, a saved empty row and a checksum of pixels on every grid do.
 - How small the rows are. Speed is only measured.
