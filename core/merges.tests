@@ -281,6 +281,20 @@ test "a refusal of pictures names its problem, and its input, row or pixel" {
   expect refusal_of_pictures([rough], both(1)) == BadMerge { problem: :error_too_large, row: 1 }
 }
 
+test "two pictures in one file are refused, and so is a picture of no rows with a byte added" {
+  file = each(join_rows([empty(655)]) + join_rows([fire(655)]), join_rows([]) + [0])
+  expect refusal_of_pictures([file], both(655))
+    == BadMerge { problem: :damaged(:malformed), input: 0 }
+}
+
+test "a picture with a byte added can't be merged, but its index and its row can be read" {
+  picture = join_rows([fire(655)])
+  longer = picture + [0]
+  expect Index.read(longer).row(longer, 0) == fire(655)
+  expect refusal_of_pictures([picture, longer], both(655))
+    == BadMerge { problem: :damaged(:malformed), input: 1 }
+}
+
 test "a row whose steps are forged is refused" {
   var forged: List<u8> = [1, 1, 0, 0, 3]
   rows.add_checksum(edit forged)
