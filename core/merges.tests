@@ -1,7 +1,8 @@
 import codec
+import random
 import ./colors { Color, full, max_level }
 import ./curves { Sample }
-import ./fixtures { gray, packed }
+import ./fixtures { any_pixel, gray, packed }
 import ./pictures { join_rows }
 
 const zero = Limits { color: 0, opacity: 0 }
@@ -293,6 +294,40 @@ test "a picture with a byte added can't be merged, but its index and its row can
   expect Index.read(longer).row(longer, 0) == fire(655)
   expect refusal_of_pictures([picture, longer], both(655))
     == BadMerge { problem: :damaged(:malformed), input: 1 }
+}
+
+fn any_row(edit rng: random.Rng) -> List<u8> {
+  packed([any_pixel(edit rng, max_samples: 3)], both(655))
+}
+
+// Adds zeros, noise, a second copy, or a checksum that makes the whole look sound.
+fn with_any_tail(edit rng: random.Rng, bytes: [u8]) -> List<u8> {
+  var longer = copy bytes
+  match rng.below(4) {
+    0 => longer.grow_by(rng.between(1, 9), 0)
+    1 => longer.append(List.filled_by(rng.between(1, 40), _ => u8(rng.below(256))))
+    2 => longer.extend(bytes)
+    else => rows.add_checksum(edit longer)
+  }
+
+  longer
+}
+
+test "a merge refuses any row or picture that goes on past its end" (seed: u64) {
+  var rng = random.new(seed)
+  count = rng.between(1, 4)
+  input = rng.below(count)
+
+  var packed_rows = List.filled_by(count, _ => any_row(edit rng))
+  packed_rows[input] = with_any_tail(edit rng, packed_rows[input])
+  expect refusal_of_rows(packed_rows) is BadMerge { problem: :damaged(_), .. }
+  expect refusal_of_rows(packed_rows).input == input
+
+  height = rng.below(3)
+  var files = List.filled_by(count, _ => join_rows(List.filled_by(height, _ => any_row(edit rng))))
+  expect Index.read(merge_pictures(files, zero)).height() == height
+  files[input] = with_any_tail(edit rng, files[input])
+  expect refusal_of_pictures(files) == BadMerge { problem: :damaged(:malformed), input }
 }
 
 test "a row whose steps are forged is refused" {

@@ -5,7 +5,7 @@ part proofs/proved
 
 import /deepthin {
   BadPixel, Color, Damaged, Depth, Index, Limits, Row, RowPacker, Sample, flatten_row, full,
-  header_size, index_size, join_rows, merge_rows,
+  header_size, index_size, join_rows, merge_pictures, merge_rows,
 }
 import ./compositing { true_color }
 import ./curves { Step }
@@ -161,6 +161,22 @@ pub fn picture_gives_back_row(packed_rows: [List<u8>], y: Int) -> Bool fails Dam
   index.height() == packed_rows.size
     and picture[start..end] == packed_rows[y]
     and index.row(picture, y) == packed_rows[y]
+}
+
+// If a file starts with a picture, and is merged, then that picture was all that it held.
+pub fn merge_drops_no_end_of_a_file(
+  files: [List<u8>],
+  input: Int,
+  packed_rows: [List<u8>],
+  limits: Limits,
+) -> Bool {
+  require 0 <= input < files.size
+
+  claim result
+
+  picture = join_rows(packed_rows) catch _ { return true }
+  _ = merge_pictures(files, limits) catch _ { return true }
+  not files[input].starts_with(picture) or files[input] == picture
 }
 
 // `inputs` are the rows that were given, unpacked.
