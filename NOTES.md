@@ -14,6 +14,7 @@ None.
 8. However often I merge, no color or opacity, at any depth, is further from my original renders than the row's total error says.
 9. A row in which I rendered nothing makes no difference to a merge of other rows.
 10. A damaged row is refused, whether or not it's empty.
+11. A merge never drops the end of a file unnoticed.
 
 ## Other rules
 Samples and colors:
@@ -53,4 +54,5 @@ Merging:
 - For several rows, each is the new limit, plus the rows' total errors, plus 1 for each row, plus 1. For color, add for every pair of different rows, in both orders, the first's brightness times (the second's total opacity error plus 1), and round that sum up. A row's brightness is the most that one channel's steps add up to in one pixel, up or down, in multiples of white.
 - The total opacity error is never above 65535.
 - A merge is refused if the list is empty, the sizes differ, a row or picture is damaged, the total color error would pass 2^36 units, or the merged color would at any depth. Light behind a solid surface doesn't count toward the merged color.
+- A merge refuses a picture that goes on past its end, even by one byte, as `:damaged(:malformed)` with no row named. Its index and its rows can still be read.
 - A refusal names its problem, and its input, row and pixel where it has them, each counted from 0, with empty rows included. An input has the wrong size if it differs from the first, even if either is empty.

@@ -37,7 +37,7 @@ A `Sample` holds floats, with premultiplied color. A `Color` and the `Limits` ar
 | `row.flatten_with(x, object, depth)` | Returns a pixel's color with an object inserted. |
 | `row.samples(x)` | Returns the thinned samples, for another deep compositor. |
 | `merge_rows(rows, limits)` | Merges packed rows of one width into a packed row. At the same depth, the row listed first is in front. Empty rows are left out. One row alone is thinned again. |
-| `merge_pictures(pictures, limits)` | Merges pictures of one size, row by row. |
+| `merge_pictures(pictures, limits)` | Merges pictures of one size, row by row. A picture with any bytes after its end is refused as damaged. |
 | `row.limits`, `row.total_error` | Say what a row was last thinned within, and how far it can be from the samples that were rendered. |
 
 A sample that can't be used fails with `BadPixel`, and bytes that can't be read with `Damaged`. A merge fails with `BadMerge`, which has the `problem`, and the `input`, `row` and `pixel` where it has them. Other arguments have to be in range, or your program panics: an `x` or `y` has to be inside the picture, a depth can't be NaN, and a `Color` or `Limits` has to fit its type. `Depth.of(z)` tests a depth that comes from outside.
@@ -133,7 +133,7 @@ For any input:
 - The steps that are read for a pixel are in depth order, even if the bytes were forged.
 - No call panics if its arguments are in range. That includes any samples and any bytes.
 
-The rules of merging are proved for `merge_rows`. Of `merge_pictures`, it's only proved that it doesn't panic.
+The rules of merging are proved for `merge_rows`. Of `merge_pictures`, it's only proved that it doesn't panic, and that it refuses a picture from `join_rows` with anything after it.
 
 The proofs are about calls that finish without running out of memory, and a forged row can take about 300 times its size to read. The proofs also rely on the claims of Stet's own libraries for bits, sorting, varints and checksums.
 

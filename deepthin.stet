@@ -52,7 +52,8 @@ pub fn merge_rows(packed_rows: [List<u8>], limits: Limits) -> List<u8> fails Bad
   merges.merge_rows(packed_rows, limits)
 }
 
-// Merges pictures of the same width and height, row by row.
+// Merges pictures of the same width and height, row by row. One that goes on past its end is
+// damaged.
 pub fn merge_pictures(packed_pictures: [List<u8>], limits: Limits) -> List<u8> fails BadMerge {
   merges.merge_pictures(packed_pictures, limits)
 }

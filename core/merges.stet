@@ -202,11 +202,20 @@ fn read_indexes(inputs: [List<u8>]) -> List<Index> fails BadMerge {
       and every index in result { index.height() == result[0].height() }
   }
 
+  claim if succeeds {
+    every picture in inputs {
+      Index.read(picture) returns index and picture.size <= index.end()
+    }
+  }
+
   if inputs.is_empty() { fail BadMerge { problem: :no_inputs } }
 
   var indexes = List<Index>()
   for input, picture in inputs {
     index = Index.read(picture) catch damage { fail BadMerge { problem: :damaged(damage), input } }
+
+    // Nothing would read what follows the picture. If it's cut short, a row is refused instead.
+    if picture.size > index.end() { fail BadMerge { problem: :damaged(:malformed), input } }
     if indexes.first() is some(first) {
       if index.width != first.width { fail BadMerge { problem: :wrong_width, input } }
       if index.height() != first.height() { fail BadMerge { problem: :wrong_height, input } }

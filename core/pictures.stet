@@ -169,6 +169,9 @@ pub fn Index.read(picture: [u8]) -> Index fails Damaged {
 
 pub fn Index.height(self) -> Size { @offsets.size - 1 }
 
+// The offset at which the picture ends.
+internal fn Index.end(self) -> Size { @offsets[@height()] }
+
 // Returns the offsets at which a row starts and ends, for a caller that reads it from a file.
 pub fn Index.row_range(self, y: Int) -> (Size, Size) {
   require 0 <= y < @height()
