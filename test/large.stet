@@ -1,6 +1,8 @@
 // Runs inputs that are far larger than the generated tests make.
 
+import codec
 import deepthin { Color, Index, Limits, Row, RowPacker, Sample, full }
+import sha256
 import ../demo/scene { Frame }
 
 fn packed(pixels: [List<Sample>], limit: Int) -> List<u8> {
@@ -117,6 +119,51 @@ fn an_8k_row_among_a_thousand_empty_ones() {
   check(deepthin.merge_rows(rows, limits) == alone, "empty rows make no difference")
 }
 
+// The best of several runs, so that a busy machine doesn't decide a comparison.
+fn time_of(work: fn() -> List<u8> fails deepthin.BadMerge) -> Duration {
+  var best = 1h
+  for _ in 0..5 {
+    start = Clock.monotonic()
+    _ = work()
+    best = min(best, Clock.monotonic() - start)
+  }
+
+  best
+}
+
+fn smoke_pixel() -> List<Sample> {
+  List.filled_by(40, i => {
+    Sample { depth: F32(i), red: 0.004, green: 0.004, blue: 0.005, alpha: 0.005 }
+  })
+}
+
+const exact_limits = Limits { color: 0, opacity: 0 }
+const percent = Limits { color: 655, opacity: 655 }
+
+const digest_of_smoke_with_strips =
+  "b2fb848c2b64352758673361e7036e7d74f83a9492fdb1c429abe741143a9e33"
+
+fn smoke_with_320_strips() {
+  wall = Sample { depth: 50.0, red: 0.0, green: 1.0, blue: 0.0, alpha: 1.0 }
+  smoke = deepthin.join_rows(List.filled(20, packed(List.filled(1920, smoke_pixel()), 655)))
+  strips = List.filled_by(320, strip => {
+    pixels = List<List<Sample>>.filled_by(1920, x => if x / 6 == strip { [wall] } else { [] })
+    deepthin.join_rows(List.filled(20, packed(pixels, 0)))
+  })
+
+  all = [smoke] + strips
+  digest = codec.hex(sha256.sha256(deepthin.merge_pictures(all, percent)))
+  check(digest == digest_of_smoke_with_strips, "the bytes haven't changed")
+
+  at_once = time_of(() => deepthin.merge_pictures(all, percent))
+  strips_first = time_of(() => {
+    deepthin.merge_pictures([smoke, deepthin.merge_pictures(strips, exact_limits)], percent)
+  })
+
+  Console.print("320 strips: {at_once} at once, and {strips_first} with the strips first")
+  check(at_once <= strips_first * 2, "a crowd needn't be grouped by hand")
+}
+
 fn main() {
   a_million_samples_from_back_to_front()
   rows_of_an_8k_frame()
@@ -124,4 +171,5 @@ fn main() {
   a_thousand_merged_rows()
   merged_rows_of_an_8k_frame()
   an_8k_row_among_a_thousand_empty_ones()
+  smoke_with_320_strips()
 }
