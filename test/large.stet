@@ -2,6 +2,7 @@
 
 import codec
 import deepthin { Color, Index, Limits, Row, RowPacker, Sample, full }
+import random
 import sha256
 import ../demo/scene { Frame }
 
@@ -120,7 +121,7 @@ fn an_8k_row_among_a_thousand_empty_ones() {
 }
 
 // The best of several runs, so that a busy machine doesn't decide a comparison.
-fn time_of(work: fn() -> List<u8> fails deepthin.BadMerge) -> Duration {
+fn time_of<T, E>(work: fn() -> T fails E) -> Duration fails E {
   var best = 1h
   for _ in 0..5 {
     start = Clock.monotonic()
@@ -164,6 +165,36 @@ fn smoke_with_320_strips() {
   check(at_once <= strips_first * 2, "a crowd needn't be grouped by hand")
 }
 
+// Deals out a row of fur among `count` rows, in runs of `run` pixels, and merges those with smoke.
+// Apart from reading them, that should take about as long as merging the fur in one piece.
+fn smoke_with_a_crowd(count: Size, run: Size, edit rng: random.Rng) {
+  hair = Sample { depth: 0.0, red: 0.1, green: 0.05, blue: 0.0, alpha: 0.2 }
+  fur = List.filled_by(1920, _ => {
+    List.filled_by(rng.below(8), _ => Sample { ..hair, depth: F32(rng.below(50)) })
+  })
+
+  owners = List.filled_by(fur.size, _ => rng.below(count))
+  var crowd = List.filled_by(count, row => {
+    packed(List.filled_by(fur.size, x => if owners[x / run] == row { fur[x] } else { [] }), 0)
+  })
+
+  smoke = packed(List.filled(fur.size, smoke_pixel()), 655)
+  crowd.insert(rng.below(count + 1), smoke)
+  pair: List<List<u8>> = [smoke, packed(fur, 0)]
+
+  merging = time_of(() => deepthin.merge_rows(crowd, percent))
+  needed = time_of(() => (crowd.map(Row.unpack), deepthin.merge_rows(pair, percent)))
+  Console.print("{count} rows in runs of {run}: {merging}, where {needed} is needed")
+  check(merging <= needed * 2, "a row adds little to the time of a pixel where it has nothing")
+}
+
+fn crowds_of_many_shapes() {
+  var rng = random.new(1)
+  for count in [30, 300, 1000] {
+    for run in [1, 6, 40] { smoke_with_a_crowd(count, run, edit rng) }
+  }
+}
+
 fn main() {
   a_million_samples_from_back_to_front()
   rows_of_an_8k_frame()
@@ -171,5 +202,6 @@ fn main() {
   a_thousand_merged_rows()
   merged_rows_of_an_8k_frame()
   an_8k_row_among_a_thousand_empty_ones()
+  crowds_of_many_shapes()
   smoke_with_320_strips()
 }
