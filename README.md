@@ -96,7 +96,7 @@ The benchmark uses that scene at 1920 × 1080, where it has 97 million samples i
 | 1% | 43 million | 178 MB | 5.6 s | 1.3 s | 0.3 s |
 | 5% | 14 million | 52 MB | 4.1 s | 0.6 s | 0.3 s |
 
-It then merges that frame with its mirror image, with all limits at 1%. That takes about 2.4 times as long as packing one of them, and gives 237 MB, with total errors of up to 3,316 for color and 1,968 for opacity. Each step takes longer the more rows are merged at once: one pixel of 1,000 rows with a step each takes 25 ms, and of 10,000 rows 2.4 s.
+It then merges that frame with its mirror image, with all limits at 1%. That takes about 2.4 times as long as packing one of them, and gives 237 MB, with total errors of up to 3,316 for color and 1,968 for opacity. Each step takes longer the more rows have steps in its pixel: one pixel of 1,000 rows with a step each takes 25 ms, and of 10,000 rows 2.4 s. A row that has nothing at a pixel only adds about 12 ns there, mostly to read it, so a crowd of small elements can be merged all at once.
 
 ## What's proved
 A pixel's *true color* up to a depth is what the plain compositor in core/compositing.stet gives: its samples sorted, composited in 64-bit floats, and rounded once. Its opacity stops at 65534 unless a sample's alpha is exactly 1. core/proved.stet states most of these rules of the public calls, from samples to packed bytes and back.

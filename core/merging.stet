@@ -3,7 +3,7 @@
 // Each step adds its light, dimmed by what the other curves block in front of it. The sums are
 // exact, and each depth's color is rounded from them, so no error builds up.
 
-part proofs/merging
+part proofs/merging, proofs/stepless
 
 import ./colors { Color, Level, full }
 import ./curves { BadPixel, Step, color_up_to, is_curve, total }
@@ -26,7 +26,34 @@ pub spec fn has_step_at(elements: [[Step]], depth: Int) -> Bool {
 
 // Replaces `merged` with a curve that has a step at each depth where one of `elements` does, up to
 // the first solid one. At the same depth, the element that's listed first is in front.
-pub fn merge(elements: [[Step]], edit merged: List<Step>) fails BadPixel {
+pub fn merge(take elements: List<[Step]>, edit merged: List<Step>) fails BadPixel {
+  proved require elements.size > 0, every curve in elements { is_curve(curve) }
+
+  claim if succeeds { is_curve(merged) and has_depths_of(merged, old elements) }
+  claim if succeeds {
+    every depth: Int {
+      merged_color(old elements, depth) == color_up_to(merged, depth)
+    }
+  }
+
+  claim succeeds or any depth: Key { merged_color(old elements, depth) is none }
+  claim terminates
+
+  // An element with no steps changes no color, but would make each of the others' steps slower.
+  present = elements.into_filtered(curve => not curve.is_empty())
+  prove present == with_steps(old elements)
+  prove every depth: Int {
+    merged_color(old elements, depth)
+      == if present.is_empty() { Color {} } else { merged_color(present, depth) }
+  } by {
+    only_steps_count(old elements, depth)
+  }
+
+  if present.is_empty() { merged.clear() } else { merge_steps(present, edit merged) }
+}
+
+// Each step takes time in proportion to the number of elements.
+fn merge_steps(elements: [[Step]], edit merged: List<Step>) fails BadPixel {
   proved require elements.size > 0, every curve in elements { is_curve(curve) }
 
   claim if succeeds { is_curve(merged) and has_depths_of(merged, elements) }

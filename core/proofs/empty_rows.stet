@@ -1,6 +1,6 @@
 // Why leaving out the empty rows doesn't change a pixel's merged color.
 //
-// An element with no steps multiplies each of the merged amounts by 65535, and their scale too.
+// They have no steps there, so the elements that do have steps are the same either way.
 
 part of merges
 
@@ -55,55 +55,19 @@ proof fn merged_color_is_kept(inputs: [Row], x: Int, depth: Int) {
   claim merged_color(all, depth)
     == if others.size == 0 { Color {} } else { merged_color(others, depth) }
 
-  spec factor = factor_of(inputs)
-  amounts_are_scaled(inputs, x, :red, depth)
-  sums_are_scaled(inputs, x, :red, depth)
-  sums_are_scaled(inputs, x, :green, depth)
-  sums_are_scaled(inputs, x, :blue, depth)
-  if others.size > 0 {
-    spec scale = full.power(others.size - 1)
-    prove full.power(all.size - 1) == scale * factor
-    factor_cancels(let_through(others, depth), scale, factor)
-    factor_cancels(added_up_to(others, :red, depth), scale, factor)
-    factor_cancels(added_up_to(others, :green, depth), scale, factor)
-    factor_cancels(added_up_to(others, :blue, depth), scale, factor)
-  } else {
-    no_elements_add_nothing(others, :red, depth)
-    no_elements_add_nothing(others, :green, depth)
-    no_elements_add_nothing(others, :blue, depth)
-    spec scale = full.power(all.size - 1)
-    factor_cancels(full, 1, scale)
-  }
+  same_elements_have_steps(inputs, x)
+  merging.only_steps_count(all, depth)
+  if others.size > 0 { merging.only_steps_count(others, depth) }
 }
 
-proof fn no_elements_add_nothing(elements: [[Step]], channel: Channel, depth: Int) {
-  require elements.size == 0
-  decreases depth + max_key + 1
-
-  claim added_up_to(elements, channel, depth) == 0
-
-  if depth >= -max_key { no_elements_add_nothing(elements, channel, depth - 1) }
-}
-
-// 65535 for each empty row, multiplied together.
-spec fn factor_of(inputs: [Row]) -> Int {
-  claim result > 0
-
-  last = inputs.last() else return 1
-  factor_of(inputs[..inputs.size - 1]) * (if last.is_empty { full } else { 1 })
-}
-
-proof fn amounts_are_scaled(inputs: [Row], x: Int, channel: Channel, depth: Int) {
+proof fn same_elements_have_steps(inputs: [Row], x: Int) {
   spec all = elements_at(inputs, x)
   spec others = elements_at(without_empty(inputs), x)
-  claim full.power(all.size) == full.power(others.size) * factor_of(inputs)
-  claim has_surface(all, depth) == has_surface(others, depth)
-  claim let_through(all, depth) == let_through(others, depth) * factor_of(inputs)
-  claim added_at(all, channel, depth) == added_at(others, channel, depth) * factor_of(inputs)
+  claim merging.with_steps(all) == merging.with_steps(others)
 
   if inputs.last() is some(last) {
     spec front = inputs[..inputs.size - 1]
-    amounts_are_scaled(front, x, channel, depth)
+    same_elements_have_steps(front, x)
     prove all == elements_at(front, x) + [last.steps_of(x)]
     if last.is_empty {
       prove without_empty(inputs) == without_empty(front)
@@ -113,22 +77,4 @@ proof fn amounts_are_scaled(inputs: [Row], x: Int, channel: Channel, depth: Int)
       prove others == elements_at(without_empty(front), x) + [last.steps_of(x)]
     }
   }
-}
-
-proof fn sums_are_scaled(inputs: [Row], x: Int, channel: Channel, depth: Int) {
-  decreases depth + max_key + 1
-
-  claim added_up_to(elements_at(inputs, x), channel, depth)
-    == added_up_to(elements_at(without_empty(inputs), x), channel, depth) * factor_of(inputs)
-
-  if depth >= -max_key {
-    sums_are_scaled(inputs, x, channel, depth - 1)
-    amounts_are_scaled(inputs, x, channel, depth)
-  }
-}
-
-proof fn factor_cancels(amount: Int, scale: Int, factor: Int) {
-  require scale > 0, factor > 0
-
-  claim nearest(amount * factor, scale * factor) == nearest(amount, scale)
 }
