@@ -4,6 +4,7 @@ import codec
 import deepthin { Color, Index, Limits, Row, RowPacker, Sample, full }
 import random
 import sha256
+import unix
 import ../demo/scene { Frame }
 
 fn packed(pixels: [List<Sample>], limit: Int) -> List<u8> {
@@ -120,13 +121,19 @@ fn an_8k_row_among_a_thousand_empty_ones() {
   check(deepthin.merge_rows(rows, limits) == alone, "empty rows make no difference")
 }
 
-// The best of several runs, so that a busy machine doesn't decide a comparison.
+// This is CPU time, so waiting for a core doesn't count.
 fn time_of<T, E>(work: fn() -> T fails E) -> Duration fails E {
-  var best = 1h
-  for _ in 0..5 {
-    start = Clock.monotonic()
-    _ = work()
-    best = min(best, Clock.monotonic() - start)
+  start = unix.Process.read_clock(:thread)
+  _ = work()
+  1us * ((unix.Process.read_clock(:thread) - start) / 1000)
+}
+
+// The best time of each. They take turns, so that a busy machine doesn't slow down just one.
+fn best_times<E>(time_both: fn() -> (Duration, Duration) fails E) -> (Duration, Duration) fails E {
+  var best = time_both()
+  for _ in 0..6 {
+    (first, second) = time_both()
+    best = (min(best.0, first), min(best.1, second))
   }
 
   best
@@ -156,10 +163,14 @@ fn smoke_with_320_strips() {
   digest = codec.hex(sha256.sha256(deepthin.merge_pictures(all, percent)))
   check(digest == digest_of_smoke_with_strips, "the bytes haven't changed")
 
-  at_once = time_of(() => deepthin.merge_pictures(all, percent))
-  strips_first = time_of(() => {
-    deepthin.merge_pictures([smoke, deepthin.merge_pictures(strips, exact_limits)], percent)
-  })
+  (at_once, strips_first) = best_times(
+    () => (
+      time_of(() => deepthin.merge_pictures(all, percent)),
+      time_of(() => {
+        deepthin.merge_pictures([smoke, deepthin.merge_pictures(strips, exact_limits)], percent)
+      }),
+    )
+  )
 
   Console.print("320 strips: {at_once} at once, and {strips_first} with the strips first")
   check(at_once <= strips_first * 2, "a crowd needn't be grouped by hand")
@@ -182,8 +193,13 @@ fn smoke_with_a_crowd(count: Size, run: Size, edit rng: random.Rng) {
   crowd.insert(rng.below(count + 1), smoke)
   pair: List<List<u8>> = [smoke, packed(fur, 0)]
 
-  merging = time_of(() => deepthin.merge_rows(crowd, percent))
-  needed = time_of(() => (crowd.map(Row.unpack), deepthin.merge_rows(pair, percent)))
+  (merging, needed) = best_times(
+    () => (
+      time_of(() => deepthin.merge_rows(crowd, percent)),
+      time_of(() => (crowd.map(Row.unpack), deepthin.merge_rows(pair, percent))),
+    )
+  )
+
   Console.print("{count} rows in runs of {run}: {merging}, where {needed} is needed")
   check(merging <= needed * 2, "a row adds little to the time of a pixel where it has nothing")
 }
