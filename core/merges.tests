@@ -130,6 +130,26 @@ test "one row among empty ones is thinned again, wherever it's listed" {
   expect row.flatten(0) == color(1_966_050, 0, 0, 0) and row.total_error == both(1310)
 }
 
+test "rows of clear samples add nothing to the total errors" {
+  inputs = [fire(655)] + List.filled(5, packed([[gray(1.0, 0.0, 0.0)]], both(655)))
+  expect unpacked_merge(inputs, both(655)).total_error == both(1310)
+  expect merge_rows(inputs, both(655)) == merge_rows([fire(655)], both(655))
+}
+
+// This was packed from one clear sample, before such a row was empty.
+const old_clear_row = "01018f058f050139311cf1"
+
+test "a row counts if any sample isn't clear, or if it was saved as counting" {
+  other = each(
+    packed([[gray(1.0, 0.0, 0.0), gray(1.0, 0.0, 1e-9)]], both(655)),
+    packed([[glow(1.0, 1.0), glow(1.0, -1.0)]], both(655)),
+    codec.from_hex(old_clear_row) else panic("it's written in hex"),
+  )
+
+  expect unpacked_merge([fire(655), other], both(655)).total_error
+    == Limits { color: 21_648, opacity: 1968 }
+}
+
 test "an empty row between two others changes nothing" {
   bytes = merge_rows([haze(), empty(3276), fire()], zero)
   expect bytes == merge_rows([haze(), fire()], zero)

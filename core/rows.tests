@@ -63,6 +63,15 @@ test "a row in which nothing was rendered says so" {
   expect bytes[0] == 3
 }
 
+test "a row of only clear samples packs as a row of none does" {
+  far = Sample { depth: F32.infinity(), red: -0.0, green: 0.0, blue: 0.0, alpha: -0.0 }
+  expect packed([[gray(1.0, 0.0, 0.0), far], []], percent) == packed([[], []], percent)
+}
+
+test "a clear sample still has to be valid" {
+  expect packed([[gray(F32.nan(), 0.0, 0.0)]], percent) fails :bad_depth(0)
+}
+
 test "a row whose samples leave no steps isn't empty" {
   clear = gray(1.0, 0.0, 0.0)
   faint = gray(1.0, 0.0, 0.000007)
