@@ -3,7 +3,7 @@
 import big { Integer }
 import codec
 import random
-import ./core/fixtures { any_limits, any_pixel, gray, packed }
+import ./core/fixtures { any_clear_pixel, any_limits, any_pixel, gray, packed }
 
 // A sample or an object, in floats that are precise enough for either.
 data Layer { depth: F32, red: F64, green: F64, blue: F64, alpha: F64 }
@@ -376,8 +376,12 @@ fn expect_merges_keep_total_errors(edit rng: random.Rng, take originals: List<El
   }
 }
 
-fn empty_element(limits: Limits) -> Element {
-  Element { bytes: packed([[], []], limits), pixels: [[], []] }
+// It has no samples, or only clear ones.
+fn empty_element(edit rng: random.Rng) -> Element {
+  is_bare = rng.chance(0.5)
+  pixels =
+    List<List<Sample>>.filled_by(2, _ => if is_bare { [] } else { any_clear_pixel(edit rng) })
+  Element { bytes: packed(pixels, any_limits(edit rng)), pixels }
 }
 
 test "empty rows make no difference to a merge" (seed: u64) {
@@ -385,7 +389,7 @@ test "empty rows make no difference to a merge" (seed: u64) {
   others = List.filled_by(rng.between(1, 4), _ => any_element(edit rng))
   var elements = copy others
   for _ in 0..rng.between(1, 5) {
-    elements.insert(rng.below(elements.size + 1), empty_element(any_limits(edit rng)))
+    elements.insert(rng.below(elements.size + 1), empty_element(edit rng))
   }
 
   limits = often_exact_limits(edit rng)
@@ -409,7 +413,7 @@ test "total errors hold over repeated merges with empty rows, and ones that look
   var rng = random.new(seed)
   elements = List.filled_by(rng.between(1, 7), _ => {
     match rng.below(3) {
-      0 => empty_element(any_limits(edit rng))
+      0 => empty_element(edit rng)
       1 => stepless_element(edit rng)
       else => any_element(edit rng)
     }

@@ -37,6 +37,21 @@ pub fn any_pixel(edit rng: random.Rng, max_samples: Int = 40) -> List<Sample> {
   })
 }
 
+// Returns up to three clear samples, with zeros of either sign.
+pub fn any_clear_pixel(edit rng: random.Rng) -> List<Sample> {
+  List.filled_by(rng.below(4), _ => Sample {
+    depth: any_depth(edit rng),
+    red: any_zero(edit rng),
+    green: any_zero(edit rng),
+    blue: any_zero(edit rng),
+    alpha: any_zero(edit rng),
+  })
+}
+
+fn any_zero(edit rng: random.Rng) -> F32 {
+  if rng.chance(0.5) { 0.0 } else { -0.0 }
+}
+
 fn any_depth(edit rng: random.Rng) -> F32 {
   match rng.below(20) {
     0 => [-F32.infinity(), F32.infinity(), F32.max_value(), -0.0][rng.below(4)]

@@ -273,13 +273,15 @@ pub fn merged_row_is_a_packed_row(
     and (not (0 <= x < flat.size) or flat[x] == row.flatten(x, depth))
 }
 
-// A row is empty just if none of its pixels was given a sample, however faint.
+// A row is empty just if it was given nothing but zeros. Any other sample counts, however faint.
 pub fn row_is_empty_if_nothing_was_rendered(pixels: [List<Sample>], limits: Limits) -> Bool
     fails Damaged {
   claim succeeds and result
 
   packer = packer_of(pixels, limits) catch _ { return true }
-  Row.unpack(packer.finish()).is_empty == pixels.all(samples => samples.is_empty())
+  Row.unpack(packer.finish()).is_empty == pixels.all(samples => {
+    samples.all(s => s.red == 0.0 and s.green == 0.0 and s.blue == 0.0 and s.alpha == 0.0)
+  })
 }
 
 // With an empty row of the same width anywhere among them, rows merge to the same bytes, or are

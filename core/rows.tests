@@ -1,5 +1,5 @@
 import random
-import ./fixtures { any_limits, any_pixel, gray, packed }
+import ./fixtures { any_clear_pixel, any_limits, any_pixel, gray, packed }
 
 const percent = Limits { color: 655, opacity: 655 }
 
@@ -66,6 +66,32 @@ test "a row in which nothing was rendered says so" {
 test "a row of only clear samples packs as a row of none does" {
   far = Sample { depth: F32.infinity(), red: -0.0, green: 0.0, blue: 0.0, alpha: -0.0 }
   expect packed([[gray(1.0, 0.0, 0.0), far], []], percent) == packed([[], []], percent)
+}
+
+test "any clear samples leave a row empty, and the faintest other one doesn't" (seed: u64) {
+  var rng = random.new(seed)
+  limits = any_limits(edit rng)
+  var pixels = List.filled_by(rng.between(1, 5), _ => any_clear_pixel(edit rng))
+  expect packed(pixels, limits) == packed(List.filled(pixels.size, []), limits)
+
+  clear = gray(1.0, 0.0, 0.0)
+  least = F32.from_bits(1)
+  level = if rng.chance(0.5) { least } else { -least }
+  faintest = [
+    Sample { ..clear, red: level },
+    Sample { ..clear, green: level },
+    Sample { ..clear, blue: level },
+    Sample { ..clear, alpha: least },
+  ]
+
+  edit samples = pixels[rng.below(pixels.size)]
+  samples.insert(rng.below(samples.size + 1), faintest[rng.below(4)])
+  expect not Row.unpack(packed(pixels, limits)).is_empty
+}
+
+test "in a row that counts, a step can still be at a clear sample's depth" {
+  row = Row.unpack(packed([[gray(1.0, 0.0, 0.0), gray(2.0, 0.005, 0.005)]], percent))
+  expect row.samples(0).map(sample => sample.depth) == [1.0]
 }
 
 test "a clear sample still has to be valid" {
