@@ -12,7 +12,7 @@ None.
 6. I can read any row by itself, and it gives back exactly the steps that were kept.
 7. Damaged bytes are refused, and never crash my compositor.
 8. However often I merge, no color or opacity, at any depth, is further from my original renders than the row's total error says.
-9. A row in which I rendered nothing makes no difference to a merge of other rows.
+9. A row in which I rendered nothing, or only clear samples, makes no difference to a merge of other rows.
 10. A damaged row is refused, whether or not it's empty.
 11. A merge never drops the end of a file unnoticed.
 
@@ -41,9 +41,10 @@ Rows and pictures:
 - An empty row is written in version 3 of the format. Any other is in version 1 if its total errors equal its limits, and else in version 2. An older copy of the package refuses a version that it doesn't know.
 
 Merging:
-- A row is *empty* if none of its pixels was given a sample, even if it has no pixels. A refused pixel doesn't count.
-- A row whose samples were all thinned or rounded away isn't empty, though it has no steps. Its total errors have to cover those samples (rule 8).
-- A row that was saved in version 1 or 2 is never empty, since its bytes don't say whether it had samples. It counts in a merge until it's packed again from its samples.
+- A sample is *clear* if its red, green, blue and alpha are each exactly 0 or -0. It still has to be valid.
+- A row is *empty* if it was given no samples but clear ones, even if it has no pixels. It packs to the same bytes as a row that was given none. A refused pixel doesn't count.
+- Any other sample makes its row count, even if it's thinned or rounded away and the row has no steps. The total errors have to cover that sample (rule 8). In such a row, clear samples are packed like any others.
+- A row that was saved in version 1 or 2 is never empty, since its bytes don't say what samples it had. It counts in a merge until it's packed again from its samples.
 - Empty rows are checked like any others, and then left out, so the result has the same bytes as a merge of the rest. The total errors below count only the rest.
 - If all the rows are empty, the result is an empty row of their width, packed with the new limits.
 - A pixel's merged color up to a depth comes from all the rows' kept steps, in depth order. Each adds its light, dimmed by what the other rows block in front of it, and the light let through is the product of the rows'. At the same depth, the row listed first is in front.

@@ -75,9 +75,9 @@ A merged row is a packed row like any other. Its limits are measured from the *m
 
 The total error adds up the rows' own, the new limits and a little rounding. An error in one row's opacity also counts as far as the other rows are bright, so pack smoke with a small opacity limit if it will be merged with fire. NOTES.md has the formula.
 
-**Empty rows are left out of a merge,** whatever their limits, so they add nothing to its total errors. A row is *empty* if you gave none of its pixels a sample. The result has the same bytes as a merge of just the other rows, or if there are none, as an empty row packed with the new limits. Pictures leave them out row by row. An empty row is still refused if it's damaged or has the wrong width.
+**Empty rows are left out of a merge,** whatever their limits, so they add nothing to its total errors. A row is *empty* if you gave it no samples, or only *clear* ones, whose red, green, blue and alpha are each exactly 0 or -0. The result has the same bytes as a merge of just the other rows, or if there are none, as an empty row packed with the new limits. Pictures leave them out row by row. An empty row is still refused if it's damaged or has the wrong width.
 
-A row whose samples were too faint to keep isn't empty, since the total errors have to cover those samples. Rows that were saved before this package marked the empty ones don't say which kind they are. They still open and merge as they did, but to have the empty ones left out, pack them again from the rendered samples.
+A row whose samples were too faint to keep isn't empty, since the total errors have to cover those samples. Rows that were saved before this package marked the empty ones don't say which kind they are, and nor do rows of clear samples that were saved before those counted as empty. They still open and merge as they did, but to have the empty ones left out, pack them again from the rendered samples.
 
 Copies of this package from before empty rows were marked refuse an empty row. Those from before merging was added also refuse a row whose total errors differ from its limits.
 
@@ -104,7 +104,7 @@ A pixel's *true color* up to a depth is what the plain compositor in core/compos
 A *unit* is 1/65535. A *step* is a depth at which a packed pixel's color or opacity changes. All of a pixel's steps but the last are rounded to a *grid*, which depends on the limits. An *empty* row is one that's marked as empty, so a row that was saved before that mark existed isn't one.
 
 For any limits, and any row of pixels that `add_pixel` accepts:
-- The packed row can be read by itself, and gives back its width, its limits and exactly the steps that were kept. It's marked as empty just if no pixel was given a sample.
+- The packed row can be read by itself, and gives back its width, its limits and exactly the steps that were kept. It's marked as empty just if it was given no samples but clear ones.
 - At every depth, `flatten_row` and `row.flatten` give the same color and opacity, which are within the limits of the true ones.
 - Fully flattened, they're exactly the true ones.
 - A pixel is solid from exactly the depth of its first solid sample, and nowhere else.
@@ -141,7 +141,7 @@ The proofs are about calls that finish without running out of memory, and a forg
 - The true color is what a compositor expects. A second plain compositor, in deepthin.tests, is compared with the package on generated pixels.
 - The true color is within 1 of the samples composited in exact fractions. That can be false if samples of billions of times white cancel at one depth, such as 1e30 and -1e30. They're accepted, but the total errors don't cover the light that they wipe out.
 - After repeated merges, a row is within its total errors of the true color of all its samples, as 64-bit floats give it.
-- A merge of only empty rows has the same bytes as an empty row that's packed with the new limits.
+- A row of only clear samples has the same bytes as a row of none. A merge of only empty rows has the same bytes as an empty row that's packed with the new limits.
 - Rows that were saved before empty ones were marked merge to the same bytes as they did.
 - `merge_pictures` gives the picture of the merged rows, and refuses pictures that are damaged or differ in size.
 - In a merged row, `row.flatten_with` is off from the original samples by at most the total color error, plus the object's brightness times (the total opacity error plus 1), plus 1.5.

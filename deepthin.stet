@@ -47,7 +47,7 @@ pub fn index_size(picture: [u8]) -> Size fails Damaged { pictures.index_size(pic
 
 // Merges packed rows of the same width into one, which is within `limits` of their merged color. At
 // the same depth, the row that's listed first is in front. Empty rows, which were packed from no
-// samples, are left out. One row alone is thinned again.
+// samples or only clear ones, are left out. One row alone is thinned again.
 pub fn merge_rows(packed_rows: [List<u8>], limits: Limits) -> List<u8> fails BadMerge {
   merges.merge_rows(packed_rows, limits)
 }

@@ -9,6 +9,11 @@ import ./depths { Depth, Key, key_of }
 // One layer of a pixel. The color is premultiplied by alpha, and may be brighter than 1.
 pub data Sample { depth: F32, red: F32, green: F32, blue: F32, alpha: F32 }
 
+// It neither adds light nor blocks any. Some renderers write such a sample where they hit nothing.
+internal fn Sample.is_clear(self) -> Bool {
+  @red == 0.0 and @green == 0.0 and @blue == 0.0 and @alpha == 0.0
+}
+
 // A curve is a list of steps. It starts out clear, and has a step's color from that step's depth
 // on.
 pub data Step { depth: Key, color: Color }

@@ -1,7 +1,7 @@
 // The package's rules, each stated of the calls that a user makes from start to finish. Nothing
 // calls these functions. They're here to be proved.
 
-part proofs/proved
+part proofs/proved, proofs/clear_samples
 
 import /deepthin {
   BadPixel, Color, Damaged, Depth, Index, Limits, Row, RowPacker, Sample, flatten_row, full,
@@ -14,7 +14,9 @@ import ./error_bounds
 import ./inserting
 import ./merged_colors { Channel, has_surface, merged_color }
 import ./merges { elements_at, input_of, stand_for_merge, unpack_all, without_empty }
-import ./renders { ExactSample, emitted_up_to, is_near, is_near_at, together }
+import ./renders {
+  ExactSample, denominator, emitted_at, emitted_up_to, is_near, is_near_at, light_left, together,
+}
 import ./rows { stand_for }
 import ./thinning { is_close }
 import ./total_errors { is_total_error }
@@ -23,7 +25,9 @@ fn packer_of(pixels: [List<Sample>], limits: Limits) -> RowPacker fails BadPixel
   claim if succeeds {
     result.accuracy.limits == limits
       and result.accuracy.total_error == limits
-      and result.accuracy.is_empty == (every samples in pixels { samples.is_empty() })
+      and result.accuracy.is_empty == (every samples in pixels {
+        every sample in samples { sample.is_clear() }
+      })
       and result.pixels.size == pixels.size
       and every x, samples in pixels { stand_for(result.pixels[x], samples, limits) }
   }
@@ -312,9 +316,9 @@ pub fn empty_row_makes_no_difference(
 pub spec data Renders { of_row: List<List<ExactSample>> }
 
 // The pixel is within the row's total errors of these samples, composited exactly, with `allowance`
-// more units for the rounding of the true color. If the row says that it's empty, there are none.
+// more units for the rounding of the true color. If the row says that it's empty, all are clear.
 pub spec fn keeps_total_error(row: Row, x: Int, samples: [ExactSample], allowance: Int) -> Bool {
-  (not row.is_empty or samples.size == 0)
+  (not row.is_empty or every sample in samples { sample.is_clear() })
     and is_near(
       row.steps_of(x),
       samples,
@@ -347,17 +351,26 @@ pub fn merge_keeps_total_error(
   spec inputs_keep_theirs = keep_total_errors(inputs, x, renders.of_row, allowance)
   spec rest = without_empty(inputs)
   proof if inputs_keep_theirs {
-    empty_rows_have_no_samples(inputs, x, renders.of_row, allowance)
+    spec counted = renders_without_empty(inputs, renders.of_row)
+    empty_rows_have_only_clear_samples(inputs, x, renders.of_row, allowance)
     if rest.size > 0 {
-      total_errors_add_up(row, rest, x, renders_without_empty(inputs, renders.of_row), allowance)
+      total_errors_add_up(row, rest, x, counted, allowance)
     } else {
       no_steps_are_exact(
         row.steps_of(x),
-        together(renders.of_row),
+        together(counted),
         limits.color + allowance,
         limits.opacity + allowance,
       )
     }
+
+    clear_samples_keep_total_error(
+      row,
+      x,
+      together(counted),
+      together(renders.of_row),
+      if rest.size > 1 { 0 } else { allowance },
+    )
   }
 
   // Several rows need no allowance, since their total errors have room for it.
@@ -411,7 +424,8 @@ pub fn packing_keeps_total_error(
     )
   }
 
-  proof_only(
-    if render.size == pixels[x].size and floats_are_precise { keeps_total_error(row, x, render, 1) }
-  )
+  spec zeros_are_exact = render.size == pixels[x].size
+    and every i, sample in pixels[x] { not sample.is_clear() or render[i].is_clear() }
+
+  proof_only(if zeros_are_exact and floats_are_precise { keeps_total_error(row, x, render, 1) })
 }

@@ -10,6 +10,10 @@ import ./merged_colors { Channel }
 pub spec data ExactSample { depth: Key, red: Int, green: Int, blue: Int, alpha: Int, unit: Int }
   where unit > 0 and 0 <= alpha <= unit
 
+pub spec fn ExactSample.is_clear(self) -> Bool {
+  @red == 0 and @green == 0 and @blue == 0 and @alpha == 0
+}
+
 // Nothing is divided, so what follows are fractions of this. The samples may be in any order, but
 // those at the same depth are composited in the order given.
 pub spec fn denominator(samples: [ExactSample]) -> Int {

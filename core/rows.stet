@@ -27,8 +27,8 @@ import ./thinning { Grid, grid_for }
 // A row's steps were thinned within `limits`. If it was merged from other rows, it has their errors
 // too, so `total_error` says how far it may be from the samples that were rendered.
 //
-// A row is empty if nothing was rendered in it, so it's exact whatever its limits are. The steps
-// can't tell us that, since faint samples may leave none.
+// A row is empty if nothing but clear samples was rendered in it, so it's exact whatever its limits
+// are. The steps can't tell us that, since faint samples may leave none.
 pub data Accuracy { limits: Limits, total_error: Limits, is_empty: Bool = false }
   where limits.color <= total_error.color
     and limits.opacity <= total_error.opacity
@@ -124,7 +124,8 @@ internal fn RowPacker.empty(width: Size, limits: Limits) -> RowPacker {
 pub fn RowPacker.add_pixel(edit self, samples: [Sample]) fails BadPixel {
   claim @accuracy.limits == old @accuracy.limits
   claim @accuracy.total_error == old @accuracy.total_error
-  claim @accuracy.is_empty == (old @accuracy.is_empty and (fails or samples.is_empty()))
+  claim @accuracy.is_empty
+    == (old @accuracy.is_empty and (fails or every sample in samples { sample.is_clear() }))
   claim if succeeds {
     @pixels == old @pixels + [@kept] and stand_for(@kept, samples, @accuracy.limits)
   } else {
@@ -142,7 +143,11 @@ pub fn RowPacker.add_pixel(edit self, samples: [Sample]) fails BadPixel {
   }
 
   curves.accumulate(samples, edit @curve)
-  if not samples.is_empty() { @accuracy.is_empty = false }
+  if not samples.all(sample => sample.is_clear()) { @accuracy.is_empty = false }
+  proof if @accuracy.is_empty {
+    clear_samples_need_no_steps(samples, @curve, @accuracy.limits)
+  }
+
   thinning.thin(@curve, @accuracy.limits, edit @kept)
   @add_kept()
 }
@@ -366,7 +371,7 @@ pub type Row {
   pub readonly limits: Limits,
   // How far the row may be from the samples that were rendered, after any number of merges.
   pub readonly total_error: Limits,
-  // Whether its bytes say that nothing was rendered in it.
+  // Whether its bytes say that nothing but clear samples was rendered in it.
   internal readonly is_empty: Bool,
   steps: List<Step>,
   // Where each pixel's steps end.

@@ -99,9 +99,8 @@ test "a clear sample still has to be valid" {
 }
 
 test "a row whose samples leave no steps isn't empty" {
-  clear = gray(1.0, 0.0, 0.0)
   faint = gray(1.0, 0.0, 0.000007)
-  samples: List<Sample> = each([clear], [faint], [gray(1.0, 0.009, 0.0), gray(3.0, -0.009, 0.0)])
+  samples: List<Sample> = each([faint], [gray(1.0, 0.009, 0.0), gray(3.0, -0.009, 0.0)])
   bytes = packed([[], samples, []], percent)
   row = Row.unpack(bytes)
   expect row.samples(1).is_empty() and not row.is_empty

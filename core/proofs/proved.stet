@@ -73,8 +73,8 @@ spec fn renders_without_empty(inputs: [Row], renders: [[ExactSample]]) -> [[Exac
   if last.is_empty { front } else { front + [renders[inputs.size - 1]] }
 }
 
-// Leaving out the empty rows loses no sample.
-proof fn empty_rows_have_no_samples(
+// Leaving out the empty rows loses no other sample.
+proof fn empty_rows_have_only_clear_samples(
   inputs: [Row],
   x: Int,
   renders: [[ExactSample]],
@@ -83,12 +83,12 @@ proof fn empty_rows_have_no_samples(
   require keep_total_errors(inputs, x, renders, allowance)
 
   spec rest = renders_without_empty(inputs, renders)
-  claim together(rest) == together(renders)
+  claim without_clear(together(rest)) == without_clear(together(renders))
   claim keep_total_errors(without_empty(inputs), x, rest, allowance)
 
   if inputs.last() is some(last) {
     spec front = inputs[..inputs.size - 1]
-    empty_rows_have_no_samples(front, x, renders[..front.size], allowance)
+    empty_rows_have_only_clear_samples(front, x, renders[..front.size], allowance)
   }
 }
 
