@@ -278,6 +278,14 @@ test "a bright wall that's halfway between two units keeps its flattened color" 
   expect true_color(kept, 1.0) == true_color(wall, 1.0)
 }
 
+test "a bright wall comes back as the float that's nearest to the flattened color" {
+  wall = Sample { depth: 2.0, red: 65_504.0, green: 0.0, blue: 0.0, alpha: 1.0 }
+  row = Row.unpack(packed([[gray(1.0, 0.0, 0.009), wall]], Limits { color: 257, opacity: 257 }))
+  kept = row.samples(0)
+  expect row.flatten(0).red == 4_254_169_400
+  expect kept[1].red == 65_554.65625 and true_color(kept, 2.0).red == 4_254_169_417
+}
+
 test "samples without a negative color don't come back with one" (seed: u64) {
   var rng = random.new(seed)
   pixels = random_and_round_pixels(edit rng).map(samples => samples.filter(adds_light))
