@@ -278,6 +278,62 @@ test "a bright wall that's halfway between two units keeps its flattened color" 
   expect true_color(kept, 1.0) == true_color(wall, 1.0)
 }
 
+// Smoke, and then a wall or a glow that brings the color to within a float's spacing of the most
+// that's allowed, up or down.
+fn any_brightest_pixel(edit rng: random.Rng) -> List<Sample> {
+  smoke = gray(1.0, 0.0, F32(rng.float() * 0.999))
+  light = 65_535.0 * (1.0 - F64(smoke.alpha))
+  level = F64(((1 << 36) - rng.below(1 << rng.below(14))) * [1, -1][rng.below(2)]) / light
+  most = F32(level).nextafter(0.0)
+  [smoke, gray(2.0, F32(level - F64(most)), 0.0), gray(2.0, most, F32(rng.below(2)))]
+}
+
+// The red, green and blue of samples that are in depth order, even if those don't fit a Color.
+fn levels_of(samples: [Sample]) -> [Int; 3] {
+  var red = 0.0, green = 0.0, blue = 0.0, light = 65_535.0
+  for sample in samples {
+    red += light * F64(sample.red)
+    green += light * F64(sample.green)
+    blue += light * F64(sample.blue)
+    light *= 1.0 - F64(sample.alpha)
+  }
+
+  [whole(red), whole(green), whole(blue)]
+}
+
+// The last sample is as near as a float can be without passing 2^36 units. Any other is as near as
+// it can be without being too bright.
+fn expect_nearest_floats(row: Row, x: Int) {
+  require 0 <= x < row.width()
+
+  kept = row.samples(x)
+  for at, sample in kept {
+    color = row.flatten(x, sample.depth)
+    found = levels_of(kept[..at + 1])
+    darker = levels_of(kept[..at] + [nudged(sample, -F32.infinity())])
+    brighter = levels_of(kept[..at] + [nudged(sample, F32.infinity())])
+    for i, level in [color.red, color.green, color.blue] {
+      if found[i] == level { continue }
+
+      expect darker[i] < level < brighter[i]
+      if at < kept.size - 1 {
+        expect found[i] < level
+      } else {
+        allowed = [darker[i], found[i], brighter[i]].filter(other => other.abs() <= 1 << 36)
+        expect allowed.has(found[i])
+        expect allowed.all(other => (found[i] - level).abs() <= (other - level).abs())
+      }
+    }
+  }
+}
+
+test "no float would bring a pixel's samples nearer to its flattened color" (seed: u64) {
+  var rng = random.new(seed)
+  pixels = random_and_round_pixels(edit rng) + List.filled_by(8, _ => any_brightest_pixel(edit rng))
+  row = Row.unpack(packed(pixels, any_limits(edit rng)))
+  for x in 0..row.width() { expect_nearest_floats(row, x) }
+}
+
 test "a bright wall comes back as the float that's nearest to the flattened color" {
   wall = Sample { depth: 2.0, red: 65_504.0, green: 0.0, blue: 0.0, alpha: 1.0 }
   row = Row.unpack(packed([[gray(1.0, 0.0, 0.009), wall]], Limits { color: 257, opacity: 257 }))
@@ -486,6 +542,7 @@ test "a merged row's samples give its colors, and aren't negative if none was re
   row = Row.unpack(merge_rows(inputs, often_exact_limits(edit rng)))
   expect row.samples(0).all(adds_light)
   expect_samples_give_colors(row, 0)
+  expect_nearest_floats(row, 0)
 }
 
 test "an object in a merged row looks as it would among the original samples" (seed: u64) {
