@@ -30,7 +30,7 @@ Samples and colors:
 - Inserting an object is refused if the color then adds up to more than 2^36 units.
 - Every kept step is at the depth of one of the pixel's samples.
 - If no sample has a negative color, no step takes light away, and no sample comes back with one.
-- `row.samples` misses a very bright color where no float can give it: a wall 65,504 times white, behind smoke, can be 35 units off in 3.9 billion. Flattening the row itself is exact.
+- `row.samples` misses a very bright color where no float can give it. A pixel's last sample brings each channel as near to the flattened color as a float can, without passing 2^36 units either way, and in a tie it may be either float. Any other sample falls short, even below -2^36 units. A miss can be larger than the limits, and the total errors don't cover it. Flattening the row itself is exact.
 - A pixel has only red, green, blue and alpha, and one limit covers the three colors.
 
 Rows and pictures:

@@ -146,7 +146,7 @@ The proofs are about calls that finish without running out of memory, and a forg
 - `merge_pictures` gives the picture of the merged rows, and refuses pictures that are damaged or differ in size.
 - In a merged row, `row.flatten_with` is off from the original samples by at most the total color error, plus the object's brightness times (the total opacity error plus 1), plus 1.5.
 - `row.flatten_with` looks as the object would among the original float samples, for objects of any color and opacity. The bound above then grows by up to half a unit, plus the object's brightness in units, since the true colors are rounded. That it's only refused when it's too bright is tested too.
-- Compositing `row.samples(x)` gives the row's colors. That's exact unless one step adds 128 times white or more, and then it's only off where no float would give the color.
+- Compositing `row.samples(x)` gives the row's colors. That's exact unless one step adds 128 times white or more, and then it's only off where no float would give the color. The last sample comes as near to the flattened color as a float can, without passing 2^36 units.
 - If no sample has a negative color, no step takes light away, and no sample comes back negative.
 - The checksum notices damage, such as any one flipped bit. It doesn't notice a whole row in the place of another of the same size.
 - Forged rows and indexes that break the format are refused. But `join_rows` and `index.row` don't look at a row's pixels, and a full `flatten_row` skips its rounded steps.

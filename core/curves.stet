@@ -282,12 +282,13 @@ pub fn samples_of(curve: [Step]) -> List<Sample> {
     invariant total(curve[..at]).is_solid() or light.has_blocked(total(curve[..at]).opacity)
 
     color = step.color
+    is_last = at == curve.size - 1
     proof alpha_is_enough(light, total(curve[..at]).opacity, color.opacity)
     sample = Sample {
       depth: depths.depth_of(step.depth),
-      red: light.color_for(color.red, light.red),
-      green: light.color_for(color.green, light.green),
-      blue: light.color_for(color.blue, light.blue),
+      red: light.color_for(color.red, light.red, is_last),
+      green: light.color_for(color.green, light.green, is_last),
+      blue: light.color_for(color.blue, light.blue, is_last),
       alpha: if color.is_solid() { 1.0 } else { light.alpha_for(color.opacity) },
     }
 
@@ -307,12 +308,28 @@ fn Light.alpha_for(self, opacity: Opacity) -> F32 {
 
 // What a sample has to hold for a channel that's at `amount` to round to `level`, or 0 if it
 // already does. Where no float is near enough, this falls short. If it went too far, the next
-// sample would have to take light away.
-fn Light.color_for(self, level: Level, amount: F64) -> F32 {
+// sample would have to take light away. The last has no next, so it takes the nearer float that
+// stays within max_level.
+fn Light.color_for(self, level: Level, amount: F64, is_last: Bool) -> F32 {
   wanted = F64(level)
   if amount.round_half_even() == wanted { return 0.0 }
 
   nearest = F32((wanted - amount) / @unblocked)
-  reached = (amount + @unblocked * F64(nearest)).round_half_even()
-  if reached <= wanted { nearest } else { nearest.nextafter(-F32.infinity()) }
+  reached = @level_with(nearest, amount)
+  if reached == wanted { return nearest }
+
+  below = if reached < wanted { nearest } else { nearest.nextafter(-F32.infinity()) }
+  if not is_last { return below }
+
+  above = below.nextafter(F32.infinity())
+  low = @level_with(below, amount)
+  high = @level_with(above, amount)
+  if low < -F64(max_level) { return above }
+  if high > F64(max_level) { return below }
+  if high - wanted < wanted - low { above } else { below }
+}
+
+// What a channel that's at `amount` rounds to, once a sample with this color is behind it.
+fn Light.level_with(self, color: F32, amount: F64) -> F64 {
+  (amount + @unblocked * F64(color)).round_half_even()
 }
