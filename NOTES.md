@@ -50,7 +50,7 @@ Merging:
 - A pixel's merged color up to a depth comes from all the rows' kept steps, in depth order. Each adds its light, dimmed by what the other rows block in front of it, and the light let through is the product of the rows'. At the same depth, the row listed first is in front.
 - The merged color is worked out exactly, for any number of rows, and rounded once to the nearest unit.
 - Every step of a merged row is at a depth that one of the rows kept.
-- A row that's packed from samples has total errors that equal its limits.
+- A row that's packed from samples has total errors that equal its limits, even if those samples came from another row.
 - For one row thinned again, each total error is the old one plus the new limit.
 - For several rows, each is the new limit, plus the rows' total errors, plus 1 for each row, plus 1. For color, add for every pair of different rows, in both orders, the first's brightness times (the second's total opacity error plus 1), and round that sum up. A row's brightness is the most that one channel's steps add up to in one pixel, up or down, in multiples of white.
 - The total opacity error is never above 65535.

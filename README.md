@@ -40,6 +40,8 @@ A `Sample` holds floats, with premultiplied color. A `Color` and the `Limits` ar
 | `merge_pictures(pictures, limits)` | Merges pictures of one size, row by row. A picture with any bytes after its end is refused as damaged. |
 | `row.limits`, `row.total_error` | Say what a row was last thinned within, and how far it can be from the samples that were rendered. |
 
+**A wall can come back from `row.samples` brighter or dimmer than you rendered it.** The flattened color has to be kept, so the wall makes up for the rounded smoke in front of it. With limits of 655, a white wall comes back as 1.29 behind black smoke of alpha 0.995, and as 0.26 behind 0.999. **So take care if you save samples as half floats.** Behind that first smoke, a wall of 65,504, the largest half float, comes back as 84,173, which is infinite as a half float. Even limits of 0 can take such a wall too high, so save samples as 32-bit floats if any could be that bright.
+
 A sample that can't be used fails with `BadPixel`, and bytes that can't be read with `Damaged`. A merge fails with `BadMerge`, which has the `problem`, and the `input`, `row` and `pixel` where it has them. Other arguments have to be in range, or your program panics: an `x` or `y` has to be inside the picture, a depth can't be NaN, and a `Color` or `Limits` has to fit its type. `Depth.of(z)` tests a depth that comes from outside.
 
 The format is described at the top of core/pictures.stet, rows.stet, pixels.stet and blocks.stet.
@@ -73,7 +75,7 @@ The format is described at the top of core/pictures.stet, rows.stet, pixels.stet
 
 A merged row is a packed row like any other. Its limits are measured from the *merged color*: all the rows' kept steps in depth order, each dimmed by what the other rows block in front of it, and rounded once. Its `total_error` is measured from all the original samples composited together, and holds when it's fully flattened too. For a row that's packed from samples, the two are the same.
 
-The total error adds up the rows' own, the new limits and a little rounding. An error in one row's opacity also counts as far as the other rows are bright, so pack smoke with a small opacity limit if it will be merged with fire. NOTES.md has the formula.
+The total error adds up the rows' own, the new limits and a little rounding. An error in one row's opacity also counts as far as the other rows are bright, so pack smoke with a small opacity limit if it will be merged with fire. NOTES.md has the formula. Packing a row's `samples` again starts its total errors afresh, so use `merge_rows` to thin it again and keep them.
 
 **Empty rows are left out of a merge,** whatever their limits, so they add nothing to its total errors. A row is *empty* if you gave it no samples, or only *clear* ones, whose red, green, blue and alpha are each exactly 0 or -0. The result has the same bytes as a merge of just the other rows, or if there are none, as an empty row packed with the new limits. Pictures leave them out row by row. An empty row is still refused if it's damaged or has the wrong width.
 

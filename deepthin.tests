@@ -342,6 +342,21 @@ test "a bright wall comes back as the float that's nearest to the flattened colo
   expect kept[1].red == 65_554.65625 and true_color(kept, 2.0).red == 4_254_169_417
 }
 
+fn samples_of_wall_behind(alpha: F32, level: F32) -> List<Sample> {
+  pixel = [gray(1.0, 0.0, alpha), gray(2.0, level, 1.0)]
+  Row.unpack(packed([pixel], Limits { color: 655, opacity: 655 })).samples(0)
+}
+
+// The README warns of these.
+test "a wall comes back brighter or dimmer, to make up for the rounded smoke in front of it" {
+  kept = samples_of_wall_behind(0.995, 1.0)
+  expect [kept[1].red, kept[1].green, kept[1].blue].all(level => (level - 1.286).abs() < 0.001)
+  expect true_color(kept, 2.0) == Color { red: 328, green: 328, blue: 328, opacity: full }
+
+  expect (samples_of_wall_behind(0.999, 1.0)[1].red - 0.26).abs() < 0.005
+  expect samples_of_wall_behind(0.995, 65_504.0)[1].red.round() == 84_173.0
+}
+
 test "samples without a negative color don't come back with one" (seed: u64) {
   var rng = random.new(seed)
   pixels = random_and_round_pixels(edit rng).map(samples => samples.filter(adds_light))
