@@ -41,7 +41,6 @@ pub fn merge(take elements: List<[Step]>, edit merged: List<Step>) fails BadPixe
 
   // An element with no steps changes no color, but would make each of the others' steps slower.
   present = elements.into_filtered(curve => not curve.is_empty())
-  prove present == with_steps(old elements)
   prove every depth: Int {
     merged_color(old elements, depth)
       == if present.is_empty() { Color {} } else { merged_color(present, depth) }

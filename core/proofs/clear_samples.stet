@@ -32,6 +32,8 @@ proof fn clear_samples_keep_total_error(
     )
   } by {
     spec color = curves.color_up_to(row.steps_of(x), depth)
+
+    // Both lists are judged by the samples that they have in common.
     clear_samples_are_ignored(color, samples, depth, color_error, opacity_error)
     clear_samples_are_ignored(color, others, depth, color_error, opacity_error)
   }
@@ -60,6 +62,7 @@ proof fn clear_samples_are_ignored(
       denominator(samples),
     ) == is_within(channel.of(color), emitted_up_to(rest, channel, depth), color_error, unit)
   } by {
+    // The light and its denominator have the same factor.
     emitted_light_is_scaled(samples, channel, depth)
     units_cancel(channel.of(color), emitted_up_to(rest, channel, depth), color_error, unit, factor)
   }

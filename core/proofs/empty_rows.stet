@@ -69,12 +69,5 @@ proof fn same_elements_have_steps(inputs: [Row], x: Int) {
     spec front = inputs[..inputs.size - 1]
     same_elements_have_steps(front, x)
     prove all == elements_at(front, x) + [last.steps_of(x)]
-    if last.is_empty {
-      prove without_empty(inputs) == without_empty(front)
-      prove last.steps_of(x).size == 0
-    } else {
-      prove without_empty(inputs) == without_empty(front) + [last]
-      prove others == elements_at(without_empty(front), x) + [last.steps_of(x)]
-    }
   }
 }

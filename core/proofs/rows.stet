@@ -39,8 +39,6 @@ proof fn clear_samples_need_no_steps(samples: [Sample], curve: [Step], limits: L
     prove not depth.is_nan() and depths.key_of(depth) == step.depth
     curves.color_between(curve, at + 1, step.depth)
     clear_samples_add_nothing(compositing.in_depth_order(samples), depth)
-    prove true_color(samples, depth) == Color {}
-    prove true_color(samples, depth) == color_up_to(curve, depths.key_of(depth))
   }
 }
 

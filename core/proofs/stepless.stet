@@ -18,6 +18,8 @@ internal proof fn only_steps_count(all: [[Step]], depth: Int) {
 
   spec factor = factor_of(all)
   amounts_are_scaled(all, :red, depth)
+
+  // Each channel is added up by itself.
   sums_are_scaled(all, :red, depth)
   sums_are_scaled(all, :green, depth)
   sums_are_scaled(all, :blue, depth)
@@ -29,6 +31,7 @@ internal proof fn only_steps_count(all: [[Step]], depth: Int) {
     factor_cancels(added_up_to(others, :green, depth), scale, factor)
     factor_cancels(added_up_to(others, :blue, depth), scale, factor)
   } else {
+    // With no steps at all, each channel stays at 0.
     no_elements_add_nothing(others, :red, depth)
     no_elements_add_nothing(others, :green, depth)
     no_elements_add_nothing(others, :blue, depth)
