@@ -98,12 +98,12 @@ The benchmark uses that scene at 1920 × 1080, where it has 97 million samples i
 | 1% | 43 million | 178 MB | 5.6 s | 1.3 s | 0.3 s |
 | 5% | 14 million | 52 MB | 4.1 s | 0.6 s | 0.3 s |
 
-It then merges that frame with its mirror image, with all limits at 1%. That takes about 2.4 times as long as packing one of them, and gives 237 MB, with total errors of up to 3,316 for color and 1,968 for opacity. Each step takes longer the more rows have steps in its pixel: one pixel of 1,000 rows with a step each takes 25 ms, and of 10,000 rows 2.4 s. A row that has nothing at a pixel only adds about 12 ns there, mostly to read it, so a crowd of small elements can be merged all at once.
+It then merges that frame with its mirror image, with all limits at 1%. That takes about 2.4 times as long as packing one of them, and gives 237 MB, with total errors of up to 3,316 for color and 1,968 for opacity. Each step takes longer the more rows have steps in its pixel: one pixel of 1,000 rows with a step each takes 25 ms, and of 10,000 rows 2.4 s. A row that has nothing at a pixel only adds about 1% of the time that a pixel of smoke takes, mostly to read it, so a crowd of small elements can be merged all at once.
 
 ## What's proved
 A pixel's *true color* up to a depth is what the plain compositor in core/compositing.stet gives: its samples sorted, composited in 64-bit floats, and rounded once. Its opacity stops at 65534 unless a sample's alpha is exactly 1. core/proved.stet states most of these rules of the public calls, from samples to packed bytes and back.
 
-A *unit* is 1/65535. A *step* is a depth at which a packed pixel's color or opacity changes. All of a pixel's steps but the last are rounded to a *grid*, which depends on the limits. An *empty* row is one that's marked as empty, so a row that was saved before that mark existed isn't one.
+A *unit* is 1/65535. A *step* is a depth at which a packed pixel's color or opacity changes. All of a pixel's steps but the last are rounded to a *grid*, which depends on the limits. An *empty* row is one that's marked as empty, so a row that an older copy of the package saved without that mark isn't one.
 
 For any limits, and any row of pixels that `add_pixel` accepts:
 - The packed row can be read by itself, and gives back its width, its limits and exactly the steps that were kept. It's marked as empty just if it was given no samples but clear ones.
@@ -144,7 +144,7 @@ The proofs are about calls that finish without running out of memory, and a forg
 - The true color is within 1 of the samples composited in exact fractions. That can be false if samples of billions of times white cancel at one depth, such as 1e30 and -1e30. They're accepted, but the total errors don't cover the light that they wipe out.
 - After repeated merges, a row is within its total errors of the true color of all its samples, as 64-bit floats give it.
 - A row of only clear samples has the same bytes as a row of none. A merge of only empty rows has the same bytes as an empty row that's packed with the new limits.
-- Rows that were saved before empty ones were marked merge to the same bytes as they did.
+- Rows that were saved before they'd have been marked as empty merge to the same bytes as they did.
 - `merge_pictures` gives the picture of the merged rows, and refuses pictures that are damaged or differ in size.
 - In a merged row, `row.flatten_with` is off from the original samples by at most the total color error, plus the object's brightness times (the total opacity error plus 1), plus 1.5.
 - `row.flatten_with` looks as the object would among the original float samples, for objects of any color and opacity. The bound above then grows by up to half a unit, plus the object's brightness in units, since the true colors are rounded. That it's only refused when it's too bright is tested too.
@@ -155,4 +155,5 @@ The proofs are about calls that finish without running out of memory, and a forg
 - A refusal names the right problem, and the right sample, input, row or pixel.
 - The grid's spacing is the largest power of two that's at most half of the limit, or else 1. The claims take the grid from the code, so they don't say how fine it is.
 - The format hasn't changed. The writer and the reader share their grids, guesses and codes, so no proof would notice a change to those. A saved picture, a saved merged row, a saved empty row and a checksum of pixels on every grid do.
-- How small the rows are. Speed is only measured.
+- Merging a crowd of small elements at once takes at most twice as long as merging the crowd first, and a row adds little to a pixel where it has nothing. Other speeds are only measured.
+- How small the rows are.
