@@ -637,3 +637,26 @@ test "a row can be read from a file a piece at a time" {
   expect flatten_row(file[start..end])
     == [Color { red: 13_107, green: 13_107, blue: 13_107, opacity: full }]
 }
+
+fn words_of<T, E: Shown>(call: fn() -> T fails E) -> Text {
+  _ = call() catch refusal { return "{refusal}" }
+  panic("it wasn't refused")
+}
+
+test "each kind of refusal is put in words" {
+  limits = Limits { color: 0, opacity: 0 }
+  var newer: List<u8> = [4, 1, 0, 0, 1]
+  rows.add_checksum(edit newer)
+  expect words_of(() => Row.unpack(newer)) == "the data is in version 4 of the format, not 1 to 3"
+
+  row = packed([[gray(1.0, 0.2, 0.5)]], limits)
+  var flipped = copy row
+  flipped[5] ^= 1
+  expect words_of(() => Row.unpack(flipped)) == "the data doesn't match its checksum"
+  expect words_of(() => join_rows([row, packed([[], []], limits)]))
+    == "a row isn't as wide as its picture"
+  expect words_of(() => merge_pictures([join_rows([row]) + [0]], limits))
+    == "input 0: the data wasn't written by this package"
+  expect words_of(() => packed([[Sample { ..gray(1.0, 0.0, 0.0), red: 2e6 }]], limits))
+    == "the color adds up to more than a million times white"
+}

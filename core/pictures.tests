@@ -26,6 +26,21 @@ test "damage to one row leaves the others readable" {
   expect index.row(picture, 0) == three_rows()[0] and index.row(picture, 2) == three_rows()[2]
 }
 
+test "a header says how large the index is, unless it's damaged or cut short" {
+  picture = join_rows(three_rows())
+  expect index_size(picture[..24]) == 52
+  expect index_size(picture[..23]) fails :truncated
+  for bit in 0..8 * 24 {
+    var damaged = copy picture[..24]
+    damaged[bit / 8] ^= u8(1 << (bit % 8))
+    if bit / 8 < 4 {
+      expect index_size(damaged) fails :malformed
+    } else {
+      expect index_size(damaged) fails :bad_checksum
+    }
+  }
+}
+
 test "an index that's damaged or cut short is refused" {
   picture = join_rows(three_rows())
   for at in 0..index_size(picture) {
