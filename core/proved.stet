@@ -1,22 +1,21 @@
 // The package's rules, each stated of the calls that a user makes from start to finish. Nothing
-// calls these functions. They're here to be proved.
+// calls these functions. They're here to be proved, and a `proof` line is only a hint for that.
 
-part proofs/proved, proofs/clear_samples
+// These are the proof of the last two rules, on total errors. The first has an outline.
+part proofs/total_errors/whole_rows, proofs/total_errors/one_pixel
+part proofs/total_errors/groups, proofs/total_errors/joining
 
 import /deepthin {
   BadPixel, Color, Damaged, Depth, Index, Limits, Row, RowPacker, Sample, flatten_row, full,
   header_size, index_size, join_rows, merge_pictures, merge_rows,
 }
 import ./compositing { true_color }
-import ./curves { Step }
-import ./depths { Key, depth_of, key_of, max_key }
-import ./error_bounds
+import ./curves
+import ./depths { Key, depth_of, key_of }
 import ./inserting
-import ./merged_colors { Channel, has_surface, merged_color }
+import ./merged_colors { has_surface, merged_color }
 import ./merges { elements_at, input_of, stand_for_merge, unpack_all, without_empty }
-import ./renders {
-  ExactSample, denominator, emitted_at, emitted_up_to, is_near, is_near_at, light_left, together,
-}
+import ./renders { ExactSample, is_near, is_near_at, together }
 import ./rows { stand_for }
 import ./thinning { is_close }
 import ./total_errors { is_total_error }
@@ -191,25 +190,28 @@ spec fn is_in_range(inputs: [Row], limits: Limits) -> Bool {
   rest.size == 0 or not merges.is_out_of_range(rest, limits)
 }
 
+// The row has the width, the limits, the total errors and the steps of a merge of `inputs`.
+spec fn is_merge_of(row: Row, inputs: [Row], limits: Limits) -> Bool {
+  rest = without_empty(inputs)
+  merges.can_merge(inputs)
+    and row.limits == limits
+    and row.width() == inputs[0].width()
+    and row.is_empty == (rest.size == 0)
+    and if row.is_empty {
+      row.total_error == limits
+    } else {
+      is_total_error(row.total_error, rest.map(input_of), limits) and every x in 0..row.width() {
+        stand_for_merge(row.steps_of(x), elements_at(rest, x), limits)
+      }
+    }
+}
+
 // Returns none if the merge is refused.
 fn merge_of(packed_rows: [List<u8>], limits: Limits) -> Merge? fails Damaged {
   claim succeeds
     and (result is not none)
       == (unpack_all(packed_rows) returns inputs and is_in_range(inputs, limits))
-  claim if succeeds and result is some(Merge { inputs, row }) {
-    spec rest = without_empty(inputs)
-    merges.can_merge(inputs)
-      and row.limits == limits
-      and row.width() == inputs[0].width()
-      and row.is_empty == (rest.size == 0)
-      and if row.is_empty {
-        row.total_error == limits
-      } else {
-        is_total_error(row.total_error, rest.map(input_of), limits) and every x in 0..row.width() {
-          stand_for_merge(row.steps_of(x), elements_at(rest, x), limits)
-        }
-      }
-  }
+  claim if succeeds and result is some(Merge { inputs, row }) { is_merge_of(row, inputs, limits) }
 
   inputs = unpack_all(packed_rows) catch _ { return none }
   bytes = merge_rows(packed_rows, limits) catch _ { return none }
@@ -312,9 +314,6 @@ pub fn empty_row_makes_no_difference(
     == (merge_rows(packed_rows, limits) catch _ { none })
 }
 
-// The samples that went into one pixel of each row.
-pub spec data Renders { of_row: List<List<ExactSample>> }
-
 // The pixel is within the row's total errors of these samples, composited exactly, with `allowance`
 // more units for the rounding of the true color. If the row says that it's empty, all are clear.
 pub spec fn keeps_total_error(row: Row, x: Int, samples: [ExactSample], allowance: Int) -> Bool {
@@ -332,13 +331,19 @@ spec fn keep_total_errors(inputs: [Row], x: Int, renders: [[ExactSample]], allow
     and every i, input in inputs { keeps_total_error(input, x, renders[i], allowance) }
 }
 
+// Several rows leave a merge with no allowance, since their total errors have room for it.
+spec fn allowance_after(inputs: [Row], allowance: Int) -> Int {
+  if without_empty(inputs).size > 1 { 0 } else { allowance }
+}
+
 // If its inputs keep their total errors, a merged row keeps its own, measured from all their
-// samples together. It can then be an input itself, so this covers any number of merges.
+// samples together. It can then be an input itself, so this covers any number of merges. `renders`
+// has, for each input, the samples that went into its pixel `x`.
 pub fn merge_keeps_total_error(
   packed_rows: [List<u8>],
   limits: Limits,
   x: Int,
-  renders: ProofOnly<Renders>,
+  renders: ProofOnly<List<List<ExactSample>>>,
   allowance: Int,
 ) -> ProofOnly<Bool> fails Damaged {
   require allowance == 0 or allowance == 1
@@ -348,42 +353,28 @@ pub fn merge_keeps_total_error(
   Merge { inputs, row } = merge_of(packed_rows, limits) else return proof_only(true)
   if not (0 <= x < row.width()) { return proof_only(true) }
 
-  spec inputs_keep_theirs = keep_total_errors(inputs, x, renders.of_row, allowance)
-  spec rest = without_empty(inputs)
-  proof if inputs_keep_theirs {
-    spec counted = renders_without_empty(inputs, renders.of_row)
-    empty_rows_have_only_clear_samples(inputs, x, renders.of_row, allowance)
-    if rest.size > 0 {
-      total_errors_add_up(row, rest, x, counted, allowance)
-    } else {
-      no_steps_are_exact(
-        row.steps_of(x),
-        together(counted),
-        limits.color + allowance,
-        limits.opacity + allowance,
-      )
-    }
-
-    clear_samples_keep_total_error(
-      row,
-      x,
-      together(counted),
-      together(renders.of_row),
-      if rest.size > 1 { 0 } else { allowance },
-    )
-  }
-
-  // Several rows need no allowance, since their total errors have room for it.
+  proof merged_row_is_near_renders(row, inputs, limits, x, renders, allowance)
   proof_only(
-    if inputs_keep_theirs {
-      keeps_total_error(row, x, together(renders.of_row), if rest.size > 1 { 0 } else { allowance })
+    if keep_total_errors(inputs, x, renders, allowance) {
+      keeps_total_error(row, x, together(renders), allowance_after(inputs, allowance))
     }
   )
 }
 
-// Where merging starts: a row that's packed from samples keeps its total errors, so long as
-// compositing in 64-bit floats gives a true color that's within 1 of the exact one. `render` is
-// the pixel's samples, as exact fractions.
+// Compositing in 64-bit floats gives a true color that's within 1 of the exact one.
+spec fn floats_are_precise(samples: [Sample], render: [ExactSample]) -> Bool {
+  every depth: Key {
+    true_color(samples, depth_of(depth)) is some(truth) and is_near_at(truth, render, depth, 1, 1)
+  }
+}
+
+spec fn zeros_are_exact(samples: [Sample], render: [ExactSample]) -> Bool {
+  render.size == samples.size
+    and every i, sample in samples { not sample.is_clear() or render[i].is_clear() }
+}
+
+// Where merging starts: a row that's packed from samples keeps its total errors, so long as the
+// floats are precise. `render` is the pixel's samples, as exact fractions.
 pub fn packing_keeps_total_error(
   pixels: [List<Sample>],
   limits: Limits,
@@ -396,36 +387,10 @@ pub fn packing_keeps_total_error(
 
   packer = packer_of(pixels, limits) catch _ { return proof_only(true) }
   row = Row.unpack(packer.finish())
-  spec floats_are_precise = every depth: Key {
-    true_color(pixels[x], depth_of(depth)) is some(truth) and is_near_at(truth, render, depth, 1, 1)
-  }
-
-  prove every depth: Key {
-    if floats_are_precise {
-      is_near_at(
-        curves.color_up_to(row.steps_of(x), depth),
-        render,
-        depth,
-        limits.color + 1,
-        limits.opacity + 1,
-      )
+  proof packed_pixel_is_near_render(row.steps_of(x), pixels[x], render, limits)
+  proof_only(
+    if zeros_are_exact(pixels[x], render) and floats_are_precise(pixels[x], render) {
+      keeps_total_error(row, x, render, 1)
     }
-  } by {
-    prove not depth_of(depth).is_nan() and key_of(depth_of(depth)) == depth
-    spec truth = true_color(pixels[x], depth_of(depth)) else Color {}
-    error_bounds.thinning_adds_limits(
-      curves.color_up_to(row.steps_of(x), depth),
-      truth,
-      render,
-      depth,
-      limits,
-      1,
-      1,
-    )
-  }
-
-  spec zeros_are_exact = render.size == pixels[x].size
-    and every i, sample in pixels[x] { not sample.is_clear() or render[i].is_clear() }
-
-  proof_only(if zeros_are_exact and floats_are_precise { keeps_total_error(row, x, render, 1) })
+  )
 }

@@ -21,6 +21,7 @@ import ./curves { BadPixel, Sample, Step, color_up_to, is_curve }
 import ./depths { Depth }
 import ./inserting
 import ./pixels { PixelCoder, wanted }
+import ./proofs/clear_samples
 import ./streams { unread, written }
 import ./thinning { Grid, grid_for }
 
@@ -145,7 +146,7 @@ pub fn RowPacker.add_pixel(edit self, samples: [Sample]) fails BadPixel {
   curves.accumulate(samples, edit @curve)
   if not samples.all(sample => sample.is_clear()) { @accuracy.is_empty = false }
   proof if @accuracy.is_empty {
-    clear_samples_need_no_steps(samples, @curve, @accuracy.limits)
+    clear_samples.need_no_steps(samples, @curve, @accuracy.limits)
   }
 
   thinning.thin(@curve, @accuracy.limits, edit @kept)

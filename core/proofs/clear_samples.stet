@@ -1,37 +1,77 @@
-// Why clear samples make no difference to a total error.
-//
-// Each of them multiplies the exact amounts by its unit, and their denominator too.
+// Why clear samples make no difference, either to a packed pixel or to a total error.
 
-part of proved
+import /core/colors { Color, Limits, full }
+import /core/compositing { true_color }
+import /core/curves { Sample, Step, color_up_to, is_curve }
+import /core/depths { Depth, Key, max_key }
+import /core/merged_colors { Channel }
+import /core/renders {
+  ExactSample, denominator, emitted_at, emitted_up_to, is_near, is_near_at, light_left,
+}
+import /core/thinning
 
-spec fn without_clear(samples: [ExactSample]) -> [ExactSample] {
+// In floats, they leave a curve clear at every depth, so thinning keeps none of its steps.
+pub proof fn need_no_steps(samples: [Sample], curve: [Step], limits: Limits) {
+  require every sample in samples { sample.is_clear() }
+  require every depth: Depth {
+    true_color(samples, depth) == color_up_to(curve, depths.key_of(depth))
+  }
+
+  require is_curve(curve)
+
+  claim thinning.is_thinning_of([], curve, limits)
+
+  prove every at, step in curve { step.color == Color {} } by {
+    spec depth = depths.depth_of(step.depth)
+    prove not depth.is_nan() and depths.key_of(depth) == step.depth
+    curves.color_between(curve, at + 1, step.depth)
+    clear_samples_add_nothing(compositing.in_depth_order(samples), depth)
+  }
+}
+
+proof fn clear_samples_add_nothing(sorted: [Sample], depth: F32) {
+  require every sample in sorted { sample.is_clear() }
+
+  spec layers = compositing.composite(sorted, depth)
+  claim layers == compositing.Layers {}
+  claim layers.color() == Color {}
+
+  if sorted.size > 0 { clear_samples_add_nothing(sorted[..sorted.size - 1], depth) }
+  prove layers == compositing.Layers {}
+  zero_rounds_to_zero(layers.red)
+  zero_rounds_to_zero(layers.green)
+  zero_rounds_to_zero(layers.blue)
+  prove identical(layers.light, 65_535.0)
+}
+
+// This holds of -0 too.
+proof fn zero_rounds_to_zero(amount: F64) {
+  require amount == 0.0
+
+  claim amount.round_half_even().to_int() == 0
+}
+
+pub spec fn without_clear(samples: [ExactSample]) -> [ExactSample] {
   samples.filter(sample => not sample.is_clear())
 }
 
-proof fn clear_samples_keep_total_error(
-  row: Row,
-  x: Int,
+// In exact fractions, each of them multiplies the amounts by its unit, and their denominator too.
+pub proof fn change_no_error(
+  steps: [Step],
   samples: [ExactSample],
   others: [ExactSample],
-  allowance: Int,
+  color_error: Int,
+  opacity_error: Int,
 ) {
-  require keeps_total_error(row, x, samples, allowance)
+  require is_near(steps, samples, color_error, opacity_error)
   require without_clear(samples) == without_clear(others)
 
-  claim keeps_total_error(row, x, others, allowance)
+  claim is_near(steps, others, color_error, opacity_error)
 
-  spec color_error = row.total_error.color + allowance
-  spec opacity_error = row.total_error.opacity + allowance
   prove every depth: Key {
-    is_near_at(
-      curves.color_up_to(row.steps_of(x), depth),
-      others,
-      depth,
-      color_error,
-      opacity_error,
-    )
+    is_near_at(color_up_to(steps, depth), others, depth, color_error, opacity_error)
   } by {
-    spec color = curves.color_up_to(row.steps_of(x), depth)
+    spec color = color_up_to(steps, depth)
 
     // Both lists are judged by the samples that they have in common.
     clear_samples_are_ignored(color, samples, depth, color_error, opacity_error)

@@ -24,46 +24,6 @@ spec fn have_no_steps(pixels: [List<Step>]) -> Bool {
   every steps in pixels { steps.size == 0 }
 }
 
-proof fn clear_samples_need_no_steps(samples: [Sample], curve: [Step], limits: Limits) {
-  require every sample in samples { sample.is_clear() }
-  require every depth: Depth {
-    true_color(samples, depth) == color_up_to(curve, depths.key_of(depth))
-  }
-
-  require is_curve(curve)
-
-  claim thinning.is_thinning_of([], curve, limits)
-
-  prove every at, step in curve { step.color == Color {} } by {
-    spec depth = depths.depth_of(step.depth)
-    prove not depth.is_nan() and depths.key_of(depth) == step.depth
-    curves.color_between(curve, at + 1, step.depth)
-    clear_samples_add_nothing(compositing.in_depth_order(samples), depth)
-  }
-}
-
-proof fn clear_samples_add_nothing(sorted: [Sample], depth: F32) {
-  require every sample in sorted { sample.is_clear() }
-
-  spec layers = compositing.composite(sorted, depth)
-  claim layers == compositing.Layers {}
-  claim layers.color() == Color {}
-
-  if sorted.size > 0 { clear_samples_add_nothing(sorted[..sorted.size - 1], depth) }
-  prove layers == compositing.Layers {}
-  zero_rounds_to_zero(layers.red)
-  zero_rounds_to_zero(layers.green)
-  zero_rounds_to_zero(layers.blue)
-  prove identical(layers.light, 65_535.0)
-}
-
-// This holds of -0 too.
-proof fn zero_rounds_to_zero(amount: F64) {
-  require amount == 0.0
-
-  claim amount.round_half_even().to_int() == 0
-}
-
 // The coder that writes pixel `x`.
 spec fn coder_before(grid: Grid, pixels: [List<Step>], x: Int) -> PixelCoder {
   require can_pack_all(grid, pixels), 0 <= x <= pixels.size

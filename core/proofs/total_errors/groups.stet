@@ -1,6 +1,6 @@
 // One channel of some elements, beside that of their renders.
 
-part of error_bounds
+part of proved
 
 // Its levels and lights are all fractions of its scale, which stands for white.
 spec data Group { elements: List<List<Step>>, samples: List<ExactSample>, channel: Channel }

@@ -1,6 +1,6 @@
 // How the errors of two groups add up when they're merged.
 
-part of error_bounds
+part of proved
 
 spec fn Group.joined(self, back: Group) -> Group {
   Group { elements: @elements + back.elements, samples: @samples + back.samples, channel: @channel }

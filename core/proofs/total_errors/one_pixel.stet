@@ -5,40 +5,31 @@
 // An error in the group's own color counts just once, however often it changes, because the other's
 // true light only falls.
 
-part proofs/groups, proofs/joining
+part of proved
 
-import ./colors { Color, Limits, full }
-import ./curves { Step, color_up_to, is_curve }
-import ./depths { Key, max_key }
-import ./merged_colors {
-  Channel, added_at, added_up_to, has_surface, let_through, merged_color, nearest, passed, rise,
+import /core/curves { is_curve }
+import /core/merged_colors { added_at, added_up_to, let_through, passed, rise }
+import /core/renders { denominator, emitted_at, light_left }
+import /core/total_errors {
+  Input, brightnesses, color_errors, dimming_errors, opacity_errors, swing,
 }
-import ./renders {
-  ExactSample, denominator, emitted_at, emitted_up_to, is_near, is_near_at, light_left, together,
-}
-import ./thinning
-import ./total_errors { Input, brightnesses, color_errors, dimming_errors, opacity_errors, swing }
 
 // The element stands for these samples as well as its row says. A total error is measured from a
 // rounded color, so it may be 1 further from the exact one.
-pub spec fn is_described_by(curve: [Step], samples: [ExactSample], input: Input) -> Bool {
+spec fn is_described_by(curve: [Step], samples: [ExactSample], input: Input) -> Bool {
   is_curve(curve)
     and is_near(curve, samples, input.total_error.color + 1, input.total_error.opacity + 1)
     and every channel: Channel { swing(curve, channel) <= input.brightness }
 }
 
-pub spec fn are_described_by(
-  elements: [[Step]],
-  renders: [[ExactSample]],
-  inputs: [Input],
-) -> Bool {
+spec fn are_described_by(elements: [[Step]], renders: [[ExactSample]], inputs: [Input]) -> Bool {
   renders.size == elements.size
     and inputs.size == elements.size
     and every i, curve in elements { is_described_by(curve, renders[i], inputs[i]) }
 }
 
 // `steps` are within `limits` of the merged color at every depth.
-pub spec fn is_thinned_merge(steps: [Step], elements: [[Step]], limits: Limits) -> Bool {
+spec fn is_thinned_merge(steps: [Step], elements: [[Step]], limits: Limits) -> Bool {
   every depth: Key {
     merged_color(elements, depth) is some(color)
       and thinning.is_close(color_up_to(steps, depth), color, limits)
@@ -46,7 +37,7 @@ pub spec fn is_thinned_merge(steps: [Step], elements: [[Step]], limits: Limits) 
 }
 
 // Several elements are merged within their total error, with no allowance for rounding.
-pub proof fn merge_is_near_renders(
+proof fn merge_is_near_renders(
   steps: [Step],
   elements: [[Step]],
   renders: [[ExactSample]],
@@ -79,7 +70,7 @@ pub proof fn merge_is_near_renders(
 }
 
 // An element that's thinned again moves by no more than the new limits.
-pub proof fn thinning_again_adds_limits(
+proof fn thinning_again_adds_limits(
   steps: [Step],
   curve: [Step],
   samples: [ExactSample],
@@ -119,7 +110,7 @@ pub proof fn thinning_again_adds_limits(
   }
 }
 
-pub proof fn thinning_adds_limits(
+proof fn thinning_adds_limits(
   thinned: Color,
   color: Color,
   samples: [ExactSample],
@@ -145,7 +136,7 @@ pub proof fn thinning_adds_limits(
   }
 }
 
-pub proof fn larger_errors_hold(
+proof fn larger_errors_hold(
   steps: [Step],
   samples: [ExactSample],
   color: Int,

@@ -1,7 +1,81 @@
-// Why a merged row keeps its total errors, though its empty rows are left out.
+// Why a row is within its total errors of the samples that were rendered.
+//
+// The proof goes from whole rows down to arithmetic:
+// - This file leaves out a merge's empty rows, which hold only clear samples. That those change
+//   nothing is in ../clear_samples.stet.
+// - one_pixel.stet adds the errors of rounding and thinning to those that the rows bring.
+// - groups.stet says what it is for a group of rows to be within its errors, and shows it of one.
+// - joining.stet shows how the errors of two groups add up.
 
 part of proved
 
+import ../clear_samples { without_clear }
+import /core/curves { Step, color_up_to }
+import /core/depths { max_key }
+import /core/merged_colors { Channel }
+import /core/renders { emitted_up_to }
+
+proof fn packed_pixel_is_near_render(
+  steps: [Step],
+  samples: [Sample],
+  render: [ExactSample],
+  limits: Limits,
+) {
+  require stand_for(steps, samples, limits)
+
+  claim if floats_are_precise(samples, render) {
+    is_near(steps, render, limits.color + 1, limits.opacity + 1)
+  }
+
+  prove every depth: Key {
+    if floats_are_precise(samples, render) {
+      is_near_at(color_up_to(steps, depth), render, depth, limits.color + 1, limits.opacity + 1)
+    }
+  } by {
+    prove not depth_of(depth).is_nan() and key_of(depth_of(depth)) == depth
+    spec truth = true_color(samples, depth_of(depth)) else Color {}
+    thinning_adds_limits(color_up_to(steps, depth), truth, render, depth, limits, 1, 1)
+  }
+}
+
+proof fn merged_row_is_near_renders(
+  row: Row,
+  inputs: [Row],
+  limits: Limits,
+  x: Int,
+  renders: [[ExactSample]],
+  allowance: Int,
+) {
+  require is_merge_of(row, inputs, limits), 0 <= x < row.width(), allowance == 0 or allowance == 1
+
+  spec left = allowance_after(inputs, allowance)
+  claim if keep_total_errors(inputs, x, renders, allowance) {
+    keeps_total_error(row, x, together(renders), left)
+  }
+
+  if keep_total_errors(inputs, x, renders, allowance) {
+    spec steps = row.steps_of(x)
+    spec counted = renders_without_empty(inputs, renders)
+    spec color_error = row.total_error.color + left
+    spec opacity_error = row.total_error.opacity + left
+    empty_rows_have_only_clear_samples(inputs, x, renders, allowance)
+    if row.is_empty {
+      no_steps_are_exact(steps, together(counted), color_error, opacity_error)
+    } else {
+      total_errors_add_up(row, without_empty(inputs), x, counted, allowance)
+    }
+
+    clear_samples.change_no_error(
+      steps,
+      together(counted),
+      together(renders),
+      color_error,
+      opacity_error,
+    )
+  }
+}
+
+// `inputs` are just the rows that count.
 proof fn total_errors_add_up(
   row: Row,
   inputs: [Row],
@@ -23,7 +97,7 @@ proof fn total_errors_add_up(
 
   if inputs.size == 1 {
     prove elements == [inputs[0].steps_of(x)] and together(renders) == renders[0]
-    error_bounds.thinning_again_adds_limits(
+    thinning_again_adds_limits(
       steps,
       elements[0],
       renders[0],
@@ -31,7 +105,7 @@ proof fn total_errors_add_up(
       inputs[0].total_error.color + allowance,
       inputs[0].total_error.opacity + allowance,
     )
-    error_bounds.larger_errors_hold(
+    larger_errors_hold(
       steps,
       renders[0],
       inputs[0].total_error.color + allowance + limits.color,
@@ -41,9 +115,9 @@ proof fn total_errors_add_up(
     )
   } else {
     prove every i, input in inputs {
-      error_bounds.is_described_by(elements[i], renders[i], input_of(input))
+      is_described_by(elements[i], renders[i], input_of(input))
     } by {
-      error_bounds.larger_errors_hold(
+      larger_errors_hold(
         elements[i],
         renders[i],
         input.total_error.color + allowance,
@@ -53,14 +127,7 @@ proof fn total_errors_add_up(
       )
     }
 
-    error_bounds.merge_is_near_renders(
-      steps,
-      elements,
-      renders,
-      inputs.map(input_of),
-      limits,
-      row.total_error,
-    )
+    merge_is_near_renders(steps, elements, renders, inputs.map(input_of), limits, row.total_error)
   }
 }
 
