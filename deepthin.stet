@@ -8,6 +8,7 @@ must not panic
 
 import ./core/colors
 import ./core/curves
+import ./core/damage
 import ./core/depths
 import ./core/merges
 import ./core/pictures
@@ -27,7 +28,7 @@ pub type BadPixel = curves.BadPixel
 pub type RowPacker = rows.RowPacker
 pub type Row = rows.Row
 pub type Index = pictures.Index
-pub type Damaged = rows.Damaged
+pub type Damaged = damage.Damaged
 pub type BadMerge = merges.BadMerge
 pub type MergeProblem = merges.MergeProblem
 

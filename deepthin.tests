@@ -3,6 +3,7 @@
 import big { Integer }
 import codec
 import random
+import ./core/damage { add_checksum }
 import ./core/fixtures { any_clear_pixel, any_limits, any_pixel, gray, packed }
 
 // A sample or an object, in floats that are precise enough for either.
@@ -646,7 +647,7 @@ fn words_of<T, E: Shown>(call: fn() -> T fails E) -> Text {
 test "each kind of refusal is put in words" {
   limits = Limits { color: 0, opacity: 0 }
   var newer: List<u8> = [4, 1, 0, 0, 1]
-  rows.add_checksum(edit newer)
+  add_checksum(edit newer)
   expect words_of(() => Row.unpack(newer)) == "the data is in version 4 of the format, not 1 to 3"
 
   row = packed([[gray(1.0, 0.2, 0.5)]], limits)

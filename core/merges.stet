@@ -4,13 +4,12 @@ part proofs/merges, proofs/empty_rows
 
 import ./colors { Color, Limits, full, max_level }
 import ./curves { Step, color_up_to, is_curve }
+import ./damage { Damaged }
 import ./depths { Key, max_key }
-import ./merged_colors {
-  Channel, added_at, added_up_to, has_surface, let_through, merged_color, nearest,
-}
+import ./merged_colors { Channel, has_surface, merged_color }
 import ./merging
 import ./pictures { Index }
-import ./rows { Accuracy, Damaged, Row, RowPacker }
+import ./rows { Accuracy, Row, RowPacker }
 import ./thinning { grid_for, is_close }
 import ./total_errors { Brightness, Input, is_total_error, swing }
 
@@ -43,7 +42,7 @@ BadMerge is Shown {
       :no_inputs => "there's nothing to merge"
       :wrong_width => "it isn't as wide as the first input"
       :wrong_height => "it isn't as high as the first input"
-      :damaged(damage) => damage.text()
+      :damaged(reason) => reason.text()
       :too_bright => "the merged color adds up to more than a million times white"
       :error_too_large => "the total color error would be more than a million times white"
       :picture_too_large => "the merged picture would be too large for its index"
@@ -110,7 +109,7 @@ internal fn unpack_all(packed_rows: [List<u8>]) -> List<Row> fails BadMerge {
     invariant inputs.size == input and every row in inputs { row.width() == inputs[0].width() }
     invariant every i in 0..input { Row.unpack(packed_rows[i]) returns row and row == inputs[i] }
 
-    row = Row.unpack(bytes) catch damage { fail BadMerge { problem: :damaged(damage), input } }
+    row = Row.unpack(bytes) catch reason { fail BadMerge { problem: :damaged(reason), input } }
     if input > 0 and row.width() != inputs[0].width() {
       fail BadMerge { problem: :wrong_width, input }
     }
@@ -212,7 +211,7 @@ fn read_indexes(inputs: [List<u8>]) -> List<Index> fails BadMerge {
 
   var indexes = List<Index>()
   for input, picture in inputs {
-    index = Index.read(picture) catch damage { fail BadMerge { problem: :damaged(damage), input } }
+    index = Index.read(picture) catch reason { fail BadMerge { problem: :damaged(reason), input } }
 
     // Nothing would read what follows the picture. If it's cut short, a row is refused instead.
     if picture.size > index.end() { fail BadMerge { problem: :damaged(:malformed), input } }
@@ -232,8 +231,8 @@ fn rows_at(inputs: [List<u8>], indexes: [Index], y: Size) -> List<List<u8>> fail
 
   var packed_rows = List<List<u8>>()
   for input, picture in inputs {
-    row = indexes[input].row(picture, y) catch damage {
-      fail BadMerge { problem: :damaged(damage), input }
+    row = indexes[input].row(picture, y) catch reason {
+      fail BadMerge { problem: :damaged(reason), input }
     }
 
     packed_rows.push(row)

@@ -2,6 +2,7 @@ import codec
 import random
 import ./colors { Color, full, max_level }
 import ./curves { Sample }
+import ./damage { add_checksum }
 import ./fixtures { any_pixel, gray, packed }
 import ./pictures { join_rows }
 
@@ -233,7 +234,7 @@ test "an empty row is still checked, and a refusal counts it" {
 
   // This has a good checksum, but one of its two pixels is missing.
   var forged: List<u8> = [3, 2, 0, 0, 1]
-  rows.add_checksum(edit forged)
+  add_checksum(edit forged)
   expect refusal_of_rows([empty(0, width: 2), forged])
     == BadMerge { problem: :damaged(:malformed), input: 1 }
 }
@@ -327,7 +328,7 @@ fn with_any_tail(edit rng: random.Rng, bytes: [u8]) -> List<u8> {
     0 => longer.grow_by(rng.between(1, 9), 0)
     1 => longer.append(List.filled_by(rng.between(1, 40), _ => u8(rng.below(256))))
     2 => longer.extend(bytes)
-    else => rows.add_checksum(edit longer)
+    else => add_checksum(edit longer)
   }
 
   longer
@@ -352,7 +353,7 @@ test "a merge refuses any row or picture that goes on past its end" (seed: u64) 
 
 test "a row whose steps are forged is refused" {
   var forged: List<u8> = [1, 1, 0, 0, 3]
-  rows.add_checksum(edit forged)
+  add_checksum(edit forged)
   expect refusal_of_pictures([smoke_picture(), join_rows([smoke(), forged])])
     == BadMerge { problem: :damaged(:malformed), input: 1, row: 1 }
 }

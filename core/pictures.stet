@@ -12,7 +12,8 @@
 
 part proofs/pictures
 
-import ./rows { Damaged, add_checksum, checked, has_checksum }
+import ./damage { Damaged, add_checksum, checked, has_checksum }
+import ./rows
 
 const signature = "DPL1"
 pub const header_size = 24

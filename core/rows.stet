@@ -12,12 +12,12 @@
 
 part proofs/rows
 
-import crc
 import leb128
 import cursor/low_bits { Reader, Writer }
 import ./colors { Color, Limits, full, max_level }
 import ./compositing { true_color }
 import ./curves { BadPixel, Sample, Step, color_up_to, is_curve }
+import ./damage { Damaged, add_checksum, checked, has_checksum }
 import ./depths { Depth }
 import ./inserting
 import ./pixels { PixelCoder, wanted }
@@ -34,20 +34,6 @@ pub data Accuracy { limits: Limits, total_error: Limits, is_empty: Bool = false 
   where limits.color <= total_error.color
     and limits.opacity <= total_error.opacity
     and (not is_empty or total_error == limits)
-
-pub type Damaged = truncated | bad_checksum | unknown_version(u8) | wrong_width | malformed
-
-Damaged is Shown {
-  fn text(self) -> Text {
-    match self {
-      :truncated => "the data ends too soon"
-      :bad_checksum => "the data doesn't match its checksum"
-      :unknown_version(number) => "the data is in version {number} of the format, not 1 to 3"
-      :wrong_width => "a row isn't as wide as its picture"
-      :malformed => "the data wasn't written by this package"
-    }
-  }
-}
 
 // Whether `row` is this accuracy and these pixels' steps, in the format above.
 pub spec fn is_packing_of(row: [u8], accuracy: Accuracy, pixels: [List<Step>]) -> Bool {
@@ -198,31 +184,6 @@ pub fn RowPacker.finish(take self) -> List<u8> {
   row.append(streams.finish(@bits))
   add_checksum(edit row)
   row
-}
-
-// The last four bytes are the checksum of the others.
-pub spec fn has_checksum(bytes: [u8]) -> Bool {
-  end = bytes.size - 4
-  0 <= end
-    and bytes.size <= Size.max_items()
-    and crc.crc32c(0, bytes[..end]) == bytes.load_le32(end)
-}
-
-pub fn add_checksum(edit bytes: List<u8>) {
-  claim has_checksum(bytes) and bytes[..bytes.size - 4] == old bytes
-
-  bytes.put_le32(crc.crc32c(0, bytes))
-}
-
-// Returns the bytes that come before their checksum.
-pub fn checked(bytes: [u8]) -> [u8] fails Damaged {
-  claim succeeds == has_checksum(bytes)
-  claim if succeeds { result == bytes[..bytes.size - 4] }
-
-  end = bytes.size - 4
-  if end < 0 { fail :truncated }
-  if crc.crc32c(0, bytes[..end]) != bytes.load_le32(end) { fail :bad_checksum }
-  bytes[..end]
 }
 
 // A row whose checksum and header have been read.
