@@ -1,6 +1,7 @@
 // What can be wrong with packed bytes, and the checksums by which rows and pictures notice it.
 
 import crc
+import ./row_format { Version }
 
 pub type Damaged = truncated | bad_checksum | unknown_version(u8) | wrong_width | malformed
 
@@ -9,7 +10,9 @@ Damaged is Shown {
     match self {
       :truncated => "the data ends too soon"
       :bad_checksum => "the data doesn't match its checksum"
-      :unknown_version(number) => "the data is in version {number} of the format, not 1 to 3"
+      :unknown_version(number) => {
+        "the data is in version {number} of the format, not 1 to {Version.all.size}"
+      }
       :wrong_width => "a row isn't as wide as its picture"
       :malformed => "the data wasn't written by this package"
     }

@@ -9,7 +9,8 @@ import ./depths { Key, max_key }
 import ./merged_colors { Channel, has_surface, merged_color }
 import ./merging
 import ./pictures { Index }
-import ./rows { Accuracy, Row, RowPacker }
+import ./row_format { RowHeader }
+import ./rows { Row, RowPacker }
 import ./thinning { grid_for, is_close }
 import ./total_errors { Brightness, Input, is_total_error, swing }
 
@@ -54,7 +55,7 @@ BadMerge is Shown {
 pub spec fn elements_at(inputs: [Row], x: Int) -> [[Step]] { inputs.map(row => row.steps_of(x)) }
 
 // The rows that count in a merge.
-pub spec fn without_empty(inputs: [Row]) -> [Row] { inputs.filter(row => not row.is_empty) }
+pub spec fn without_empty(inputs: [Row]) -> [Row] { inputs.filter(row => not row.header.is_empty) }
 
 // Whether `steps` can be packed, and keep every rule of a merged pixel but being few.
 pub spec fn follow_merge(steps: [Step], elements: [[Step]], limits: Limits) -> Bool {
@@ -83,7 +84,7 @@ pub spec fn stand_for_merge(steps: [Step], elements: [[Step]], limits: Limits) -
 pub fn merge_rows(packed_rows: [List<u8>], limits: Limits) -> List<u8> fails BadMerge {
   var inputs = unpack_all(packed_rows)
   width = inputs[0].width()
-  inputs.retain(row => not row.is_empty)
+  inputs.retain(row => not row.header.is_empty)
   packer = if inputs.is_empty() { RowPacker.empty(width, limits) } else { merged(inputs, limits) }
   packer.finish()
 }
@@ -139,18 +140,19 @@ fn merged(inputs: [Row], limits: Limits) -> RowPacker fails BadMerge {
 
   claim fails == is_out_of_range(inputs, limits)
   claim if succeeds {
-    result.accuracy.limits == limits
-      and not result.accuracy.is_empty
-      and is_total_error(result.accuracy.total_error, inputs.map(input_of), limits)
+    result.header.limits == limits
+      and not result.header.is_empty
+      and is_total_error(result.header.total_error, inputs.map(input_of), limits)
       and result.pixels.size == inputs[0].width()
       and every x, steps in result.pixels { stand_for_merge(steps, elements_at(inputs, x), limits) }
   }
 
   total_error = total_errors.after_merging(inputs.map(input_of), limits)
     else fail BadMerge { problem: :error_too_large }
-  var packer = RowPacker.with_accuracy(Accuracy { limits, total_error }), curve = List<Step>()
+  header = RowHeader { width: 0, limits, total_error, is_empty: false }
+  var packer = RowPacker.with_header(header), curve = List<Step>()
   for x in 0..inputs[0].width() {
-    invariant packer.accuracy == Accuracy { limits, total_error } and packer.pixels.size == x
+    invariant packer.header == RowHeader { ..header, width: x }
 
     elements = inputs.map(row => row.curve(x))
     prove elements == elements_at(inputs, x)

@@ -13,7 +13,7 @@
 part proofs/pictures
 
 import ./damage { Damaged, add_checksum, checked, has_checksum }
-import ./rows
+import ./row_format { width_of }
 
 const signature = "DPL1"
 pub const header_size = 24
@@ -44,31 +44,27 @@ pub fn join_rows(packed_rows: [List<u8>]) -> List<u8> fails Damaged {
   claim if succeeds {
     every y, row in packed_rows {
       appears_at(result, row, offset_of(packed_rows, y))
-        and rows.width_of(row) returns width
+        and width_of(row) returns width
         and width == result.load_le64(4)
     }
   }
 
   claim if (every row in packed_rows {
-    rows.width_of(row) returns width
-      and rows.width_of(packed_rows[0]) returns first
-      and width == first
+    width_of(row) returns width and width_of(packed_rows[0]) returns first and width == first
   }) and size_before(packed_rows, packed_rows.size) <= 1 << 56 {
     succeeds
   }
 
   claim never panics
 
-  width = if packed_rows.first() is some(first) { rows.width_of(first) } else { 0 }
+  width = if packed_rows.first() is some(first) { width_of(first) } else { 0 }
   var ends = List<u8>(), end: Size = 0
   for y, row in packed_rows {
     invariant end == size_before(packed_rows, y) and ends.size == 8 * y
     invariant every i in 0..y { ends.load_le64(8 * i) == size_before(packed_rows, i + 1) }
-    invariant every i in 0..y {
-      rows.width_of(packed_rows[i]) returns found and found == width
-    }
+    invariant every i in 0..y { width_of(packed_rows[i]) returns found and found == width }
 
-    if rows.width_of(row) != width { fail :wrong_width }
+    if width_of(row) != width { fail :wrong_width }
 
     // A reader would refuse a larger offset, though no memory could hold such rows.
     proof sizes_grow(packed_rows, y + 1, packed_rows.size)
@@ -190,6 +186,6 @@ pub fn Index.row(self, picture: [u8], y: Int) -> [u8] fails Damaged {
 
   (start, end) = @row_range(y)
   row = picture.slice(start, end) else fail :truncated
-  if rows.width_of(row) != @width { fail :wrong_width }
+  if width_of(row) != @width { fail :wrong_width }
   row
 }

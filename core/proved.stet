@@ -16,15 +16,16 @@ import ./inserting
 import ./merged_colors { has_surface, merged_color }
 import ./merges { elements_at, input_of, stand_for_merge, unpack_all, without_empty }
 import ./renders { ExactSample, is_near, is_near_at, together }
+import ./row_format
 import ./rows { stand_for }
 import ./thinning { is_close }
 import ./total_errors { is_total_error }
 
 fn packer_of(pixels: [List<Sample>], limits: Limits) -> RowPacker fails BadPixel {
   claim if succeeds {
-    result.accuracy.limits == limits
-      and result.accuracy.total_error == limits
-      and result.accuracy.is_empty == (every samples in pixels {
+    result.header.limits == limits
+      and result.header.total_error == limits
+      and result.header.is_empty == (every samples in pixels {
         every sample in samples { sample.is_clear() }
       })
       and result.pixels.size == pixels.size
@@ -196,8 +197,8 @@ spec fn is_merge_of(row: Row, inputs: [Row], limits: Limits) -> Bool {
   merges.can_merge(inputs)
     and row.limits == limits
     and row.width() == inputs[0].width()
-    and row.is_empty == (rest.size == 0)
-    and if row.is_empty {
+    and row.header.is_empty == (rest.size == 0)
+    and if row.header.is_empty {
       row.total_error == limits
     } else {
       is_total_error(row.total_error, rest.map(input_of), limits) and every x in 0..row.width() {
@@ -274,7 +275,7 @@ pub fn merged_row_is_a_packed_row(
   bytes = merge_rows(packed_rows, limits) catch _ { return true }
   row = Row.unpack(bytes)
   flat = flatten_row(bytes, depth)
-  rows.width_of(bytes) == row.width()
+  row_format.width_of(bytes) == row.width()
     and flat.size == row.width()
     and (not (0 <= x < flat.size) or flat[x] == row.flatten(x, depth))
 }
@@ -285,7 +286,7 @@ pub fn row_is_empty_if_nothing_was_rendered(pixels: [List<Sample>], limits: Limi
   claim succeeds and result
 
   packer = packer_of(pixels, limits) catch _ { return true }
-  Row.unpack(packer.finish()).is_empty == pixels.all(samples => {
+  Row.unpack(packer.finish()).header.is_empty == pixels.all(samples => {
     samples.all(s => s.red == 0.0 and s.green == 0.0 and s.blue == 0.0 and s.alpha == 0.0)
   })
 }
@@ -304,7 +305,7 @@ pub fn empty_row_makes_no_difference(
 
   inputs = unpack_all(packed_rows) catch _ { return true }
   row = Row.unpack(empty) catch _ { return true }
-  if not row.is_empty or row.width() != inputs[0].width() { return true }
+  if not row.header.is_empty or row.width() != inputs[0].width() { return true }
 
   var longer = copy packed_rows
   longer.insert(at, empty)
@@ -317,7 +318,7 @@ pub fn empty_row_makes_no_difference(
 // The pixel is within the row's total errors of these samples, composited exactly, with `allowance`
 // more units for the rounding of the true color. If the row says that it's empty, all are clear.
 pub spec fn keeps_total_error(row: Row, x: Int, samples: [ExactSample], allowance: Int) -> Bool {
-  (not row.is_empty or every sample in samples { sample.is_clear() })
+  (not row.header.is_empty or every sample in samples { sample.is_clear() })
     and is_near(
       row.steps_of(x),
       samples,

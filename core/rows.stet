@@ -1,55 +1,21 @@
-// Packs a row of pixels into bytes that can be read without any other row.
-//
-//   1 byte    the format's version, which is 3 if the row is empty. For any other row, it's 1 if
-//             the total errors equal the limits, and else 2
-//   LEB128    the number of pixels
-//   LEB128    the limit on color
-//   LEB128    the limit on opacity
-//   LEB128    only in version 2: the total color error, less the limit on color
-//   LEB128    only in version 2: the total opacity error, less the limit on opacity
-//   bits      the pixels, as pixels.stet describes, padded with zeros to a whole byte
-//   4 bytes   the CRC-32C of all the bytes before, little-endian
+// Packs a row of pixels, and reads it back.
 
 part proofs/rows
 
-import leb128
 import cursor/low_bits { Reader, Writer }
-import ./colors { Color, Limits, full, max_level }
+import ./colors { Color, Limits }
 import ./compositing { true_color }
 import ./curves { BadPixel, Sample, Step, color_up_to, is_curve }
-import ./damage { Damaged, add_checksum, checked, has_checksum }
+import ./damage { Damaged, has_checksum }
 import ./depths { Depth }
 import ./inserting
 import ./pixels { PixelCoder, wanted }
 import ./proofs/clear_samples
-import ./streams { unread, written }
-import ./thinning { Grid, grid_for }
-
-// A row's steps were thinned within `limits`. If it was merged from other rows, it has their errors
-// too, so `total_error` says how far it may be from the samples that were rendered.
-//
-// A row is empty if nothing but clear samples was rendered in it, so it's exact whatever its limits
-// are. The steps can't tell us that, since faint samples may leave none.
-pub data Accuracy { limits: Limits, total_error: Limits, is_empty: Bool = false }
-  where limits.color <= total_error.color
-    and limits.opacity <= total_error.opacity
-    and (not is_empty or total_error == limits)
-
-// Whether `row` is this accuracy and these pixels' steps, in the format above.
-pub spec fn is_packing_of(row: [u8], accuracy: Accuracy, pixels: [List<Step>]) -> Bool {
-  opaque
-
-  header = header_for(pixels.size, accuracy)
-  grid = grid_for(accuracy.limits)
-  end = row.size - 4
-  header.size <= end
-    and row.size <= Size.max_items()
-    and row[..header.size] == header
-    and can_pack_all(grid, pixels)
-    and (not accuracy.is_empty or have_no_steps(pixels))
-    and streams.is_padded(row[header.size..end], encoding_before(grid, pixels, pixels.size))
-    and has_checksum(row)
+import ./row_format {
+  PackedRow, RowHeader, can_pack_all, coder_before, encoding_before, is_packing_of,
 }
+import ./streams { unread, written }
+import ./thinning { Grid }
 
 // Whether a pixel's steps keep the rules, judged by the samples that it was made from.
 pub spec fn stand_for(steps: [Step], samples: [Sample], limits: Limits) -> Bool {
@@ -66,8 +32,8 @@ pub spec fn stand_for(steps: [Step], samples: [Sample], limits: Limits) -> Bool 
 
 // Thins and packs a row's pixels as they're added, from left to right.
 pub type RowPacker {
-  internal readonly accuracy: Accuracy,
-  width: Size = 0,
+  // The header of the row so far.
+  internal readonly header: RowHeader,
   coder: PixelCoder,
   bits: Writer = Writer.new(),
   // These two are only here so that each pixel can reuse their memory.
@@ -76,31 +42,28 @@ pub type RowPacker {
   // The steps that were kept of each pixel so far.
   internal readonly pixels: ProofOnly<List<List<Step>>> = proof_only([]),
 }
-  claim @width == @pixels.size and can_pack_all(grid_for(@accuracy.limits), @pixels)
-  claim @coder.keeps_up_with(
-    coder_before(grid_for(@accuracy.limits), @pixels, @width),
-    only_last: false,
-  )
-  claim written(@bits) == encoding_before(grid_for(@accuracy.limits), @pixels, @width)
-  claim if @accuracy.is_empty { have_no_steps(@pixels) }
+  claim @header.allows(@pixels)
+  claim @coder.keeps_up_with(coder_before(@header.grid(), @pixels, @header.width), only_last: false)
+  claim written(@bits) == encoding_before(@header.grid(), @pixels, @header.width)
 
 pub fn RowPacker.new(limits: Limits) -> RowPacker {
-  claim result.accuracy == Accuracy { limits, total_error: limits, is_empty: true }
-  claim result.pixels.size == 0
+  claim result.header == RowHeader { width: 0, limits, total_error: limits, is_empty: true }
 
-  RowPacker.with_accuracy(Accuracy { limits, total_error: limits, is_empty: true })
+  RowPacker.with_header(RowHeader { width: 0, limits, total_error: limits, is_empty: true })
 }
 
-internal fn RowPacker.with_accuracy(accuracy: Accuracy) -> RowPacker {
-  claim result.accuracy == accuracy and result.pixels.size == 0
+internal fn RowPacker.with_header(header: RowHeader) -> RowPacker {
+  proved require header.width == 0
 
-  RowPacker { accuracy, coder: PixelCoder.new(grid_for(accuracy.limits)) }
+  claim result.header == header
+
+  RowPacker { header, coder: PixelCoder.new(header.grid()) }
 }
 
 // Returns a packer that has been given `width` pixels with no samples.
 internal fn RowPacker.empty(width: Size, limits: Limits) -> RowPacker {
-  claim result.accuracy == Accuracy { limits, total_error: limits, is_empty: true }
-  claim result.pixels.size == width and every steps in result.pixels { steps.size == 0 }
+  claim result.header == RowHeader { width, limits, total_error: limits, is_empty: true }
+  claim every steps in result.pixels { steps.size == 0 }
 
   var packer = RowPacker.new(limits)
   for _ in 0..width { packer.add_curve([]) }
@@ -109,18 +72,18 @@ internal fn RowPacker.empty(width: Size, limits: Limits) -> RowPacker {
 
 // The samples may be in any order. If this fails, no pixel is added.
 pub fn RowPacker.add_pixel(edit self, samples: [Sample]) fails BadPixel {
-  claim @accuracy.limits == old @accuracy.limits
-  claim @accuracy.total_error == old @accuracy.total_error
-  claim @accuracy.is_empty
-    == (old @accuracy.is_empty and (fails or every sample in samples { sample.is_clear() }))
+  claim @header.limits == old @header.limits
+  claim @header.total_error == old @header.total_error
+  claim @header.is_empty
+    == (old @header.is_empty and (fails or every sample in samples { sample.is_clear() }))
   claim if succeeds {
-    @pixels == old @pixels + [@kept] and stand_for(@kept, samples, @accuracy.limits)
+    @pixels == old @pixels + [@kept] and stand_for(@kept, samples, @header.limits)
   } else {
     @pixels == old @pixels
   }
 
   claim every other: List<Step> {
-    if succeeds and thinning.is_thinning_of(other, @curve, @accuracy.limits) {
+    if succeeds and thinning.is_thinning_of(other, @curve, @header.limits) {
       @kept.size <= other.size
     }
   }
@@ -130,136 +93,68 @@ pub fn RowPacker.add_pixel(edit self, samples: [Sample]) fails BadPixel {
   }
 
   curves.accumulate(samples, edit @curve)
-  if not samples.all(sample => sample.is_clear()) { @accuracy.is_empty = false }
-  proof if @accuracy.is_empty {
-    clear_samples.need_no_steps(samples, @curve, @accuracy.limits)
-  }
+  if not samples.all(sample => sample.is_clear()) { @header.is_empty = false }
+  proof if @header.is_empty { clear_samples.need_no_steps(samples, @curve, @header.limits) }
 
-  thinning.thin(@curve, @accuracy.limits, edit @kept)
+  thinning.thin(@curve, @header.limits, edit @kept)
   @add_kept()
 }
 
 // Adds a pixel whose curve has already been worked out.
 internal fn RowPacker.add_curve(edit self, curve: [Step]) {
-  proved require is_curve(curve), not @accuracy.is_empty or curve.is_empty()
+  proved require is_curve(curve), not @header.is_empty or curve.is_empty()
 
-  claim @accuracy == old @accuracy and @pixels == old @pixels + [@kept]
-  claim thinning.is_thinning_of(@kept, curve, @accuracy.limits)
+  claim @header == RowHeader { ..old @header, width: @header.width }
+  claim @pixels == old @pixels + [@kept]
+  claim thinning.is_thinning_of(@kept, curve, @header.limits)
   claim every step in @kept {
     any original in curve { step.depth == original.depth }
   }
 
   claim every other: List<Step> {
-    if thinning.is_thinning_of(other, curve, @accuracy.limits) { @kept.size <= other.size }
+    if thinning.is_thinning_of(other, curve, @header.limits) { @kept.size <= other.size }
   }
 
-  thinning.thin(curve, @accuracy.limits, edit @kept)
+  thinning.thin(curve, @header.limits, edit @kept)
   @add_kept()
 }
 
 inline fn RowPacker.add_kept(edit self) {
-  proved require grid_for(@accuracy.limits).can_pack(@kept)
-  proved require not @accuracy.is_empty or @kept.is_empty()
+  proved require @header.grid().can_pack(@kept)
+  proved require not @header.is_empty or @kept.is_empty()
 
   @coder.put(edit @bits, @kept)
-  proof later_pixels_are_ignored(grid_for(@accuracy.limits), @pixels, @kept, @width)
+  proof row_format.later_pixels_are_ignored(@header.grid(), @pixels, @kept, @header.width)
   @pixels = proof_only(@pixels + [@kept])
-  @width += 1
+  @header.width += 1
 }
 
 pub fn RowPacker.finish(take self) -> List<u8> {
-  claim is_packing_of(result, (old self).accuracy, (old self).pixels)
+  claim is_packing_of(result, (old self).header, (old self).pixels)
 
-  Accuracy { limits, total_error, is_empty } = @accuracy
-  version: u8 = if is_empty { 3 } else if total_error == limits { 1 } else { 2 }
-  var row: List<u8> = [version]
-  leb128.put(edit row, u64(@width))
-  leb128.put(edit row, u64(limits.color))
-  leb128.put(edit row, u64(limits.opacity))
-  if version == 2 {
-    leb128.put(edit row, u64(total_error.color - limits.color))
-    leb128.put(edit row, u64(total_error.opacity - limits.opacity))
-  }
-
-  row.append(streams.finish(@bits))
-  add_checksum(edit row)
-  row
+  pixels = streams.finish(@bits)
+  PackedRow { header: @header, pixels }.to_bytes()
 }
-
-// A row whose checksum and header have been read.
-type PackedRow { width: Size, accuracy: Accuracy, pixels: [u8] }
-
-fn PackedRow.read(row: [u8]) -> PackedRow fails Damaged {
-  claim if succeeds { has_checksum(row) }
-  claim every accuracy: Accuracy {
-    every pixels: List<List<Step>> {
-      if is_packing_of(row, accuracy, pixels) {
-        succeeds and result.accuracy == accuracy and result.holds(pixels)
-      }
-    }
-  }
-
-  body = checked(row)
-  version = body.first() else fail :truncated
-  if not (1 <= version <= 3) { fail :unknown_version(version) }
-
-  // Each pixel takes at least a bit, so a small row can't make its reader reserve much memory.
-  var at = 1
-  width = read_number(body, edit at, 8 * body.size)
-  color = read_number(body, edit at, max_level)
-  opacity = read_number(body, edit at, full)
-  limits = Limits { color, opacity }
-  var total_error = limits
-  if version == 2 {
-    total_error.color += read_number(body, edit at, max_level - color)
-    total_error.opacity += read_number(body, edit at, full - opacity)
-  }
-
-  accuracy = Accuracy { limits, total_error, is_empty: version == 3 }
-  PackedRow { width, accuracy, pixels: body[at..] }
-}
-
-fn PackedRow.grid(self) -> Grid { grid_for(@accuracy.limits) }
 
 // An empty row has no steps, or a merge would lose them.
-fn PackedRow.check_steps(self, steps: [Step]) fails Damaged {
-  if @accuracy.is_empty and not steps.is_empty() { fail :malformed }
-}
-
-pub fn width_of(row: [u8]) -> Size fails Damaged {
-  claim if succeeds { has_checksum(row) }
-  claim every accuracy: Accuracy {
-    every pixels: List<List<Step>> {
-      if is_packing_of(row, accuracy, pixels) { succeeds and result == pixels.size }
-    }
-  }
-
-  PackedRow.read(row).width
-}
-
-fn read_number(bytes: [u8], edit at: Int, largest: Size) -> Size fails Damaged {
-  claim every sent in 0..largest + 1 {
-    spec encoding = leb128.encoding(sent)
-    if appears_at(bytes, encoding, old at) {
-      succeeds and result == sent and at == old at + encoding.size
-    }
-  }
-
-  number = leb128.read(bytes, edit at) else fail :malformed
-  if number > u64(largest) { fail :malformed }
-  Int(number)
+fn check_steps(header: RowHeader, steps: [Step]) fails Damaged {
+  if header.is_empty and not steps.is_empty() { fail :malformed }
 }
 
 // Unpacks a row one pixel at a time.
 type PixelReader { only_last: Bool, coder: PixelCoder, bits: Reader }
 
-fn PackedRow.reader(self, only_last: Bool) -> PixelReader {
+fn PixelReader.new(row: PackedRow, only_last: Bool) -> PixelReader {
   claim result.only_last == only_last
   claim every pixels: List<List<Step>> {
-    if @holds(pixels) { result.is_at(@grid(), pixels, 0) }
+    if row.holds(pixels) { result.is_at(row.header.grid(), pixels, 0) }
   }
 
-  PixelReader { only_last, coder: PixelCoder.new(@grid()), bits: streams.reader(@pixels) }
+  PixelReader {
+    only_last,
+    coder: PixelCoder.new(row.header.grid()),
+    bits: streams.reader(row.pixels),
+  }
 }
 
 // Replaces `steps` with the next pixel's, or only the last of them.
@@ -294,9 +189,9 @@ inline fn PixelReader.finish(edit self) fails Damaged {
 pub fn flatten_row(row: [u8], up_to: Depth = F32.infinity()) -> List<Color> fails Damaged {
   claim never panics
   claim if succeeds { has_checksum(row) }
-  claim every accuracy: Accuracy {
+  claim every header: RowHeader {
     every pixels: List<List<Step>> {
-      if is_packing_of(row, accuracy, pixels) {
+      if is_packing_of(row, header, pixels) {
         succeeds
           and result.size == pixels.size
           and every x, steps in pixels { result[x] == color_up_to(steps, depths.key_of(up_to)) }
@@ -307,19 +202,19 @@ pub fn flatten_row(row: [u8], up_to: Depth = F32.infinity()) -> List<Color> fail
   packed = PackedRow.read(row)
   depth = depths.key_of(up_to)
   var flat = List<Color>()
-  flat.reserve(packed.width)
-  var reader = packed.reader(only_last: depth == depths.max_key), steps = List<Step>()
-  for x in 0..packed.width {
+  flat.reserve(packed.header.width)
+  var reader = PixelReader.new(packed, only_last: depth == depths.max_key), steps = List<Step>()
+  for x in 0..packed.header.width {
     invariant flat.size == x and reader.only_last == (depth == depths.max_key)
     invariant every pixels: List<List<Step>> {
       if packed.holds(pixels) {
-        reader.is_at(packed.grid(), pixels, x)
+        reader.is_at(packed.header.grid(), pixels, x)
           and every i in 0..x { flat[i] == color_up_to(pixels[i], depth) }
       }
     }
 
     reader.next(edit steps)
-    packed.check_steps(steps)
+    check_steps(packed.header, steps)
     flat.push(curves.color_at(steps, depth))
   }
 
@@ -333,18 +228,19 @@ pub type Row {
   pub readonly limits: Limits,
   // How far the row may be from the samples that were rendered, after any number of merges.
   pub readonly total_error: Limits,
-  // Whether its bytes say that nothing but clear samples was rendered in it.
-  internal readonly is_empty: Bool,
+  // The two fields above show callers their part of this.
+  internal readonly header: RowHeader,
   steps: List<Step>,
   // Where each pixel's steps end.
   ends: List<Size>,
 }
-  claim holds_curves(@steps, @ends)
-  claim if @is_empty { @steps.is_empty() }
+  claim @limits == @header.limits and @total_error == @header.total_error
+  claim @ends.size == @header.width and holds_curves(@steps, @ends)
+  claim if @header.is_empty { @steps.is_empty() }
 
 internal spec fn Row.steps_of(self, x: Int) -> [Step] {
   claim is_curve(result)
-  claim if @is_empty { result.size == 0 }
+  claim if @header.is_empty { result.size == 0 }
 
   steps_at(@steps, @ends, x)
 }
@@ -357,39 +253,35 @@ internal spec fn Row.holds(self, pixels: [List<Step>]) -> Bool {
 pub fn Row.unpack(row: [u8]) -> Row fails Damaged {
   claim never panics
   claim if succeeds { has_checksum(row) }
-  claim every accuracy: Accuracy {
+  claim every header: RowHeader {
     every pixels: List<List<Step>> {
-      if is_packing_of(row, accuracy, pixels) {
-        succeeds
-          and result.limits == accuracy.limits
-          and result.total_error == accuracy.total_error
-          and result.is_empty == accuracy.is_empty
-          and result.holds(pixels)
+      if is_packing_of(row, header, pixels) {
+        succeeds and result.header == header and result.holds(pixels)
       }
     }
   }
 
   packed = PackedRow.read(row)
   var all_steps = List<Step>(), ends = List<Size>()
-  var reader = packed.reader(only_last: false), steps = List<Step>()
-  for x in 0..packed.width {
+  var reader = PixelReader.new(packed, only_last: false), steps = List<Step>()
+  for x in 0..packed.header.width {
     invariant ends.size == x and holds_curves(all_steps, ends) and not reader.only_last
     invariant every pixels: List<List<Step>> {
       if packed.holds(pixels) {
-        reader.is_at(packed.grid(), pixels, x)
+        reader.is_at(packed.header.grid(), pixels, x)
           and every i in 0..x { steps_at(all_steps, ends, i) == pixels[i] }
       }
     }
 
     reader.next(edit steps)
-    packed.check_steps(steps)
+    check_steps(packed.header, steps)
     all_steps.extend(steps)
     ends.push(all_steps.size)
   }
 
   reader.finish()
-  Accuracy { limits, total_error, is_empty } = packed.accuracy
-  Row { limits, total_error, is_empty, steps: all_steps, ends }
+  header = packed.header
+  Row { limits: header.limits, total_error: header.total_error, header, steps: all_steps, ends }
 }
 
 pub fn Row.width(self) -> Size { @ends.size }

@@ -1,4 +1,6 @@
 import random
+import ./colors { full, max_level }
+import ./damage { add_checksum, checked }
 import ./fixtures { any_clear_pixel, any_limits, any_pixel, gray, packed }
 
 const percent = Limits { color: 655, opacity: 655 }
@@ -27,7 +29,8 @@ test "a row that's packed from samples has its limits as its total errors" {
 
 test "a row's bytes carry its total errors" {
   total_error = Limits { color: each(655, 656, max_level), opacity: each(655, 656, full) }
-  var packer = RowPacker.with_accuracy(Accuracy { limits: percent, total_error })
+  header = RowHeader { width: 0, limits: percent, total_error, is_empty: false }
+  var packer = RowPacker.with_header(header)
   packer.add_pixel([gray(1.0, 0.2, 1.0)])
   bytes = packer.finish()
   row = Row.unpack(bytes)
@@ -57,7 +60,7 @@ test "a row in which nothing was rendered says so" {
   width = each(0, 1, 100)
   bytes = packed(List.filled(width, []), percent)
   row = Row.unpack(bytes)
-  expect row.is_empty and row.width() == width
+  expect row.header.is_empty and row.width() == width
   expect row.limits == percent and row.total_error == percent
   expect flatten_row(bytes, each(1.0, F32.infinity())) == List.filled(width, Color {})
   expect bytes[0] == 3
@@ -86,7 +89,7 @@ test "any clear samples leave a row empty, and the faintest other one doesn't" (
 
   edit samples = pixels[rng.below(pixels.size)]
   samples.insert(rng.below(samples.size + 1), faintest[rng.below(4)])
-  expect not Row.unpack(packed(pixels, limits)).is_empty
+  expect not Row.unpack(packed(pixels, limits)).header.is_empty
 }
 
 test "in a row that counts, a step can still be at a clear sample's depth" {
@@ -103,7 +106,7 @@ test "a row whose samples leave no steps isn't empty" {
   samples: List<Sample> = each([faint], [gray(1.0, 0.009, 0.0), gray(3.0, -0.009, 0.0)])
   bytes = packed([[], samples, []], percent)
   row = Row.unpack(bytes)
-  expect row.samples(1).is_empty() and not row.is_empty
+  expect row.samples(1).is_empty() and not row.header.is_empty
   expect bytes[0] == 1
 }
 

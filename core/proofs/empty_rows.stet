@@ -38,7 +38,7 @@ internal proof fn empty_rows_change_nothing(steps: [Step], inputs: [Row], x: Int
 
 // `all` is `inputs` with an empty row inserted.
 internal proof fn empty_row_is_left_out(all: [Row], inputs: [Row], at: Int) {
-  require 0 <= at <= inputs.size, all.size == inputs.size + 1, all[at].is_empty
+  require 0 <= at <= inputs.size, all.size == inputs.size + 1, all[at].header.is_empty
   require every i, row in inputs {
     row == all[if i < at { i } else { i + 1 }]
   }

@@ -59,7 +59,7 @@ proof fn merged_row_is_near_renders(
     spec color_error = row.total_error.color + left
     spec opacity_error = row.total_error.opacity + left
     empty_rows_have_only_clear_samples(inputs, x, renders, allowance)
-    if row.is_empty {
+    if row.header.is_empty {
       no_steps_are_exact(steps, together(counted), color_error, opacity_error)
     } else {
       total_errors_add_up(row, without_empty(inputs), x, counted, allowance)
@@ -89,7 +89,7 @@ proof fn total_errors_add_up(
 
   require allowance == 0 or allowance == 1
   require inputs.size > 0, every input in inputs { 0 <= x < input.width() }
-  require keep_total_errors(inputs, x, renders, allowance), not row.is_empty
+  require keep_total_errors(inputs, x, renders, allowance), not row.header.is_empty
   require is_total_error(row.total_error, inputs.map(input_of), limits)
   require stand_for_merge(steps, elements, limits)
 
@@ -137,7 +137,7 @@ spec fn renders_without_empty(inputs: [Row], renders: [[ExactSample]]) -> [[Exac
 
   last = inputs.last() else return []
   front = renders_without_empty(inputs[..inputs.size - 1], renders[..inputs.size - 1])
-  if last.is_empty { front } else { front + [renders[inputs.size - 1]] }
+  if last.header.is_empty { front } else { front + [renders[inputs.size - 1]] }
 }
 
 // Leaving out the empty rows loses no other sample.
