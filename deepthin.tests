@@ -4,7 +4,8 @@ import big { Integer }
 import codec
 import random
 import ./core/damage { add_checksum }
-import ./core/fixtures { any_clear_pixel, any_limits, any_pixel, gray, packed }
+import ./core/fixtures { any_clear_pixel, any_limits, any_pixel, gray }
+import /tests/helpers { one_percent, packed, zero_limits }
 
 // A sample or an object, in floats that are precise enough for either.
 data Layer { depth: F32, red: F64, green: F64, blue: F64, alpha: F64 }
@@ -153,7 +154,7 @@ fn any_object(edit rng: random.Rng) -> Color {
 
 test "an object of any color and opacity looks as it would among the original samples" (seed: u64) {
   var rng = random.new(seed)
-  limits = if rng.chance(0.5) { Limits { color: 0, opacity: 0 } } else { any_limits(edit rng) }
+  limits = if rng.chance(0.5) { zero_limits } else { any_limits(edit rng) }
   pixels = List.filled_by(2, _ => any_pixel(edit rng, max_samples: 24))
   row = Row.unpack(packed(pixels, limits))
   for x, samples in pixels {
@@ -178,7 +179,7 @@ fn is_near_with(error: Int, level: Int, opacity: Int, limits: Limits) -> Bool {
 
 test "a soft edge doesn't turn thick smoke solid" {
   smoke = List.filled_by(40, i => gray(F32(i), 0.1, 0.5))
-  row = Row.unpack(packed([smoke], Limits { color: 0, opacity: 0 }))
+  row = Row.unpack(packed([smoke], zero_limits))
   expect row.flatten_with(0, Color { opacity: each(40_000, full - 1) }, 5.0).opacity == full - 1
   expect row.flatten_with(0, Color { opacity: full }, 5.0).opacity == full
 }
@@ -275,7 +276,7 @@ fn nudged(sample: Sample, toward: F32) -> Sample {
 
 test "a bright wall that's halfway between two units keeps its flattened color" {
   wall = [gray(1.0, each(256.5, 257.5, 1001.5, 20_001.5, -256.5), 1.0)]
-  kept = Row.unpack(packed([wall], Limits { color: 0, opacity: 0 })).samples(0)
+  kept = Row.unpack(packed([wall], zero_limits)).samples(0)
   expect true_color(kept, 1.0) == true_color(wall, 1.0)
 }
 
@@ -345,7 +346,7 @@ test "a bright wall comes back as the float that's nearest to the flattened colo
 
 fn samples_of_wall_behind(alpha: F32, level: F32) -> List<Sample> {
   pixel = [gray(1.0, 0.0, alpha), gray(2.0, level, 1.0)]
-  Row.unpack(packed([pixel], Limits { color: 655, opacity: 655 })).samples(0)
+  Row.unpack(packed([pixel], one_percent)).samples(0)
 }
 
 // The README warns of these.
@@ -372,18 +373,18 @@ fn adds_light(sample: Sample) -> Bool {
 test "black smoke behind a very bright light doesn't come back negative" {
   // The two glows add up to a color that no single float can hold.
   pixel = [gray(1.0, 9000.0, 0.0), gray(1.0, F32(each(1..10)) / 10.0, 0.0), gray(2.0, 0.0, 0.5)]
-  expect Row.unpack(packed([pixel], Limits { color: 0, opacity: 0 })).samples(0).all(adds_light)
+  expect Row.unpack(packed([pixel], zero_limits)).samples(0).all(adds_light)
 }
 
 test "black smoke behind a light that's halfway between two units stays black" {
   pixel = [gray(1.0, each(256.5, 257.5, 1001.5), 0.0), gray(2.0, 0.0, 0.5)]
-  expect Row.unpack(packed([pixel], Limits { color: 0, opacity: 0 })).samples(0)[1].red == 0.0
+  expect Row.unpack(packed([pixel], zero_limits)).samples(0)[1].red == 0.0
 }
 
 test "a bright surface behind the thickest smoke keeps its color" {
   smoke = List.filled_by(120, i => gray(F32(i), 0.01, 0.1))
   samples = smoke + [gray(300.0, 50_000.0, 1.0)]
-  kept = Row.unpack(packed([samples], Limits { color: 0, opacity: 0 })).samples(0)
+  kept = Row.unpack(packed([samples], zero_limits)).samples(0)
   expect true_color(kept, 300.0) == true_color(samples, 300.0)
 }
 
@@ -400,7 +401,7 @@ fn is_within_one(units: Int, amount: Integer, scale: Integer) -> Bool {
 test "a packed color is within 1 of the samples composited in exact fractions" (seed: u64) {
   var rng = random.new(seed)
   samples = any_pixel(edit rng).sorted_by(sample => sample.depth)
-  row = Row.unpack(packed([samples], Limits { color: 0, opacity: 0 }))
+  row = Row.unpack(packed([samples], zero_limits))
 
   one = in_smallest_parts(1.0)
   var red = Integer.from_int(0), light = Integer.from_int(1), scale = Integer.from_int(1)
@@ -421,7 +422,7 @@ data Element { bytes: List<u8>, pixels: List<List<Sample>> }
 
 // With limits of 0, a total error is just a few units, so a slip has little room to hide.
 fn often_exact_limits(edit rng: random.Rng) -> Limits {
-  if rng.chance(0.5) { return Limits { color: 0, opacity: 0 } }
+  if rng.chance(0.5) { return zero_limits }
   limits = any_limits(edit rng)
   Limits { ..limits, color: limits.color % (1 << 30) }
 }
@@ -520,7 +521,7 @@ test "a merged row is within its limits of the merged color, at depths that were
   limits = often_exact_limits(edit rng)
   merged = merged_element(elements, limits)
   row = Row.unpack(merged.bytes)
-  exact = Row.unpack(merged_element(elements, Limits { color: 0, opacity: 0 }).bytes)
+  exact = Row.unpack(merged_element(elements, zero_limits).bytes)
   expect row.limits == limits and flatten_row(merged.bytes) == [exact.flatten(0), exact.flatten(1)]
   for x, samples in merged.pixels {
     for depth in depths_to_try(samples) {
@@ -537,7 +538,7 @@ test "thinning an exact row again keeps as few steps as packing would" (seed: u6
   var rng = random.new(seed)
   samples = any_pixel(edit rng)
   limits = any_limits(edit rng)
-  exact = packed([samples], Limits { color: 0, opacity: 0 })
+  exact = packed([samples], zero_limits)
   thinned = merge_rows([exact], limits)
   direct = packed([samples], limits)
   expect Row.unpack(thinned).samples(0).size == Row.unpack(direct).samples(0).size
@@ -632,8 +633,7 @@ test "a saved empty row has the same bytes, and the same meaning" {
 }
 
 test "a row can be read from a file a piece at a time" {
-  limits = Limits { color: 0, opacity: 0 }
-  file = join_rows([packed([[]], limits), packed([[gray(1.0, 0.2, 1.0)]], limits)])
+  file = join_rows([packed([[]], zero_limits), packed([[gray(1.0, 0.2, 1.0)]], zero_limits)])
   (start, end) = Index.read(file[..index_size(file[..header_size])]).row_range(1)
   expect flatten_row(file[start..end])
     == [Color { red: 13_107, green: 13_107, blue: 13_107, opacity: full }]
@@ -645,19 +645,18 @@ fn words_of<T, E: Shown>(call: fn() -> T fails E) -> Text {
 }
 
 test "each kind of refusal is put in words" {
-  limits = Limits { color: 0, opacity: 0 }
   var newer: List<u8> = [4, 1, 0, 0, 1]
   add_checksum(edit newer)
   expect words_of(() => Row.unpack(newer)) == "the data is in version 4 of the format, not 1 to 3"
 
-  row = packed([[gray(1.0, 0.2, 0.5)]], limits)
+  row = packed([[gray(1.0, 0.2, 0.5)]], zero_limits)
   var flipped = copy row
   flipped[5] ^= 1
   expect words_of(() => Row.unpack(flipped)) == "the data doesn't match its checksum"
-  expect words_of(() => join_rows([row, packed([[], []], limits)]))
+  expect words_of(() => join_rows([row, packed([[], []], zero_limits)]))
     == "a row isn't as wide as its picture"
-  expect words_of(() => merge_pictures([join_rows([row]) + [0]], limits))
+  expect words_of(() => merge_pictures([join_rows([row]) + [0]], zero_limits))
     == "input 0: the data wasn't written by this package"
-  expect words_of(() => packed([[Sample { ..gray(1.0, 0.0, 0.0), red: 2e6 }]], limits))
+  expect words_of(() => packed([[Sample { ..gray(1.0, 0.0, 0.0), red: 2e6 }]], zero_limits))
     == "the color adds up to more than a million times white"
 }

@@ -1,8 +1,9 @@
 // Times a full HD frame of the demo's scene on one core, and measures its errors. Then times
 // merging two such frames. With an argument N, it only does every Nth row.
 
-import deepthin { Color, Index, Limits, Row, RowPacker, Sample, full }
+import deepthin { Index, Row, Sample, full }
 import ../demo/scene { Frame }
+import ../tests/helpers { distance, limits_of, one_percent, packed, zero_limits }
 
 const frame = Frame { width: 1920, height: 1080 }
 const cut_depth = F32(6)  // This is in the middle of the smoke.
@@ -23,26 +24,20 @@ type Tally {
   cutting: Duration = 0s,
 }
 
-fn pack(pixels: [List<Sample>], limit: Int) -> List<u8> {
-  var packer = RowPacker.new(Limits { color: limit, opacity: limit })
-  for samples in pixels { packer.add_pixel(samples) }
-  packer.finish()
-}
-
 // `exact` holds the same pixels, packed with limits of 0.
 fn Tally.add_row(edit self, pixels: [List<Sample>], exact: Row) {
   start = Clock.monotonic()
-  packed = pack(pixels, @limit)
+  bytes = packed(pixels, limits_of(@limit))
   packed_at = Clock.monotonic()
-  flat = deepthin.flatten_row(packed)
+  flat = deepthin.flatten_row(bytes)
   flattened_at = Clock.monotonic()
-  front = deepthin.flatten_row(packed, up_to: cut_depth)
+  front = deepthin.flatten_row(bytes, up_to: cut_depth)
   @cutting += Clock.monotonic() - flattened_at
   @flattening += flattened_at - packed_at
   @packing += packed_at - start
-  @bytes += packed.size
+  @bytes += bytes.size
 
-  row = Row.unpack(packed)
+  row = Row.unpack(bytes)
   for x, samples in pixels {
     if flat[x] != exact.flatten(x) { panic("a flattened color changed") }
     if front[x] != row.flatten(x, cut_depth) { panic("the two ways to flatten disagree") }
@@ -54,28 +49,20 @@ fn Tally.add_row(edit self, pixels: [List<Sample>], exact: Row) {
   }
 }
 
-fn distance(a: Color, b: Color) -> Int {
-  max(
-    max((a.red - b.red).abs(), (a.green - b.green).abs()),
-    max((a.blue - b.blue).abs(), (a.opacity - b.opacity).abs()),
-  )
-}
-
 // Merges the scene with its mirror image, all with limits of 1%.
 fn time_merging(stride: Int) {
   require stride >= 1
 
-  limit = full / 100
   var scene_rows = List<List<u8>>(), mirrored_rows = List<List<u8>>()
   for y in 0..frame.height by stride {
     pixels = frame.render_row(y)
-    scene_rows.push(pack(pixels, limit))
-    mirrored_rows.push(pack(pixels.reversed(), limit))
+    scene_rows.push(packed(pixels, one_percent))
+    mirrored_rows.push(packed(pixels.reversed(), one_percent))
   }
 
   pictures: List<List<u8>> = [deepthin.join_rows(scene_rows), deepthin.join_rows(mirrored_rows)]
   start = Clock.monotonic()
-  merged = deepthin.merge_pictures(pictures, Limits { color: limit, opacity: limit })
+  merged = deepthin.merge_pictures(pictures, one_percent)
   merging = Clock.monotonic() - start
 
   index = Index.read(merged)
@@ -83,7 +70,7 @@ fn time_merging(stride: Int) {
   color = errors.map(error => error.color).max() else panic("the frame has rows")
   opacity = errors.map(error => error.opacity).max() else panic("the frame has rows")
   Console.print(
-    "two frames with limit {limit}: total errors up to {color} and {opacity}, {merged.size.with_commas()} bytes"
+    "two frames with limit {one_percent.color}: total errors up to {color} and {opacity}, {merged.size.with_commas()} bytes"
   )
   Console.print("  merged in {merging.ms()} ms")
 }
@@ -97,7 +84,7 @@ fn main() {
   for y in 0..frame.height by stride {
     pixels = frame.render_row(y)
     sample_count += pixels.sum(samples => samples.size)
-    exact = Row.unpack(pack(pixels, 0))
+    exact = Row.unpack(packed(pixels, zero_limits))
     for edit tally in tallies { tally.add_row(pixels, exact) }
   }
 

@@ -3,7 +3,6 @@
 import random
 import ./colors { Limits }
 import ./curves { Sample, Step }
-import ./rows { RowPacker }
 
 pub fn gray(depth: F32, level: F32, alpha: F32) -> Sample {
   Sample { depth, red: level, green: level, blue: level, alpha }
@@ -13,12 +12,6 @@ pub fn curve_of(samples: [Sample]) -> List<Step> {
   var curve = List<Step>()
   curves.accumulate(samples, edit curve)
   curve
-}
-
-pub fn packed(pixels: [List<Sample>], limits: Limits) -> List<u8> {
-  var packer = RowPacker.new(limits)
-  for samples in pixels { packer.add_pixel(samples) }
-  packer.finish()
 }
 
 // Returns valid samples that are unsorted and often tied. A pixel may be faint or thick, very

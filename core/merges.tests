@@ -3,12 +3,9 @@ import random
 import ./colors { Color, full, max_level }
 import ./curves { Sample }
 import ./damage { add_checksum }
-import ./fixtures { any_pixel, gray, packed }
+import ./fixtures { any_pixel, gray }
 import ./pictures { join_rows }
-
-const zero = Limits { color: 0, opacity: 0 }
-
-fn both(limit: Int) -> Limits { Limits { color: limit, opacity: limit } }
+import /tests/helpers { limits_of, one_percent, packed, zero_limits }
 
 fn sample(depth: F32, red: F32, green: F32, blue: F32, alpha: F32) -> Sample {
   Sample { depth, red, green, blue, alpha }
@@ -19,9 +16,9 @@ fn color(red: Int, green: Int, blue: Int, opacity: Int) -> Color {
 }
 
 // A row of one pixel, with limits of 0.
-fn row_of(samples: [Sample]) -> List<u8> { packed([samples], zero) }
+fn row_of(samples: [Sample]) -> List<u8> { packed([samples], zero_limits) }
 
-fn unpacked_merge(packed_rows: [List<u8>], limits: Limits = zero) -> Row {
+fn unpacked_merge(packed_rows: [List<u8>], limits: Limits = zero_limits) -> Row {
   Row.unpack(merge_rows(packed_rows, limits))
 }
 
@@ -53,7 +50,7 @@ test "two smokes dim each other" {
   expect row.flatten(0, 3.0) == color(19_399, 0, 20_971, 40_370)
   expect row.flatten(0) == color(19_399, 0, 31_037, 50_436)
   expect 1 <= row.total_error.color <= 5 and row.total_error.opacity <= 4
-  expect unpacked_merge([red_smoke(), blue_smoke()], both(30_000)).flatten(0) == row.flatten(0)
+  expect unpacked_merge([red_smoke(), blue_smoke()], limits_of(30_000)).flatten(0) == row.flatten(0)
 }
 
 test "at the same depth, the row that's listed first is in front" {
@@ -64,7 +61,8 @@ test "at the same depth, the row that's listed first is in front" {
 }
 
 test "merged smoke isn't solid, and a wall that's merged later keeps its depth" {
-  thick = merge_rows([row_of([gray(1.0, 0.0, 0.999)]), row_of([gray(2.0, 0.0, 0.999)])], zero)
+  thick =
+    merge_rows([row_of([gray(1.0, 0.0, 0.999)]), row_of([gray(2.0, 0.0, 0.999)])], zero_limits)
   expect rows.flatten_row(thick) == [Color { opacity: 65_534 }]
 
   row = unpacked_merge([thick, row_of([gray(9.1, 0.0, 1.0)])])
@@ -73,18 +71,18 @@ test "merged smoke isn't solid, and a wall that's merged later keeps its depth" 
 }
 
 test "the total error covers a fire that thinned smoke dims too much" {
-  thinned = packed([[gray(1.0, 0.0, 0.009), gray(3.0, 0.0, 0.009)]], both(655))
+  thinned = packed([[gray(1.0, 0.0, 0.009), gray(3.0, 0.0, 0.009)]], one_percent)
   expect Row.unpack(thinned).samples(0).size == 1
   expect rows.flatten_row(thinned, 1.0) == [Color { opacity: 1174 }]
 
-  bytes = merge_rows([thinned, row_of([glow(2.0, 30.0)])], zero)
+  bytes = merge_rows([thinned, row_of([glow(2.0, 30.0)])], zero_limits)
   row = Row.unpack(bytes)
-  expect row.flatten(0) == color(1_930_830, 0, 0, 1174) and row.limits == zero
+  expect row.flatten(0) == color(1_930_830, 0, 0, 1174) and row.limits == zero_limits
   expect 17_526 <= row.total_error.color <= 20_339 and 584 <= row.total_error.opacity <= 659
 
   picture = join_rows([thinned, bytes])
   read_back = Row.unpack(Index.read(picture).row(picture, 1))
-  expect read_back.limits == zero and read_back.total_error == row.total_error
+  expect read_back.limits == zero_limits and read_back.total_error == row.total_error
 }
 
 test "one row alone is thinned again" {
@@ -94,21 +92,23 @@ test "one row alone is thinned again" {
   row = Row.unpack(bytes)
   expect row.total_error == limits
 
-  preview = unpacked_merge([bytes], both(3276))
+  preview = unpacked_merge([bytes], limits_of(3276))
   expect preview.samples(0).size < row.samples(0).size and preview.flatten(0) == row.flatten(0)
   expect preview.samples(0).last() is some(last) and last.depth == 50.0 and last.alpha == 1.0
   expect preview.total_error == Limits { color: 3931, opacity: 3533 }
 }
 
 test "rows with no pixels can be merged" {
-  expect unpacked_merge([packed([], zero), packed([], both(9))]).width() == 0
+  expect unpacked_merge([packed([], zero_limits), packed([], limits_of(9))]).width() == 0
 }
 
-fn empty(limit: Int, width: Size = 1) -> List<u8> { packed(List.filled(width, []), both(limit)) }
+fn empty(limit: Int, width: Size = 1) -> List<u8> {
+  packed(List.filled(width, []), limits_of(limit))
+}
 
 test "empty rows merge to an empty row with the new limits" {
   width = each(0, 1, 100)
-  expect merge_rows([empty(0, width), empty(655, width), empty(3276, width)], both(257))
+  expect merge_rows([empty(0, width), empty(655, width), empty(3276, width)], limits_of(257))
     == empty(257, width)
 
   loosest = Limits { color: max_level, opacity: full }
@@ -116,25 +116,25 @@ test "empty rows merge to an empty row with the new limits" {
     == packed([[]], loosest)
 }
 
-fn fire(limit: Int = 0) -> List<u8> { packed([[glow(2.0, 30.0)]], both(limit)) }
+fn fire(limit: Int = 0) -> List<u8> { packed([[glow(2.0, 30.0)]], limits_of(limit)) }
 
 fn haze() -> List<u8> {
-  packed([[gray(1.0, 0.0, 0.009), gray(3.0, 0.0, 0.009)]], both(655))
+  packed([[gray(1.0, 0.0, 0.009), gray(3.0, 0.0, 0.009)]], one_percent)
 }
 
 test "one row among empty ones is thinned again, wherever it's listed" {
   var inputs = List.filled(5, empty(655))
   inputs.insert(each(0..=5), fire(655))
-  expect merge_rows(inputs, both(655)) == merge_rows([fire(655)], both(655))
+  expect merge_rows(inputs, one_percent) == merge_rows([fire(655)], one_percent)
 
-  row = unpacked_merge(inputs, both(655))
-  expect row.flatten(0) == color(1_966_050, 0, 0, 0) and row.total_error == both(1310)
+  row = unpacked_merge(inputs, one_percent)
+  expect row.flatten(0) == color(1_966_050, 0, 0, 0) and row.total_error == limits_of(1310)
 }
 
 test "rows of clear samples add nothing to the total errors" {
-  inputs = [fire(655)] + List.filled(5, packed([[gray(1.0, 0.0, 0.0)]], both(655)))
-  expect unpacked_merge(inputs, both(655)).total_error == both(1310)
-  expect merge_rows(inputs, both(655)) == merge_rows([fire(655)], both(655))
+  inputs = [fire(655)] + List.filled(5, packed([[gray(1.0, 0.0, 0.0)]], one_percent))
+  expect unpacked_merge(inputs, one_percent).total_error == limits_of(1310)
+  expect merge_rows(inputs, one_percent) == merge_rows([fire(655)], one_percent)
 }
 
 // This was packed from one clear sample, before such a row was empty.
@@ -142,18 +142,18 @@ const old_clear_row = "01018f058f050139311cf1"
 
 test "a row counts if any sample isn't clear, or if it was saved as counting" {
   other = each(
-    packed([[gray(1.0, 0.0, 0.0), gray(1.0, 0.0, 1e-9)]], both(655)),
-    packed([[glow(1.0, 1.0), glow(1.0, -1.0)]], both(655)),
+    packed([[gray(1.0, 0.0, 0.0), gray(1.0, 0.0, 1e-9)]], one_percent),
+    packed([[glow(1.0, 1.0), glow(1.0, -1.0)]], one_percent),
     codec.from_hex(old_clear_row) else panic("it's written in hex"),
   )
 
-  expect unpacked_merge([fire(655), other], both(655)).total_error
+  expect unpacked_merge([fire(655), other], one_percent).total_error
     == Limits { color: 21_648, opacity: 1968 }
 }
 
 test "an empty row between two others changes nothing" {
-  bytes = merge_rows([haze(), empty(3276), fire()], zero)
-  expect bytes == merge_rows([haze(), fire()], zero)
+  bytes = merge_rows([haze(), empty(3276), fire()], zero_limits)
+  expect bytes == merge_rows([haze(), fire()], zero_limits)
 
   row = Row.unpack(bytes)
   expect row.flatten(0) == color(1_930_830, 0, 0, 1174)
@@ -161,19 +161,19 @@ test "an empty row between two others changes nothing" {
 }
 
 test "a merge of empty rows is left out of the next merge" {
-  nothing = merge_rows([empty(0), empty(655), empty(3276)], both(257))
-  expect unpacked_merge([nothing, fire()]).total_error == zero
+  nothing = merge_rows([empty(0), empty(655), empty(3276)], limits_of(257))
+  expect unpacked_merge([nothing, fire()]).total_error == zero_limits
 }
 
 test "an empty row's limits can't make the total error too large" {
   loosest = packed([[]], Limits { color: max_level, opacity: 0 })
-  expect unpacked_merge([loosest, fire()]).total_error == zero
+  expect unpacked_merge([loosest, fire()]).total_error == zero_limits
 }
 
 test "a row with only some empty pixels counts, and gives the bytes that it always has" {
-  right = packed([[], [sample(5.0, 0.0, 1.0, 0.0, 1.0)]], both(655))
-  left = packed([[glow(2.0, 30.0)], []], zero)
-  bytes = merge_rows([right, left], zero)
+  right = packed([[], [sample(5.0, 0.0, 1.0, 0.0, 1.0)]], one_percent)
+  left = packed([[glow(2.0, 30.0)], []], zero_limits)
+  bytes = merge_rows([right, left], zero_limits)
   expect Row.unpack(bytes).total_error == Limits { color: 20_339, opacity: 658 }
   expect codec.hex(bytes)
     == "02020000f39e0192051e00002cfedf01000000030000000100feff0300fcff0700"
@@ -181,7 +181,7 @@ test "a row with only some empty pixels counts, and gives the bytes that it alwa
 }
 
 // At depth 2, the samples are 590 units redder than the row, which has no steps.
-fn flicker() -> List<u8> { packed([[glow(1.0, 0.009), glow(3.0, -0.009)]], both(655)) }
+fn flicker() -> List<u8> { packed([[glow(1.0, 0.009), glow(3.0, -0.009)]], one_percent) }
 
 test "a row whose samples left no steps still counts" {
   expect unpacked_merge([flicker(), fire()]).total_error == Limits { color: 20_338, opacity: 658 }
@@ -192,24 +192,24 @@ test "a row whose samples left no steps still counts" {
 }
 
 test "a merge that leaves no steps isn't empty, if any of its rows had samples" {
-  stepless = merge_rows([empty(0), flicker()], zero)
+  stepless = merge_rows([empty(0), flicker()], zero_limits)
   expect Row.unpack(stepless).samples(0).is_empty()
   expect unpacked_merge([stepless, fire()]).total_error == Limits { color: 20_338, opacity: 658 }
 }
 
-fn refusal_of_rows(packed_rows: [List<u8>], limits: Limits = zero) -> BadMerge {
+fn refusal_of_rows(packed_rows: [List<u8>], limits: Limits = zero_limits) -> BadMerge {
   _ = merge_rows(packed_rows, limits) catch e { return e }
   panic("the rows were merged")
 }
 
-fn refusal_of_pictures(inputs: [List<u8>], limits: Limits = zero) -> BadMerge {
+fn refusal_of_pictures(inputs: [List<u8>], limits: Limits = zero_limits) -> BadMerge {
   _ = merge_pictures(inputs, limits) catch e { return e }
   panic("the pictures were merged")
 }
 
 test "a refusal of rows names its problem, and its input or pixel" {
   expect refusal_of_rows([]) == BadMerge { problem: :no_inputs }
-  expect refusal_of_rows([smoke(), packed([[], []], zero)])
+  expect refusal_of_rows([smoke(), packed([[], []], zero_limits)])
     == BadMerge { problem: :wrong_width, input: 1 }
   expect refusal_of_rows([smoke(), smoke(), [1, 2]])
     == BadMerge { problem: :damaged(:truncated), input: 2 }
@@ -244,7 +244,7 @@ fn smoke_picture() -> List<u8> { join_rows([smoke(), red_smoke()]) }
 fn wall_picture() -> List<u8> { join_rows([wall(2.0), blue_smoke()]) }
 
 test "a merged picture is made of the merged rows" {
-  limits = both(each(0, 30_000))
+  limits = limits_of(each(0, 30_000))
   expect merge_pictures([smoke_picture(), wall_picture()], limits) == join_rows([
     merge_rows([smoke(), wall(2.0)], limits),
     merge_rows([red_smoke(), blue_smoke()], limits),
@@ -253,10 +253,11 @@ test "a merged picture is made of the merged rows" {
 }
 
 test "pictures leave out their empty rows, row by row" {
-  picture = merge_pictures([join_rows([fire(), empty(655)]), join_rows([empty(655), haze()])], zero)
+  picture =
+    merge_pictures([join_rows([fire(), empty(655)]), join_rows([empty(655), haze()])], zero_limits)
   index = Index.read(picture)
-  expect Row.unpack(index.row(picture, 0)).total_error == zero
-  expect Row.unpack(index.row(picture, 1)).total_error == both(655)
+  expect Row.unpack(index.row(picture, 0)).total_error == zero_limits
+  expect Row.unpack(index.row(picture, 1)).total_error == one_percent
 }
 
 // This was written before version 3, from the samples of `empty(655)` above those of `flicker()`.
@@ -268,7 +269,7 @@ test "a picture from before empty rows were marked merges as it did" {
   index = Index.read(saved)
   expect index.row(saved, 0) == index.row(saved, 1)
 
-  picture = merge_pictures([saved, join_rows([fire(), fire()])], zero)
+  picture = merge_pictures([saved, join_rows([fire(), fire()])], zero_limits)
   expect codec.hex(Index.read(picture).row(picture, each(0, 1)))
     == "02010000f29e0192051e00002cfedf010000000300000034ac4ec7"
 }
@@ -289,23 +290,24 @@ test "a refusal of pictures names its problem, and its input, row or pixel" {
   expect refusal_of_pictures([join_rows([smoke()]), wall_picture()])
     == BadMerge { problem: :wrong_height, input: 1 }
 
-  wide = packed([[], []], zero)
+  wide = packed([[], []], zero_limits)
   expect refusal_of_pictures([wall_picture(), wall_picture(), join_rows([wide, wide])])
     == BadMerge { problem: :wrong_width, input: 2 }
   expect refusal_of_pictures([wall_picture()[..wall_picture().size - 1]])
     == BadMerge { problem: :damaged(:truncated), input: 0, row: 1 }
 
-  bright = join_rows([wide, wide, packed([[], [glow(1.0, 600_000.0)]], zero)])
+  bright = join_rows([wide, wide, packed([[], [glow(1.0, 600_000.0)]], zero_limits)])
   expect refusal_of_pictures([bright, bright])
     == BadMerge { problem: :too_bright, row: 2, pixel: 1 }
 
   rough = join_rows([smoke(), packed([[glow(1.0, 1.0)]], Limits { color: max_level, opacity: 0 })])
-  expect refusal_of_pictures([rough], both(1)) == BadMerge { problem: :error_too_large, row: 1 }
+  expect refusal_of_pictures([rough], limits_of(1))
+    == BadMerge { problem: :error_too_large, row: 1 }
 }
 
 test "two pictures in one file are refused, and so is a picture of no rows with a byte added" {
   file = each(join_rows([empty(655)]) + join_rows([fire(655)]), join_rows([]) + [0])
-  expect refusal_of_pictures([file], both(655))
+  expect refusal_of_pictures([file], one_percent)
     == BadMerge { problem: :damaged(:malformed), input: 0 }
 }
 
@@ -313,12 +315,12 @@ test "a picture with a byte added can't be merged, but its index and its row can
   picture = join_rows([fire(655)])
   longer = picture + [0]
   expect Index.read(longer).row(longer, 0) == fire(655)
-  expect refusal_of_pictures([picture, longer], both(655))
+  expect refusal_of_pictures([picture, longer], one_percent)
     == BadMerge { problem: :damaged(:malformed), input: 1 }
 }
 
 fn any_row(edit rng: random.Rng) -> List<u8> {
-  packed([any_pixel(edit rng, max_samples: 3)], both(655))
+  packed([any_pixel(edit rng, max_samples: 3)], one_percent)
 }
 
 // Adds zeros, noise, a second copy, or a checksum that makes the whole look sound.
@@ -346,7 +348,7 @@ test "a merge refuses any row or picture that goes on past its end" (seed: u64) 
 
   height = rng.below(3)
   var files = List.filled_by(count, _ => join_rows(List.filled_by(height, _ => any_row(edit rng))))
-  expect Index.read(merge_pictures(files, zero)).height() == height
+  expect Index.read(merge_pictures(files, zero_limits)).height() == height
   files[input] = with_any_tail(edit rng, files[input])
   expect refusal_of_pictures(files) == BadMerge { problem: :damaged(:malformed), input }
 }

@@ -1,5 +1,6 @@
 import ./colors { Limits }
-import ./fixtures { gray, packed }
+import ./fixtures { gray }
+import /tests/helpers { packed }
 
 fn wall_row(width: Size, depth: F32) -> List<u8> {
   packed(List.filled_by(width, _ => [gray(depth, 0.5, 1.0)]), Limits { color: 9, opacity: 9 })

@@ -1,7 +1,6 @@
 import random
 import ./fixtures { any_limits }
-
-const zero = Limits { color: 0, opacity: 0 }
+import /tests/helpers { zero_limits }
 
 fn input(color: Int, opacity: Int, brightness: Brightness) -> Input {
   Input { total_error: Limits { color, opacity }, brightness }
@@ -34,11 +33,12 @@ test "the opacity's error stops at 65535" {
 }
 
 test "the color's error may reach 2^36, but not pass it" {
-  expect after_merging([input(max_level, 0, 0)], zero)?.color == max_level
+  expect after_merging([input(max_level, 0, 0)], zero_limits)?.color == max_level
   expect after_merging([input(max_level, 0, 0)], Limits { color: 1, opacity: 0 }) is none
-  expect after_merging([input(max_level - 3, 0, 0), input(0, 0, 0)], zero)?.color == max_level
-  expect after_merging([input(max_level - 3, 0, 0), input(0, 0, 1)], zero) is none
-  expect after_merging(List.filled(3, input(0, full, 1 << each(60, 110, 126))), zero) is none
+  expect after_merging([input(max_level - 3, 0, 0), input(0, 0, 0)], zero_limits)?.color
+    == max_level
+  expect after_merging([input(max_level - 3, 0, 0), input(0, 0, 1)], zero_limits) is none
+  expect after_merging(List.filled(3, input(0, full, 1 << each(60, 110, 126))), zero_limits) is none
 }
 
 test "the total errors are as small as the ticket asks" (seed: u64) {

@@ -1,31 +1,21 @@
 // Runs inputs that are far larger than the generated tests make.
 
 import codec
-import deepthin { Color, Index, Limits, Row, RowPacker, Sample, full }
+import deepthin { Index, Row, Sample }
 import random
 import sha256
 import unix
 import ../demo/scene { Frame }
-
-fn packed(pixels: [List<Sample>], limit: Int) -> List<u8> {
-  var packer = RowPacker.new(Limits { color: limit, opacity: limit })
-  for samples in pixels { packer.add_pixel(samples) }
-  packer.finish()
-}
+import ../tests/helpers { distance, one_percent, packed, zero_limits }
 
 fn check(is_true: Bool, rule: Str) {
   if not is_true { panic("it isn't true that {rule}") }
 }
 
-fn distance(a: Color, b: Color) -> Int {
-  color = max((a.red - b.red).abs(), max((a.green - b.green).abs(), (a.blue - b.blue).abs()))
-  max(color, (a.opacity - b.opacity).abs())
-}
-
 // Compares a thinned row with an exact one, at each sample's depth.
 fn check_row(pixels: [List<Sample>], bytes: [u8], limit: Int) {
   row = Row.unpack(bytes)
-  exact = Row.unpack(packed(pixels, 0))
+  exact = Row.unpack(packed(pixels, zero_limits))
   flat = deepthin.flatten_row(bytes)
   for x, samples in pixels {
     check(flat[x] == exact.flatten(x), "the flattened color is unchanged")
@@ -39,19 +29,18 @@ fn check_row(pixels: [List<Sample>], bytes: [u8], limit: Int) {
 fn a_million_samples_from_back_to_front() {
   faint = Sample { depth: 0.0, red: 1e-6, green: 1e-6, blue: 1e-6, alpha: 1e-6 }
   pixel = List.filled_by(1_000_000, i => Sample { ..faint, depth: F32(1_000_000 - i) })
-  bytes = packed([pixel], 655)
-  check_row([pixel], bytes, 655)
+  bytes = packed([pixel], one_percent)
+  check_row([pixel], bytes, one_percent.color)
   check(deepthin.flatten_row(bytes)[0].opacity == 41_426, "the opacity is 1 - 1/e")
   check(bytes.size < 200, "a smooth curve takes few bytes")
 }
 
 fn rows_of_an_8k_frame() {
   frame = Frame { width: 7680, height: 4320 }
-  limit = full / 100
   rows = [0, 2000, 4319].map(y => frame.render_row(y))
-  picture = deepthin.join_rows(rows.map(pixels => packed(pixels, limit)))
+  picture = deepthin.join_rows(rows.map(pixels => packed(pixels, one_percent)))
   index = Index.read(picture)
-  for y, pixels in rows { check_row(pixels, index.row(picture, y), limit) }
+  for y, pixels in rows { check_row(pixels, index.row(picture, y), one_percent.color) }
 
   raw_size = 20 * rows.sum(pixels => pixels.sum(samples => samples.size))
   check(picture.size < raw_size / 10, "the scene shrinks to a tenth")
@@ -60,7 +49,7 @@ fn rows_of_an_8k_frame() {
 // Compares a merged row with one that's packed exactly from all of its samples.
 fn check_merged_row(pixels: [List<Sample>], bytes: [u8]) {
   row = Row.unpack(bytes)
-  exact = Row.unpack(packed(pixels, 0))
+  exact = Row.unpack(packed(pixels, zero_limits))
   for x, samples in pixels {
     for sample in samples {
       found = row.flatten(x, sample.depth)
@@ -72,8 +61,8 @@ fn check_merged_row(pixels: [List<Sample>], bytes: [u8]) {
 }
 
 fn merge_pixels(elements: [List<Sample>]) {
-  rows = elements.map(samples => packed([samples], 0))
-  merged = deepthin.merge_rows(rows, Limits { color: 0, opacity: 0 })
+  rows = elements.map(samples => packed([samples], zero_limits))
+  merged = deepthin.merge_rows(rows, zero_limits)
   check_merged_row([elements.flat_map(samples => samples)], merged)
 }
 
@@ -97,10 +86,10 @@ fn a_thousand_merged_rows() {
 
 fn merged_rows_of_an_8k_frame() {
   frame = Frame { width: 7680, height: 4320 }
-  limit = full / 100
   elements = [[1000, 2000], [3000, 2500]].map(ys => ys.map(y => frame.render_row(y)))
-  pictures = elements.map(rows => deepthin.join_rows(rows.map(pixels => packed(pixels, limit))))
-  merged = deepthin.merge_pictures(pictures, Limits { color: limit, opacity: limit })
+  pictures =
+    elements.map(rows => deepthin.join_rows(rows.map(pixels => packed(pixels, one_percent))))
+  merged = deepthin.merge_pictures(pictures, one_percent)
   for y in 0..2 {
     pixels = List.filled_by(frame.width, x => elements[0][y][x] + elements[1][y][x])
     check_merged_row(pixels, Index.read(merged).row(merged, y))
@@ -109,16 +98,14 @@ fn merged_rows_of_an_8k_frame() {
 
 fn an_8k_row_among_a_thousand_empty_ones() {
   frame = Frame { width: 7680, height: 4320 }
-  limit = full / 100
-  limits = Limits { color: limit, opacity: limit }
-  row = packed(frame.render_row(2000), limit)
-  empty = packed(List.filled(frame.width, []), limit)
+  row = packed(frame.render_row(2000), one_percent)
+  empty = packed(List.filled(frame.width, []), one_percent)
   var rows = List.filled(1000, empty)
-  check(deepthin.merge_rows(rows, limits) == empty, "empty rows merge to an empty row")
+  check(deepthin.merge_rows(rows, one_percent) == empty, "empty rows merge to an empty row")
 
   rows.insert(500, row)
-  alone = deepthin.merge_rows([row], limits)
-  check(deepthin.merge_rows(rows, limits) == alone, "empty rows make no difference")
+  alone = deepthin.merge_rows([row], one_percent)
+  check(deepthin.merge_rows(rows, one_percent) == alone, "empty rows make no difference")
 }
 
 // This is CPU time, so waiting for a core doesn't count.
@@ -145,29 +132,26 @@ fn smoke_pixel() -> List<Sample> {
   })
 }
 
-const exact_limits = Limits { color: 0, opacity: 0 }
-const percent = Limits { color: 655, opacity: 655 }
-
 const digest_of_smoke_with_strips =
   "b2fb848c2b64352758673361e7036e7d74f83a9492fdb1c429abe741143a9e33"
 
 fn smoke_with_320_strips() {
   wall = Sample { depth: 50.0, red: 0.0, green: 1.0, blue: 0.0, alpha: 1.0 }
-  smoke = deepthin.join_rows(List.filled(20, packed(List.filled(1920, smoke_pixel()), 655)))
+  smoke = deepthin.join_rows(List.filled(20, packed(List.filled(1920, smoke_pixel()), one_percent)))
   strips = List.filled_by(320, strip => {
     pixels = List<List<Sample>>.filled_by(1920, x => if x / 6 == strip { [wall] } else { [] })
-    deepthin.join_rows(List.filled(20, packed(pixels, 0)))
+    deepthin.join_rows(List.filled(20, packed(pixels, zero_limits)))
   })
 
   all = [smoke] + strips
-  digest = codec.hex(sha256.sha256(deepthin.merge_pictures(all, percent)))
+  digest = codec.hex(sha256.sha256(deepthin.merge_pictures(all, one_percent)))
   check(digest == digest_of_smoke_with_strips, "the bytes haven't changed")
 
   (at_once, strips_first) = best_times(
     () => (
-      time_of(() => deepthin.merge_pictures(all, percent)),
+      time_of(() => deepthin.merge_pictures(all, one_percent)),
       time_of(() => {
-        deepthin.merge_pictures([smoke, deepthin.merge_pictures(strips, exact_limits)], percent)
+        deepthin.merge_pictures([smoke, deepthin.merge_pictures(strips, zero_limits)], one_percent)
       }),
     )
   )
@@ -186,17 +170,20 @@ fn smoke_with_a_crowd(count: Size, run: Size, edit rng: random.Rng) {
 
   owners = List.filled_by(fur.size, _ => rng.below(count))
   var crowd = List.filled_by(count, row => {
-    packed(List.filled_by(fur.size, x => if owners[x / run] == row { fur[x] } else { [] }), 0)
+    packed(
+      List.filled_by(fur.size, x => if owners[x / run] == row { fur[x] } else { [] }),
+      zero_limits,
+    )
   })
 
-  smoke = packed(List.filled(fur.size, smoke_pixel()), 655)
+  smoke = packed(List.filled(fur.size, smoke_pixel()), one_percent)
   crowd.insert(rng.below(count + 1), smoke)
-  pair: List<List<u8>> = [smoke, packed(fur, 0)]
+  pair: List<List<u8>> = [smoke, packed(fur, zero_limits)]
 
   (merging, needed) = best_times(
     () => (
-      time_of(() => deepthin.merge_rows(crowd, percent)),
-      time_of(() => (crowd.map(Row.unpack), deepthin.merge_rows(pair, percent))),
+      time_of(() => deepthin.merge_rows(crowd, one_percent)),
+      time_of(() => (crowd.map(Row.unpack), deepthin.merge_rows(pair, one_percent))),
     )
   )
 

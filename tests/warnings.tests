@@ -1,10 +1,8 @@
 // Pins the answers that README.md and NOTES.md warn of, since each could surprise a user.
 
 import deepthin { Color, Index, Limits, Row, Sample, flatten_row, full, join_rows, merge_rows }
-import ../core/fixtures { gray, packed }
-
-const zero_limits = Limits { color: 0, opacity: 0 }
-const one_percent = Limits { color: 655, opacity: 655 }
+import ../core/fixtures { gray }
+import ./helpers { one_percent, packed, zero_limits }
 
 fn glow(depth: F32, red: F32) -> Sample { Sample { depth, red, green: 0.0, blue: 0.0, alpha: 0.0 } }
 
