@@ -12,6 +12,8 @@ import ./core/damage
 import ./core/depths
 import ./core/merges
 import ./core/pictures
+import ./core/row_packer
+import ./core/row_reader
 import ./core/rows
 
 pub const full = colors.full
@@ -25,7 +27,7 @@ pub type Depth = depths.Depth
 pub type Sample = curves.Sample
 pub type BadPixel = curves.BadPixel
 
-pub type RowPacker = rows.RowPacker
+pub type RowPacker = row_packer.RowPacker
 pub type Row = rows.Row
 pub type Index = pictures.Index
 pub type Damaged = damage.Damaged
@@ -35,7 +37,7 @@ pub type MergeProblem = merges.MergeProblem
 // Returns the color of each pixel in a packed row up to a depth, including the samples at that
 // depth.
 pub fn flatten_row(row: [u8], up_to: Depth = F32.infinity()) -> List<Color> fails Damaged {
-  rows.flatten_row(row, up_to)
+  row_reader.flatten_row(row, up_to)
 }
 
 // Joins packed rows into a picture. It fails if one is damaged, or isn't as wide as the first.

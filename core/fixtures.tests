@@ -1,8 +1,10 @@
-// Makes pixels for the tests.
+// Makes pixels and rows for the tests.
 
 import random
 import ./colors { Limits }
 import ./curves { Sample, Step }
+import ./damage { add_checksum }
+import /tests/helpers { one_percent, packed }
 
 pub fn gray(depth: F32, level: F32, alpha: F32) -> Sample {
   Sample { depth, red: level, green: level, blue: level, alpha }
@@ -12,6 +14,19 @@ pub fn curve_of(samples: [Sample]) -> List<Step> {
   var curve = List<Step>()
   curves.accumulate(samples, edit curve)
   curve
+}
+
+// A row with smoke, nothing, smoke in front of a wall, and a wall alone.
+pub fn smoky_row() -> List<u8> {
+  smoke = List.filled_by(30, i => gray(1.0 + F32(i) / 8.0, 0.004, 0.005))
+  packed([smoke, [], smoke + [gray(9.0, 0.5, 1.0)], [gray(9.1, 0.5, 1.0)]], one_percent)
+}
+
+// Gives forged bytes a good checksum.
+pub fn sealed(body: [u8]) -> List<u8> {
+  var row = copy body
+  add_checksum(edit row)
+  row
 }
 
 // Returns valid samples that are unsorted and often tied. A pixel may be faint or thick, very

@@ -10,7 +10,8 @@ import ./merged_colors { Channel, has_surface, merged_color }
 import ./merging
 import ./pictures { Index }
 import ./row_format { RowHeader }
-import ./rows { Row, RowPacker }
+import ./row_packer { RowPacker }
+import ./rows { Row }
 import ./thinning { grid_for, is_close }
 import ./total_errors { Brightness, Input, is_total_error, swing }
 

@@ -5,6 +5,7 @@ import ./curves { Sample }
 import ./damage { add_checksum }
 import ./fixtures { any_pixel, gray }
 import ./pictures { join_rows }
+import ./row_reader { flatten_row }
 import /tests/helpers { limits_of, one_percent, packed, zero_limits }
 
 fn sample(depth: F32, red: F32, green: F32, blue: F32, alpha: F32) -> Sample {
@@ -63,7 +64,7 @@ test "at the same depth, the row that's listed first is in front" {
 test "merged smoke isn't solid, and a wall that's merged later keeps its depth" {
   thick =
     merge_rows([row_of([gray(1.0, 0.0, 0.999)]), row_of([gray(2.0, 0.0, 0.999)])], zero_limits)
-  expect rows.flatten_row(thick) == [Color { opacity: 65_534 }]
+  expect flatten_row(thick) == [Color { opacity: 65_534 }]
 
   row = unpacked_merge([thick, row_of([gray(9.1, 0.0, 1.0)])])
   expect row.flatten(0, F32(9.1).nextafter(0.0)).opacity == 65_534
@@ -73,7 +74,7 @@ test "merged smoke isn't solid, and a wall that's merged later keeps its depth" 
 test "the total error covers a fire that thinned smoke dims too much" {
   thinned = packed([[gray(1.0, 0.0, 0.009), gray(3.0, 0.0, 0.009)]], one_percent)
   expect Row.unpack(thinned).samples(0).size == 1
-  expect rows.flatten_row(thinned, 1.0) == [Color { opacity: 1174 }]
+  expect flatten_row(thinned, 1.0) == [Color { opacity: 1174 }]
 
   bytes = merge_rows([thinned, row_of([glow(2.0, 30.0)])], zero_limits)
   row = Row.unpack(bytes)

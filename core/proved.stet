@@ -17,7 +17,7 @@ import ./merged_colors { has_surface, merged_color }
 import ./merges { elements_at, input_of, stand_for_merge, unpack_all, without_empty }
 import ./renders { ExactSample, is_near, is_near_at, together }
 import ./row_format
-import ./rows { stand_for }
+import ./row_packer { stand_for }
 import ./thinning { is_close }
 import ./total_errors { is_total_error }
 

@@ -57,12 +57,12 @@ pub spec fn is_packing_of(row: [u8], header: RowHeader, pixels: [List<Step>]) ->
   start <= end
     and row.size <= Size.max_items()
     and row[..start] == header.encoding()
-    and PackedRow { header, pixels: row[start..end] }.holds(pixels)
+    and PackedRow { header, pixel_bytes: row[start..end] }.holds(pixels)
     and has_checksum(row)
 }
 
-// A row's header, and its pixels' padded bits.
-pub data PackedRow { header: RowHeader, pixels: [u8] }
+// A row whose pixels are still packed.
+pub data PackedRow { header: RowHeader, pixel_bytes: [u8] }
 
 pub fn PackedRow.to_bytes(self) -> List<u8> {
   claim every pixels: List<List<Step>> {
@@ -80,7 +80,7 @@ pub fn PackedRow.to_bytes(self) -> List<u8> {
     leb128.put(edit row, u64(total_error.opacity - limits.opacity))
   }
 
-  row.extend(@pixels)
+  row.extend(@pixel_bytes)
   add_checksum(edit row)
   row
 }
@@ -114,7 +114,7 @@ pub fn PackedRow.read(row: [u8]) -> PackedRow fails Damaged {
   }
 
   header = RowHeader { width, limits, total_error, is_empty: version == :empty }
-  PackedRow { header, pixels: body[at..] }
+  PackedRow { header, pixel_bytes: body[at..] }
 }
 
 pub fn width_of(row: [u8]) -> Size fails Damaged {

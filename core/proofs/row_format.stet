@@ -23,7 +23,7 @@ pub spec fn RowHeader.allows(self, pixels: [List<Step>]) -> Bool {
 
 pub spec fn PackedRow.holds(self, pixels: [List<Step>]) -> Bool {
   @header.allows(pixels)
-    and streams.is_padded(@pixels, encoding_before(@header.grid(), pixels, pixels.size))
+    and streams.is_padded(@pixel_bytes, encoding_before(@header.grid(), pixels, pixels.size))
 }
 
 pub spec fn can_pack_all(grid: Grid, pixels: [List<Step>]) -> Bool {
