@@ -7,7 +7,6 @@ pub module
 must not panic
 
 import ./core/colors
-import ./core/curves
 import ./core/damage
 import ./core/depths
 import ./core/merges
@@ -15,6 +14,7 @@ import ./core/pictures
 import ./core/row_packer
 import ./core/row_reader
 import ./core/rows
+import ./core/samples
 
 pub const full = colors.full
 pub const header_size = pictures.header_size
@@ -24,8 +24,8 @@ pub type Opacity = colors.Opacity
 pub type Color = colors.Color
 pub type Limits = colors.Limits
 pub type Depth = depths.Depth
-pub type Sample = curves.Sample
-pub type BadPixel = curves.BadPixel
+pub type Sample = samples.Sample
+pub type BadPixel = samples.BadPixel
 
 pub type RowPacker = row_packer.RowPacker
 pub type Row = rows.Row

@@ -1,8 +1,8 @@
 // What a pixel's color really is, for claims to compare the code with. It's written to be plainly
-// right, so it mustn't call the code in curves.stet.
+// right, so it mustn't call the code in samples.stet or samples_to_curve.stet.
 
 import ./colors { Color, Level }
-import ./curves { Sample }
+import ./samples { Sample }
 
 // The color of the samples up to a depth and at it, or none if that's too bright for a Color.
 pub spec fn true_color(samples: [Sample], up_to: F32) -> Color? {

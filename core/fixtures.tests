@@ -2,8 +2,10 @@
 
 import random
 import ./colors { Limits }
-import ./curves { Sample, Step }
+import ./curves { Step }
 import ./damage { add_checksum }
+import ./samples { Sample }
+import ./samples_to_curve { accumulate }
 import /tests/helpers { one_percent, packed }
 
 pub fn gray(depth: F32, level: F32, alpha: F32) -> Sample {
@@ -12,7 +14,7 @@ pub fn gray(depth: F32, level: F32, alpha: F32) -> Sample {
 
 pub fn curve_of(samples: [Sample]) -> List<Step> {
   var curve = List<Step>()
-  curves.accumulate(samples, edit curve)
+  accumulate(samples, edit curve)
   curve
 }
 

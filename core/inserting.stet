@@ -1,7 +1,7 @@
 // Puts an object between a pixel's layers.
 
 import ./colors { Color, Level, Limits, Opacity, full }
-import ./curves { BadPixel }
+import ./samples { BadPixel }
 import ./thinning { is_close }
 
 // Whether `found` is the front, then the object, and then the rest, rounded to the nearest unit.

@@ -1,11 +1,11 @@
 import codec
 import random
 import ./colors { Color, full, max_level }
-import ./curves { Sample }
 import ./damage { add_checksum }
 import ./fixtures { any_pixel, gray }
 import ./pictures { join_rows }
 import ./row_reader { flatten_row }
+import ./samples { Sample }
 import /tests/helpers { limits_of, one_percent, packed, zero_limits }
 
 fn sample(depth: F32, red: F32, green: F32, blue: F32, alpha: F32) -> Sample {

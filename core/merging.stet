@@ -6,12 +6,13 @@
 part proofs/merging, proofs/stepless
 
 import ./colors { Color, Level, full }
-import ./curves { BadPixel, Step, color_up_to, is_curve, total }
+import ./curves { Step, color_up_to, is_curve, total }
 import ./depths { Key, max_key }
 import ./exact { Exact, Share }
 import ./merged_colors {
   Channel, added_at, added_up_to, has_surface, let_through, merged_color, nearest, passed, rise,
 }
+import ./samples { BadPixel }
 
 // Each step is at a depth where one of the elements has a step.
 pub spec fn has_depths_of(steps: [Step], elements: [[Step]]) -> Bool {

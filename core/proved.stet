@@ -18,6 +18,7 @@ import ./merges { elements_at, input_of, stand_for_merge, unpack_all, without_em
 import ./renders { ExactSample, is_near, is_near_at, together }
 import ./row_format
 import ./row_packer { stand_for }
+import ./samples_to_curve { solid_from_surface }
 import ./thinning { is_close }
 import ./total_errors { is_total_error }
 
@@ -91,7 +92,7 @@ pub fn surface_keeps_its_depth(
   claim succeeds and result
 
   packer = packer_of(pixels, limits) catch _ { return proof_only(true) }
-  proof curves.solid_from_surface(packer.pixels[x], pixels[x], depth)
+  proof solid_from_surface(packer.pixels[x], pixels[x], depth)
   color = Row.unpack(packer.finish()).flatten(x, depth)
   proof_only(
     (color.opacity == full)

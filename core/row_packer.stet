@@ -3,11 +3,13 @@
 import cursor/low_bits { Writer }
 import ./colors { Limits }
 import ./compositing { true_color }
-import ./curves { BadPixel, Sample, Step, color_up_to, is_curve }
+import ./curves { Step, color_up_to, is_curve }
 import ./depths { Depth }
 import ./pixels { PixelCoder }
 import ./proofs/clear_samples
 import ./row_format { PackedRow, RowHeader, coder_before, encoding_before, is_packing_of }
+import ./samples { BadPixel, Sample, is_valid }
+import ./samples_to_curve { accumulate, ends_at_surface, is_at_depths_of_samples }
 import ./streams { written }
 import ./thinning
 
@@ -15,8 +17,8 @@ import ./thinning
 pub spec fn stand_for(steps: [Step], samples: [Sample], limits: Limits) -> Bool {
   is_curve(steps)
     and steps.size <= samples.size
-    and curves.has_depths_of(steps, samples)
-    and curves.ends_at_surface(steps, samples)
+    and is_at_depths_of_samples(steps, samples)
+    and ends_at_surface(steps, samples)
     and true_color(samples, F32.infinity()) == color_up_to(steps, depths.max_key)
     and every depth: Depth {
       true_color(samples, depth) is some(truth)
@@ -83,10 +85,10 @@ pub fn RowPacker.add_pixel(edit self, samples: [Sample]) fails BadPixel {
   }
 
   claim succeeds == every sample in samples {
-    curves.is_valid(sample) and true_color(samples, sample.depth) is not none
+    is_valid(sample) and true_color(samples, sample.depth) is not none
   }
 
-  curves.accumulate(samples, edit @curve)
+  accumulate(samples, edit @curve)
   if not samples.all(sample => sample.is_clear()) { @header.is_empty = false }
   proof if @header.is_empty { clear_samples.need_no_steps(samples, @curve, @header.limits) }
 

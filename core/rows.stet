@@ -3,13 +3,15 @@
 part proofs/rows
 
 import ./colors { Color, Limits }
-import ./curves { BadPixel, Sample, Step, color_up_to, is_curve }
+import ./curve_to_samples { samples_of }
+import ./curves { Step, color_up_to, is_curve }
 import ./damage { Damaged, has_checksum }
 import ./depths { Depth }
 import ./inserting
 import ./pixels
 import ./row_format { RowHeader, is_packing_of }
 import ./row_reader { RowReader }
+import ./samples { BadPixel, Sample }
 
 // A row with all of its pixels unpacked.
 pub type Row {
@@ -94,7 +96,7 @@ pub fn Row.flatten_with(self, x: Int, object: Color, depth: Depth) -> Color fail
 pub fn Row.samples(self, x: Int) -> List<Sample> {
   require 0 <= x < @width()
 
-  curves.samples_of(@curve(x))
+  samples_of(@curve(x))
 }
 
 internal fn Row.curve(self, x: Int) -> [Step] {

@@ -2,12 +2,13 @@
 
 import /core/colors { Color, Limits, full }
 import /core/compositing { true_color }
-import /core/curves { Sample, Step, color_up_to, is_curve }
+import /core/curves { Step, color_up_to, is_curve }
 import /core/depths { Depth, Key, max_key }
 import /core/merged_colors { Channel }
 import /core/renders {
   ExactSample, denominator, emitted_at, emitted_up_to, is_near, is_near_at, light_left,
 }
+import /core/samples { Sample }
 import /core/thinning
 
 // In floats, they leave a curve clear at every depth, so thinning keeps none of its steps.

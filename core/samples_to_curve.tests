@@ -1,3 +1,4 @@
+import ./curves { total }
 import ./fixtures { curve_of, gray }
 
 // The depth, green and opacity of each step.

@@ -1,6 +1,6 @@
 // Why `accumulate` gives the samples' true color at every depth, and an opacity that never falls.
 
-part of curves
+part of samples_to_curve
 
 // The opacity of a step that isn't solid.
 spec fn smoke_opacity(unblocked: F64) -> Int {
@@ -30,8 +30,14 @@ proof fn sorting_changes_nothing(samples: [Sample]) {
   claim identical(in_depth_order(samples), samples)
 }
 
-spec fn Light.layers(self, is_solid: Bool) -> compositing.Layers {
-  compositing.Layers { red: @red, green: @green, blue: @blue, light: @unblocked, is_solid }
+spec fn layers_of(light: FloatLight, is_solid: Bool) -> compositing.Layers {
+  compositing.Layers {
+    red: light.red,
+    green: light.green,
+    blue: light.blue,
+    light: light.unblocked,
+    is_solid,
+  }
 }
 
 // The curve has the samples' color at each depth in front of sample `end`.
@@ -82,43 +88,9 @@ proof fn next_step_follows(curve: [Step], step: Step, samples: [Sample], at: Int
   }
 }
 
-pub proof fn starts_clear(curve: [Step], depth: Int) {
-  require depth < -depths.max_key
-
-  claim color_up_to(curve, depth) == Color {}
-}
-
 pub proof fn solid_from_surface(curve: [Step], samples: [Sample], depth: Depth) {
   require is_curve(curve), ends_at_surface(curve, samples)
 
   claim (color_up_to(curve, key_of(depth)).opacity == full)
     == any sample in samples { sample.alpha == 1.0 and sample.depth <= depth }
-}
-
-spec fn Light.has_blocked(self, opacity: Opacity) -> Bool {
-  (F64(opacity) - (F64(full) - @unblocked)).abs() < 0.5
-}
-
-proof fn alpha_is_enough(light: Light, before: Opacity, opacity: Opacity) {
-  require light.has_blocked(before), before <= opacity
-
-  spec alpha = light.alpha_for(opacity)
-  claim if opacity < full { 0.0 <= alpha < 1.0 }
-  claim if opacity < full {
-    Light { ..light, unblocked: light.unblocked * (1.0 - F64(alpha)) }.has_blocked(opacity)
-  }
-
-  spec missing = F64(opacity) - (F64(full) - light.unblocked)
-  if opacity < full and missing.abs() >= 0.5 {
-    rounding_is_small(light.unblocked, F64(opacity))
-  } else if opacity < full {
-    prove light.unblocked * (1.0 - F64(alpha)) == light.unblocked
-  }
-}
-
-proof fn rounding_is_small(unblocked: F64, opacity: F64) {
-  require 0.25 <= unblocked <= 65_536.0, 0.0 <= opacity <= 65_534.0
-
-  spec alpha = F32((opacity - (65_535.0 - unblocked)) / unblocked)
-  claim (opacity - (65_535.0 - unblocked * (1.0 - F64(alpha)))).abs() <= 0.1
 }
