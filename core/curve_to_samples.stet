@@ -2,7 +2,7 @@
 
 part proofs/curve_to_samples
 
-import ./colors { Level, Opacity, full, max_level }
+import ./colors { Color, Opacity, full, max_level }
 import ./curves { Step, is_curve, total }
 import ./depths
 import ./samples { FloatLight, Sample }
@@ -28,15 +28,11 @@ pub fn samples_of(curve: [Step]) -> List<Sample> {
     invariant samples.size == at and every i in 0..at { is_sample_for(samples[i], curve[i]) }
     invariant total(curve[..at]).is_solid() or has_blocked(light, total(curve[..at]).opacity)
 
-    color = step.color
-    is_last = at == curve.size - 1
-    proof alpha_is_enough(light, total(curve[..at]).opacity, color.opacity)
-    sample = Sample {
-      depth: depths.depth_of(step.depth),
-      red: color_for(light, color.red, light.red, is_last),
-      green: color_for(light, color.green, light.green, is_last),
-      blue: color_for(light, color.blue, light.blue, is_last),
-      alpha: if color.is_solid() { 1.0 } else { alpha_for(light, color.opacity) },
+    proof alpha_is_enough(light, total(curve[..at]).opacity, step.color.opacity)
+    sample = if at < curve.size - 1 {
+      sample_for(light, step, color_at_most)
+    } else {
+      sample_for(light, step, nearest_color)
     }
 
     light.add_behind(sample)
@@ -46,6 +42,19 @@ pub fn samples_of(curve: [Step]) -> List<Sample> {
   samples
 }
 
+// The sample that takes `light` to the step's color. `color_for` chooses a float for each channel.
+inline fn sample_for(light: FloatLight, step: Step, color_for: pure fn(Gap) -> F32) -> Sample {
+  Color { red, green, blue, opacity } = step.color
+  unblocked = light.unblocked
+  Sample {
+    depth: depths.depth_of(step.depth),
+    red: color_for(Gap { amount: light.red, wanted: F64(red), unblocked }),
+    green: color_for(Gap { amount: light.green, wanted: F64(green), unblocked }),
+    blue: color_for(Gap { amount: light.blue, wanted: F64(blue), unblocked }),
+    alpha: if step.color.is_solid() { 1.0 } else { alpha_for(light, opacity) },
+  }
+}
+
 // The alpha that brings the opacity up to `opacity`. If it's already that to the nearest unit, this
 // is 0, and not a tiny correction that might be negative.
 fn alpha_for(light: FloatLight, opacity: Opacity) -> F32 {
@@ -53,30 +62,29 @@ fn alpha_for(light: FloatLight, opacity: Opacity) -> F32 {
   if missing.abs() < 0.5 { 0.0 } else { F32(missing / light.unblocked) }
 }
 
-// What a sample has to hold for a channel that's at `amount` to round to `level`, or 0 if it
-// already does. Where no float is near enough, this falls short. If it went too far, the next
-// sample would have to take light away. The last has no next, so it takes the nearer float that
-// stays within max_level.
-fn color_for(light: FloatLight, level: Level, amount: F64, is_last: Bool) -> F32 {
-  wanted = F64(level)
-  if amount.round_half_even() == wanted { return 0.0 }
+// A channel is at `amount`, and the next sample should make it round to `wanted`.
+type Gap { amount: F64, wanted: F64, unblocked: F64 }
 
-  nearest = F32((wanted - amount) / light.unblocked)
-  reached = level_with(light, nearest, amount)
-  if reached == wanted { return nearest }
+// What the channel rounds to, once a sample with this color is behind it.
+fn Gap.level_with(self, color: F32) -> F64 { (@amount + @unblocked * F64(color)).round_half_even() }
 
-  below = if reached < wanted { nearest } else { nearest.nextafter(-F32.infinity()) }
-  if not is_last { return below }
+// The color that closes the gap, or 0 if there's none. Where no float is near enough, this falls
+// short. If it went too far, the next sample would have to take light away.
+fn color_at_most(gap: Gap) -> F32 {
+  if gap.amount.round_half_even() == gap.wanted { return 0.0 }
 
-  above = below.nextafter(F32.infinity())
-  low = level_with(light, below, amount)
-  high = level_with(light, above, amount)
-  if low < -F64(max_level) { return above }
-  if high > F64(max_level) { return below }
-  if high - wanted < wanted - low { above } else { below }
+  color = F32((gap.wanted - gap.amount) / gap.unblocked)
+  if gap.level_with(color) <= gap.wanted { color } else { color.nextafter(-F32.infinity()) }
 }
 
-// What a channel that's at `amount` rounds to, once a sample with this color is behind it.
-fn level_with(light: FloatLight, color: F32, amount: F64) -> F64 {
-  (amount + light.unblocked * F64(color)).round_half_even()
+// The last sample has no next, so it may go too far, if that's nearer and stays within max_level.
+fn nearest_color(gap: Gap) -> F32 {
+  below = color_at_most(gap)
+  low = gap.level_with(below)
+  if low == gap.wanted { return below }
+
+  above = below.nextafter(F32.infinity())
+  high = gap.level_with(above)
+  is_above_nearer = high <= F64(max_level) and high - gap.wanted < gap.wanted - low
+  if low < -F64(max_level) or is_above_nearer { above } else { below }
 }
