@@ -1,15 +1,15 @@
 // Why clear samples make no difference, either to a packed pixel or to a total error.
 
-import /core/colors { Color, Limits, full }
-import /core/compositing { true_color }
-import /core/curves { Step, color_up_to, is_curve }
-import /core/depths { Depth, Key, max_key }
-import /core/merged_colors { Channel }
-import /core/renders {
+import ../colors { Color, Limits, full }
+import ../compositing { true_color }
+import ../curves { Step, color_up_to, is_curve }
+import ../depths { Depth, Key, max_key }
+import ../merged_colors { Channel }
+import ../renders {
   ExactSample, denominator, emitted_at, emitted_up_to, is_near, is_near_at, light_left,
 }
-import /core/samples { Sample }
-import /core/thinning
+import ../samples { Sample }
+import ../thinning
 
 // In floats, they leave a curve clear at every depth, so thinning keeps none of its steps.
 pub proof fn need_no_steps(samples: [Sample], curve: [Step], limits: Limits) {

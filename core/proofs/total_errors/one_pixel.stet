@@ -7,10 +7,10 @@
 
 part of proved
 
-import /core/curves { is_curve }
-import /core/merged_colors { added_at, added_up_to, let_through, passed, rise }
-import /core/renders { denominator, emitted_at, light_left }
-import /core/total_errors {
+import ../../curves { is_curve }
+import ../../merged_colors { added_at, added_up_to, let_through, passed, rise }
+import ../../renders { denominator, emitted_at, light_left }
+import ../../total_errors {
   Input, brightnesses, color_errors, dimming_errors, opacity_errors, swing,
 }
 

@@ -10,10 +10,10 @@
 part of proved
 
 import ../clear_samples { without_clear }
-import /core/curves { Step, color_up_to }
-import /core/depths { max_key }
-import /core/merged_colors { Channel }
-import /core/renders { emitted_up_to }
+import ../../curves { Step, color_up_to }
+import ../../depths { max_key }
+import ../../merged_colors { Channel }
+import ../../renders { emitted_up_to }
 
 proof fn packed_pixel_is_near_render(
   steps: [Step],
