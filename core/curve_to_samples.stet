@@ -42,15 +42,15 @@ pub fn samples_of(curve: [Step]) -> List<Sample> {
   samples
 }
 
-// The sample that takes `light` to the step's color. `color_for` chooses a float for each channel.
-inline fn sample_for(light: FloatLight, step: Step, color_for: pure fn(Gap) -> F32) -> Sample {
+// The sample that takes `light` to the step's color. `rule` chooses a float for each channel.
+inline fn sample_for(light: FloatLight, step: Step, rule: pure fn(Gap) -> F32) -> Sample {
   Color { red, green, blue, opacity } = step.color
   unblocked = light.unblocked
   Sample {
     depth: depths.depth_of(step.depth),
-    red: color_for(Gap { amount: light.red, wanted: F64(red), unblocked }),
-    green: color_for(Gap { amount: light.green, wanted: F64(green), unblocked }),
-    blue: color_for(Gap { amount: light.blue, wanted: F64(blue), unblocked }),
+    red: Gap { amount: light.red, wanted: F64(red), unblocked }.color_by(rule),
+    green: Gap { amount: light.green, wanted: F64(green), unblocked }.color_by(rule),
+    blue: Gap { amount: light.blue, wanted: F64(blue), unblocked }.color_by(rule),
     alpha: if step.color.is_solid() { 1.0 } else { alpha_for(light, opacity) },
   }
 }
@@ -65,25 +65,31 @@ fn alpha_for(light: FloatLight, opacity: Opacity) -> F32 {
 // A channel is at `amount`, and the next sample should make it round to `wanted`.
 type Gap { amount: F64, wanted: F64, unblocked: F64 }
 
+// As with alpha, a channel that already rounds to the right level gets 0.
+inline fn Gap.color_by(self, rule: pure fn(Gap) -> F32) -> F32 {
+  if @amount.round_half_even() == @wanted { 0.0 } else { rule(self) }
+}
+
+// This closes the gap, unless the color is too bright for a float to be that precise.
+fn Gap.estimate(self) -> F32 { F32((@wanted - @amount) / @unblocked) }
+
 // What the channel rounds to, once a sample with this color is behind it.
 fn Gap.level_with(self, color: F32) -> F64 { (@amount + @unblocked * F64(color)).round_half_even() }
 
-// The color that closes the gap, or 0 if there's none. Where no float is near enough, this falls
-// short. If it went too far, the next sample would have to take light away.
+// Where no float is near enough, this falls short. If it went too far, the next sample would have
+// to take light away.
 fn color_at_most(gap: Gap) -> F32 {
-  if gap.amount.round_half_even() == gap.wanted { return 0.0 }
-
-  color = F32((gap.wanted - gap.amount) / gap.unblocked)
+  color = gap.estimate()
   if gap.level_with(color) <= gap.wanted { color } else { color.nextafter(-F32.infinity()) }
 }
 
 // The last sample has no next, so it may go too far, if that's nearer and stays within max_level.
 fn nearest_color(gap: Gap) -> F32 {
-  below = color_at_most(gap)
-  low = gap.level_with(below)
-  if low == gap.wanted { return below }
+  if gap.level_with(gap.estimate()) == gap.wanted { return gap.estimate() }
 
+  below = color_at_most(gap)
   above = below.nextafter(F32.infinity())
+  low = gap.level_with(below)
   high = gap.level_with(above)
   is_above_nearer = high <= F64(max_level) and high - gap.wanted < gap.wanted - low
   if low < -F64(max_level) or is_above_nearer { above } else { below }
