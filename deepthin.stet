@@ -9,8 +9,9 @@ must not panic
 import ./core/colors
 import ./core/damage
 import ./core/depths
-import ./core/merges
+import ./core/picture_merging
 import ./core/pictures
+import ./core/row_merging
 import ./core/row_packer
 import ./core/row_reader
 import ./core/rows
@@ -31,8 +32,8 @@ pub type RowPacker = row_packer.RowPacker
 pub type Row = rows.Row
 pub type Index = pictures.Index
 pub type Damaged = damage.Damaged
-pub type BadMerge = merges.BadMerge
-pub type MergeProblem = merges.MergeProblem
+pub type BadMerge = row_merging.BadMerge
+pub type MergeProblem = row_merging.MergeProblem
 
 // Returns the color of each pixel in a packed row up to a depth, including the samples at that
 // depth.
@@ -52,11 +53,11 @@ pub fn index_size(picture: [u8]) -> Size fails Damaged { pictures.index_size(pic
 // the same depth, the row that's listed first is in front. Empty rows, which were packed from no
 // samples or only clear ones, are left out. One row alone is thinned again.
 pub fn merge_rows(packed_rows: [List<u8>], limits: Limits) -> List<u8> fails BadMerge {
-  merges.merge_rows(packed_rows, limits)
+  row_merging.merge_rows(packed_rows, limits)
 }
 
 // Merges pictures of the same width and height, row by row. One that goes on past its end is
 // damaged.
 pub fn merge_pictures(packed_pictures: [List<u8>], limits: Limits) -> List<u8> fails BadMerge {
-  merges.merge_pictures(packed_pictures, limits)
+  picture_merging.merge_pictures(packed_pictures, limits)
 }

@@ -1,5 +1,5 @@
 // What a pixel's merged color is, for claims to compare the code with. It's written to be plainly
-// right, so it mustn't call the code in merging.stet.
+// right, so it mustn't call the code in curve_merging.stet.
 //
 // An *element* is the curve that one of the rows has for the pixel. Depths are keys, so `depth - 1`
 // is just in front of `depth`. Nothing is divided until the end, so an amount is 65535 times too

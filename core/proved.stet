@@ -14,9 +14,9 @@ import ./curves
 import ./depths { Key, depth_of, key_of }
 import ./inserting
 import ./merged_colors { has_surface, merged_color }
-import ./merges { elements_at, input_of, stand_for_merge, unpack_all, without_empty }
 import ./renders { ExactSample, is_near, is_near_at, together }
 import ./row_format
+import ./row_merging { elements_at, input_of, stand_for_merge, unpack_all, without_empty }
 import ./row_packer { stand_for }
 import ./samples_to_curve { solid_from_surface }
 import ./thinning { is_close }
@@ -189,13 +189,13 @@ type Merge { inputs: List<Row>, row: Row }
 
 spec fn is_in_range(inputs: [Row], limits: Limits) -> Bool {
   rest = without_empty(inputs)
-  rest.size == 0 or not merges.is_out_of_range(rest, limits)
+  rest.size == 0 or not row_merging.is_out_of_range(rest, limits)
 }
 
 // The row has the width, the limits, the total errors and the steps of a merge of `inputs`.
 spec fn is_merge_of(row: Row, inputs: [Row], limits: Limits) -> Bool {
   rest = without_empty(inputs)
-  merges.can_merge(inputs)
+  row_merging.can_merge(inputs)
     and row.limits == limits
     and row.width() == inputs[0].width()
     and row.header.is_empty == (rest.size == 0)
@@ -233,7 +233,7 @@ pub fn merge_stays_within_limits(
   Merge { inputs, row } = merge_of(packed_rows, limits) else return proof_only(true)
   if not (0 <= x < row.width()) { return proof_only(true) }
 
-  proof merges.empty_rows_change_nothing(row.steps_of(x), inputs, x, limits)
+  proof row_merging.empty_rows_change_nothing(row.steps_of(x), inputs, x, limits)
   proof_only(
     merged_color(elements_at(inputs, x), key_of(depth)) is some(color)
       and is_close(row.flatten(x, depth), color, limits)
@@ -254,7 +254,7 @@ pub fn merge_keeps_nearest_surface(
   Merge { inputs, row } = merge_of(packed_rows, limits) else return proof_only(true)
   if not (0 <= x < row.width()) { return proof_only(true) }
 
-  proof merges.empty_rows_change_nothing(row.steps_of(x), inputs, x, limits)
+  proof row_merging.empty_rows_change_nothing(row.steps_of(x), inputs, x, limits)
   spec elements = elements_at(inputs, x)
   prove (row.flatten(x, depth).opacity == full) == has_surface(elements, key_of(depth))
 
@@ -311,7 +311,7 @@ pub fn empty_row_makes_no_difference(
   var longer = copy packed_rows
   longer.insert(at, empty)
   all = unpack_all(longer) catch _ { return false }
-  proof merges.empty_row_is_left_out(all, inputs, at)
+  proof row_merging.empty_row_is_left_out(all, inputs, at)
   (merge_rows(longer, limits) catch _ { none })
     == (merge_rows(packed_rows, limits) catch _ { none })
 }

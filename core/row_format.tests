@@ -1,5 +1,5 @@
 import ./colors { Color }
-import ./fixtures { gray, smoky_row, sealed }
+import ./fixtures { gray, sealed, smoky_row }
 import ./row_packer { RowPacker }
 import ./row_reader { flatten_row }
 import ./rows { Row }

@@ -1,6 +1,6 @@
 import random
 import ./damage { checked }
-import ./fixtures { any_limits, any_pixel, gray, smoky_row, sealed }
+import ./fixtures { any_limits, any_pixel, gray, sealed, smoky_row }
 import ./rows { Row }
 import /tests/helpers { one_percent, packed }
 

@@ -2,7 +2,7 @@
 //
 // They have no steps there, so the elements that do have steps are the same either way.
 
-part of merges
+part of row_merging
 
 // Steps that stand for a merge of the rows that aren't empty stand for a merge of them all.
 internal proof fn empty_rows_change_nothing(steps: [Step], inputs: [Row], x: Int, limits: Limits) {
@@ -32,7 +32,7 @@ internal proof fn empty_rows_change_nothing(steps: [Step], inputs: [Row], x: Int
       follow_merge(other, all, limits) == follow_merge(other, others, limits)
     }
 
-    prove merging.has_depths_of(steps, all)
+    prove curve_merging.is_at_depths_of_elements(steps, all)
   }
 }
 
@@ -56,14 +56,14 @@ proof fn merged_color_is_kept(inputs: [Row], x: Int, depth: Int) {
     == if others.size == 0 { Color {} } else { merged_color(others, depth) }
 
   same_elements_have_steps(inputs, x)
-  merging.only_steps_count(all, depth)
-  if others.size > 0 { merging.only_steps_count(others, depth) }
+  curve_merging.only_steps_count(all, depth)
+  if others.size > 0 { curve_merging.only_steps_count(others, depth) }
 }
 
 proof fn same_elements_have_steps(inputs: [Row], x: Int) {
   spec all = elements_at(inputs, x)
   spec others = elements_at(without_empty(inputs), x)
-  claim merging.with_steps(all) == merging.with_steps(others)
+  claim curve_merging.with_steps(all) == curve_merging.with_steps(others)
 
   if inputs.last() is some(last) {
     spec front = inputs[..inputs.size - 1]

@@ -2,7 +2,7 @@
 //
 // Each of them multiplies the merged amounts by 65535, and their scale too.
 
-part of merging
+part of curve_merging
 
 internal spec fn with_steps(elements: [[Step]]) -> [[Step]] {
   elements.filter(curve => not curve.is_empty())

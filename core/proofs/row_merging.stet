@@ -1,6 +1,6 @@
 // Why thinning a merged curve keeps the rules of a merged pixel.
 
-part of merges
+part of row_merging
 
 proof fn thinning_stands_for_merge(
   kept: [Step],
@@ -8,7 +8,7 @@ proof fn thinning_stands_for_merge(
   elements: [[Step]],
   limits: Limits,
 ) {
-  require is_curve(curve), merging.has_depths_of(curve, elements)
+  require is_curve(curve), curve_merging.is_at_depths_of_elements(curve, elements)
   require every depth: Int { merged_color(elements, depth) == color_up_to(curve, depth) }
   require thinning.is_thinning_of(kept, curve, limits)
   require every step in kept {

@@ -1,6 +1,6 @@
-// Why `merge` gives the merged color at every depth.
+// Why `merge_curves` gives the merged color at every depth.
 
-part of merging
+part of curve_merging
 
 // The first `count` steps are those up to the depth.
 spec fn is_cut_at(curve: [Step], count: Int, depth: Int) -> Bool {
@@ -14,7 +14,7 @@ spec fn are_cut_at(elements: [[Step]], counts: [Size], depth: Int) -> Bool {
 }
 
 // Each number has a digit for every element but one, and was in range `added` steps ago.
-spec fn Light.is_sized(self, element_count: Int, added: Int) -> Bool {
+spec fn ExactLight.is_sized(self, element_count: Int, added: Int) -> Bool {
   has_size(@red, element_count, added)
     and has_size(@green, element_count, added)
     and has_size(@blue, element_count, added)
@@ -27,7 +27,7 @@ spec fn has_size(number: Exact, element_count: Int, added: Int) -> Bool {
 }
 
 // The steps up to the depth have been added.
-spec fn Light.is_at(self, elements: [[Step]], depth: Int) -> Bool {
+spec fn ExactLight.is_at(self, elements: [[Step]], depth: Int) -> Bool {
   @red.value() == added_up_to(elements, :red, depth)
     and @green.value() == added_up_to(elements, :green, depth)
     and @blue.value() == added_up_to(elements, :blue, depth)
@@ -35,7 +35,7 @@ spec fn Light.is_at(self, elements: [[Step]], depth: Int) -> Bool {
 }
 
 // At this depth, only the steps of the first `count` elements have been added.
-spec fn Light.is_partway(self, elements: [[Step]], count: Int, depth: Int) -> Bool {
+spec fn ExactLight.is_partway(self, elements: [[Step]], count: Int, depth: Int) -> Bool {
   0 <= count <= elements.size
     and @red.value() == added_partway(elements, :red, count, depth)
     and @green.value() == added_partway(elements, :green, count, depth)
@@ -100,7 +100,7 @@ proof fn whole_part_is_nearest(number: Exact) {
   claim nearest(number.value(), number.scale()) == number.nearest
 }
 
-proof fn light_has_merged_color(light: Light, elements: [[Step]], depth: Int) {
+proof fn light_has_merged_color(light: ExactLight, elements: [[Step]], depth: Int) {
   require light.is_sized(elements.size, elements.size), light.is_at(elements, depth)
 
   claim 0 <= light.unblocked.nearest <= full

@@ -3,7 +3,8 @@ import random
 import ./colors { Color, full, max_level }
 import ./damage { add_checksum }
 import ./fixtures { any_pixel, gray }
-import ./pictures { join_rows }
+import ./picture_merging { merge_pictures }
+import ./pictures { Index, join_rows }
 import ./row_reader { flatten_row }
 import ./samples { Sample }
 import /tests/helpers { limits_of, one_percent, packed, zero_limits }

@@ -5,7 +5,7 @@ import ./fixtures { any_pixel, curve_of }
 
 fn merged(elements: [List<Step>]) -> List<Step> {
   var curve = List<Step>()
-  merge(elements.map(element => element[..]), edit curve)
+  merge_curves(elements.map(element => element[..]), edit curve)
   curve
 }
 

@@ -1,9 +1,9 @@
-// Merges the curves that several rows have for one pixel.
+// Merges the curves that several rows have for one pixel. Each of those is called an *element*.
 //
 // Each step adds its light, dimmed by what the other curves block in front of it. The sums are
 // exact, and each depth's color is rounded from them, so no error builds up.
 
-part proofs/merging, proofs/stepless
+part proofs/curve_merging, proofs/stepless
 
 import ./colors { Color, Level, full }
 import ./curves { Step, color_up_to, is_curve, total }
@@ -15,7 +15,7 @@ import ./merged_colors {
 import ./samples { BadPixel }
 
 // Each step is at a depth where one of the elements has a step.
-pub spec fn has_depths_of(steps: [Step], elements: [[Step]]) -> Bool {
+pub spec fn is_at_depths_of_elements(steps: [Step], elements: [[Step]]) -> Bool {
   every step in steps { has_step_at(elements, step.depth) }
 }
 
@@ -27,10 +27,13 @@ pub spec fn has_step_at(elements: [[Step]], depth: Int) -> Bool {
 
 // Replaces `merged` with a curve that has a step at each depth where one of `elements` does, up to
 // the first solid one. At the same depth, the element that's listed first is in front.
-pub fn merge(take elements: List<[Step]>, edit merged: List<Step>) fails BadPixel {
+pub fn merge_curves(take elements: List<[Step]>, edit merged: List<Step>) fails BadPixel {
   proved require elements.size > 0, every curve in elements { is_curve(curve) }
 
-  claim if succeeds { is_curve(merged) and has_depths_of(merged, old elements) }
+  claim if succeeds {
+    is_curve(merged) and is_at_depths_of_elements(merged, old elements)
+  }
+
   claim if succeeds {
     every depth: Int {
       merged_color(old elements, depth) == color_up_to(merged, depth)
@@ -40,7 +43,8 @@ pub fn merge(take elements: List<[Step]>, edit merged: List<Step>) fails BadPixe
   claim succeeds or any depth: Key { merged_color(old elements, depth) is none }
   claim terminates
 
-  // An element with no steps changes no color, but would make each of the others' steps slower.
+  // Empty rows were left out before this, but a row that counts may still have nothing at this
+  // pixel. That changes no color, but would make each of the others' steps slower.
   present = elements.into_filtered(curve => not curve.is_empty())
   prove every depth: Int {
     merged_color(old elements, depth)
@@ -49,14 +53,18 @@ pub fn merge(take elements: List<[Step]>, edit merged: List<Step>) fails BadPixe
     only_steps_count(old elements, depth)
   }
 
-  if present.is_empty() { merged.clear() } else { merge_steps(present, edit merged) }
+  if present.is_empty() { merged.clear() } else { interleave_steps(present, edit merged) }
 }
 
-// Each step takes time in proportion to the number of elements.
-fn merge_steps(elements: [[Step]], edit merged: List<Step>) fails BadPixel {
+// Adds all the elements' steps in depth order. Each takes time in proportion to the number of
+// elements.
+fn interleave_steps(elements: [[Step]], edit merged: List<Step>) fails BadPixel {
   proved require elements.size > 0, every curve in elements { is_curve(curve) }
 
-  claim if succeeds { is_curve(merged) and has_depths_of(merged, elements) }
+  claim if succeeds {
+    is_curve(merged) and is_at_depths_of_elements(merged, elements)
+  }
+
   claim if succeeds {
     every depth: Int { merged_color(elements, depth) == color_up_to(merged, depth) }
   }
@@ -65,7 +73,7 @@ fn merge_steps(elements: [[Step]], edit merged: List<Step>) fails BadPixel {
   claim terminates
 
   merged.clear()
-  var light = Light.new(elements.size)
+  var light = ExactLight.new(elements.size)
 
   // How many of each element's steps have been added.
   var counts = List<Size>.filled(elements.size, 0)
@@ -117,7 +125,7 @@ fn next_depth(elements: [[Step]], counts: [Size]) -> Key? {
 }
 
 // What has been merged so far, in a Color's units.
-type Light {
+type ExactLight {
   red: Exact,
   green: Exact,
   blue: Exact,
@@ -127,18 +135,18 @@ type Light {
 }
 
 // A step is dimmed once by each of the other elements.
-fn Light.new(element_count: Size) -> Light {
+fn ExactLight.new(element_count: Size) -> ExactLight {
   proved require element_count > 0
 
   claim result.is_sized(element_count, 0) and result.unblocked.value() == full.power(element_count)
   claim result.red.value() == 0 and result.green.value() == 0 and result.blue.value() == 0
 
   zero = Exact.new(0, element_count - 1)
-  Light { red: zero, green: zero, blue: zero, unblocked: Exact.new(full, element_count - 1) }
+  ExactLight { red: zero, green: zero, blue: zero, unblocked: Exact.new(full, element_count - 1) }
 }
 
 // Adds each element's next step if it's at this depth, and says whether one of those was solid.
-fn Light.add_steps_at(edit self, depth: Key, elements: [[Step]], edit counts: [Size]) -> Bool {
+fn ExactLight.add_steps_at(edit self, depth: Key, elements: [[Step]], edit counts: [Size]) -> Bool {
   proved require every curve in elements { is_curve(curve) }
   proved require are_cut_at(elements, counts, depth - 1), not has_surface(elements, depth - 1)
   proved require @is_sized(elements.size, 0), @is_at(elements, depth - 1)
@@ -170,7 +178,7 @@ fn Light.add_steps_at(edit self, depth: Key, elements: [[Step]], edit counts: [S
 }
 
 // Adds the step in which one element goes from the color `front` to `back`.
-fn Light.add_step(edit self, front: Color, back: Color) {
+fn ExactLight.add_step(edit self, front: Color, back: Color) {
   spec element_count = (old @unblocked).size() + 1
   proved require @is_sized(@unblocked.size() + 1, 1 << 56), 0 <= @unblocked.nearest <= full
   proved require front.opacity < full
@@ -196,7 +204,7 @@ fn Light.add_step(edit self, front: Color, back: Color) {
   @unblocked.add(front.opacity - back.opacity, @share)
 }
 
-fn Light.rounded(self, is_solid: Bool) -> Color fails BadPixel {
+fn ExactLight.rounded(self, is_solid: Bool) -> Color fails BadPixel {
   proved require 0 <= @unblocked.nearest <= full
 
   Color {

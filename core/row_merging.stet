@@ -1,14 +1,14 @@
-// Merges packed rows, and pictures of them.
+// Merges packed rows. It checks them, works out the total errors, and has curve_merging.stet merge
+// each pixel.
 
-part proofs/merges, proofs/empty_rows
+part proofs/row_merging, proofs/empty_rows
 
 import ./colors { Color, Limits, full, max_level }
+import ./curve_merging { merge_curves }
 import ./curves { Step, color_up_to, is_curve }
 import ./damage { Damaged }
 import ./depths { Key, max_key }
 import ./merged_colors { Channel, has_surface, merged_color }
-import ./merging
-import ./pictures { Index }
 import ./row_format { RowHeader }
 import ./row_packer { RowPacker }
 import ./rows { Row }
@@ -74,7 +74,7 @@ pub spec fn stand_for_merge(steps: [Step], elements: [[Step]], limits: Limits) -
   opaque
 
   follow_merge(steps, elements, limits)
-    and merging.has_depths_of(steps, elements)
+    and curve_merging.is_at_depths_of_elements(steps, elements)
     and every other: List<Step> {
       if follow_merge(other, elements, limits) { steps.size <= other.size }
     }
@@ -85,9 +85,12 @@ pub spec fn stand_for_merge(steps: [Step], elements: [[Step]], limits: Limits) -
 pub fn merge_rows(packed_rows: [List<u8>], limits: Limits) -> List<u8> fails BadMerge {
   var inputs = unpack_all(packed_rows)
   width = inputs[0].width()
+
+  // An empty row changes no color, but the total errors would grow by its limits. Whether a row has
+  // steps can't decide this, since the errors have to cover samples that were too faint to keep.
   inputs.retain(row => not row.header.is_empty)
-  packer = if inputs.is_empty() { RowPacker.empty(width, limits) } else { merged(inputs, limits) }
-  packer.finish()
+  if inputs.is_empty() { return RowPacker.empty(width, limits).finish() }
+  pack_merged_pixels(inputs, limits).finish()
 }
 
 internal fn unpack_all(packed_rows: [List<u8>]) -> List<Row> fails BadMerge {
@@ -136,7 +139,8 @@ pub spec fn is_out_of_range(inputs: [Row], limits: Limits) -> Bool {
     }
 }
 
-fn merged(inputs: [Row], limits: Limits) -> RowPacker fails BadMerge {
+// Merges each pixel of rows that count, and thins it into a packer.
+fn pack_merged_pixels(inputs: [Row], limits: Limits) -> RowPacker fails BadMerge {
   proved require can_merge(inputs)
 
   claim fails == is_out_of_range(inputs, limits)
@@ -157,7 +161,7 @@ fn merged(inputs: [Row], limits: Limits) -> RowPacker fails BadMerge {
 
     elements = inputs.map(row => row.curve(x))
     prove elements == elements_at(inputs, x)
-    merging.merge(elements, edit curve) catch _ { fail BadMerge { problem: :too_bright, pixel: x } }
+    merge_curves(elements, edit curve) catch _ { fail BadMerge { problem: :too_bright, pixel: x } }
     packer.add_curve(curve)
     proof thinning_stands_for_merge(packer.pixels[x], curve, elements_at(inputs, x), limits)
   }
@@ -183,63 +187,4 @@ internal fn input_of(row: Row) -> Input {
   }
 
   Input { total_error: row.total_error, brightness }
-}
-
-// It only has one row of each picture unpacked at a time.
-pub fn merge_pictures(inputs: [List<u8>], limits: Limits) -> List<u8> fails BadMerge {
-  indexes = read_indexes(inputs)
-  var merged_rows = List<List<u8>>()
-  for y in 0..indexes[0].height() {
-    row = merge_rows(rows_at(inputs, indexes, y), limits) catch e { fail BadMerge { ..e, row: y } }
-    merged_rows.push(row)
-  }
-
-  // The rows are sound and of one width, so only their size could be refused.
-  pictures.join_rows(merged_rows) catch _ { fail BadMerge { problem: :picture_too_large } }
-}
-
-fn read_indexes(inputs: [List<u8>]) -> List<Index> fails BadMerge {
-  claim if succeeds {
-    result.size == inputs.size > 0
-      and every index in result { index.height() == result[0].height() }
-  }
-
-  claim if succeeds {
-    every picture in inputs {
-      Index.read(picture) returns index and picture.size <= index.end()
-    }
-  }
-
-  if inputs.is_empty() { fail BadMerge { problem: :no_inputs } }
-
-  var indexes = List<Index>()
-  for input, picture in inputs {
-    index = Index.read(picture) catch reason { fail BadMerge { problem: :damaged(reason), input } }
-
-    // Nothing would read what follows the picture. If it's cut short, a row is refused instead.
-    if picture.size > index.end() { fail BadMerge { problem: :damaged(:malformed), input } }
-    if indexes.first() is some(first) {
-      if index.width != first.width { fail BadMerge { problem: :wrong_width, input } }
-      if index.height() != first.height() { fail BadMerge { problem: :wrong_height, input } }
-    }
-
-    indexes.push(index)
-  }
-
-  indexes
-}
-
-fn rows_at(inputs: [List<u8>], indexes: [Index], y: Size) -> List<List<u8>> fails BadMerge {
-  proved require indexes.size == inputs.size, every index in indexes { y < index.height() }
-
-  var packed_rows = List<List<u8>>()
-  for input, picture in inputs {
-    row = indexes[input].row(picture, y) catch reason {
-      fail BadMerge { problem: :damaged(reason), input }
-    }
-
-    packed_rows.push(row)
-  }
-
-  packed_rows
 }
