@@ -449,8 +449,8 @@ fn expect_merges_keep_total_errors(edit rng: random.Rng, take originals: List<El
   var elements = originals
   for _ in 0..5 {
     rng.shuffle(edit elements)
-    inputs = elements.split_off(max(elements.size - rng.between(1, 4), 0))
-    merged = merged_element(inputs, often_exact_limits(edit rng))
+    chosen = elements.split_off(max(elements.size - rng.between(1, 4), 0))
+    merged = merged_element(chosen, often_exact_limits(edit rng))
     row = Row.unpack(merged.bytes)
     expect_near_samples(row, merged.pixels, row.total_error)
     elements.push(merged)
@@ -552,11 +552,11 @@ test "a merged row's samples give its colors, and aren't negative if none was re
   seed: u64,
 ) {
   var rng = random.new(seed)
-  inputs = List.filled_by(rng.between(1, 4), _ => {
+  packed_rows = List.filled_by(rng.between(1, 4), _ => {
     packed([any_pixel(edit rng, max_samples: 12).filter(adds_light)], often_exact_limits(edit rng))
   })
 
-  row = Row.unpack(merge_rows(inputs, often_exact_limits(edit rng)))
+  row = Row.unpack(merge_rows(packed_rows, often_exact_limits(edit rng)))
   expect row.samples(0).all(adds_light)
   expect_samples_give_colors(row, 0)
   expect_nearest_floats(row, 0)

@@ -16,7 +16,7 @@ import ./inserting
 import ./merged_colors { has_surface, merged_color }
 import ./renders { ExactSample, is_near, is_near_at, together }
 import ./row_format
-import ./row_merging { elements_at, input_of, stand_for_merge, unpack_all, without_empty }
+import ./row_merging { elements_at, summary_of, stand_for_merge, unpack_all, without_empty }
 import ./row_packer { stand_for }
 import ./samples_to_curve { solid_from_surface }
 import ./thinning { is_close }
@@ -184,40 +184,40 @@ pub fn merge_drops_no_end_of_a_file(
   not files[input].starts_with(picture) or files[input] == picture
 }
 
-// `inputs` are the rows that were given, unpacked.
-type Merge { inputs: List<Row>, row: Row }
+// `rows` are those that were given, unpacked.
+type Merge { rows: List<Row>, merged: Row }
 
-spec fn is_in_range(inputs: [Row], limits: Limits) -> Bool {
-  rest = without_empty(inputs)
+spec fn is_in_range(rows: [Row], limits: Limits) -> Bool {
+  rest = without_empty(rows)
   rest.size == 0 or not row_merging.is_out_of_range(rest, limits)
 }
 
-// The row has the width, the limits, the total errors and the steps of a merge of `inputs`.
-spec fn is_merge_of(row: Row, inputs: [Row], limits: Limits) -> Bool {
-  rest = without_empty(inputs)
-  row_merging.can_merge(inputs)
-    and row.limits == limits
-    and row.width() == inputs[0].width()
-    and row.header.is_empty == (rest.size == 0)
-    and if row.header.is_empty {
-      row.total_error == limits
+// The row has the width, the limits, the total errors and the steps of a merge of `rows`.
+spec fn is_merge_of(merged: Row, rows: [Row], limits: Limits) -> Bool {
+  rest = without_empty(rows)
+  row_merging.can_merge(rows)
+    and merged.limits == limits
+    and merged.width() == rows[0].width()
+    and merged.header.is_empty == (rest.size == 0)
+    and if merged.header.is_empty {
+      merged.total_error == limits
     } else {
-      is_total_error(row.total_error, rest.map(input_of), limits) and every x in 0..row.width() {
-        stand_for_merge(row.steps_of(x), elements_at(rest, x), limits)
-      }
+      is_total_error(merged.total_error, rest.map(summary_of), limits)
+        and every x in 0..merged.width() {
+          stand_for_merge(merged.steps_of(x), elements_at(rest, x), limits)
+        }
     }
 }
 
 // Returns none if the merge is refused.
 fn merge_of(packed_rows: [List<u8>], limits: Limits) -> Merge? fails Damaged {
   claim succeeds
-    and (result is not none)
-      == (unpack_all(packed_rows) returns inputs and is_in_range(inputs, limits))
-  claim if succeeds and result is some(Merge { inputs, row }) { is_merge_of(row, inputs, limits) }
+    and (result is not none) == (unpack_all(packed_rows) returns rows and is_in_range(rows, limits))
+  claim if succeeds and result is some(Merge { rows, merged }) { is_merge_of(merged, rows, limits) }
 
-  inputs = unpack_all(packed_rows) catch _ { return none }
+  rows = unpack_all(packed_rows) catch _ { return none }
   bytes = merge_rows(packed_rows, limits) catch _ { return none }
-  Merge { inputs, row: Row.unpack(bytes) }
+  Merge { rows, merged: Row.unpack(bytes) }
 }
 
 // At every depth, a merged row is within its limits of the merged color. Fully flattened, it's
@@ -230,18 +230,18 @@ pub fn merge_stays_within_limits(
 ) -> ProofOnly<Bool> fails Damaged {
   claim succeeds and result
 
-  Merge { inputs, row } = merge_of(packed_rows, limits) else return proof_only(true)
-  if not (0 <= x < row.width()) { return proof_only(true) }
+  Merge { rows, merged } = merge_of(packed_rows, limits) else return proof_only(true)
+  if not (0 <= x < merged.width()) { return proof_only(true) }
 
-  proof row_merging.empty_rows_change_nothing(row.steps_of(x), inputs, x, limits)
+  proof row_merging.empty_rows_change_nothing(merged.steps_of(x), rows, x, limits)
   proof_only(
-    merged_color(elements_at(inputs, x), key_of(depth)) is some(color)
-      and is_close(row.flatten(x, depth), color, limits)
-      and merged_color(elements_at(inputs, x), key_of(F32.infinity())) == row.flatten(x)
+    merged_color(elements_at(rows, x), key_of(depth)) is some(color)
+      and is_close(merged.flatten(x, depth), color, limits)
+      and merged_color(elements_at(rows, x), key_of(F32.infinity())) == merged.flatten(x)
   )
 }
 
-// A merged pixel is solid just where one of its inputs is. An input may be a merged row itself, so
+// A merged pixel is solid just where one of its rows is. Those may be merged rows themselves, so
 // with `surface_keeps_its_depth`, this covers any number of merges.
 pub fn merge_keeps_nearest_surface(
   packed_rows: [List<u8>],
@@ -251,16 +251,16 @@ pub fn merge_keeps_nearest_surface(
 ) -> ProofOnly<Bool> fails Damaged {
   claim succeeds and result
 
-  Merge { inputs, row } = merge_of(packed_rows, limits) else return proof_only(true)
-  if not (0 <= x < row.width()) { return proof_only(true) }
+  Merge { rows, merged } = merge_of(packed_rows, limits) else return proof_only(true)
+  if not (0 <= x < merged.width()) { return proof_only(true) }
 
-  proof row_merging.empty_rows_change_nothing(row.steps_of(x), inputs, x, limits)
-  spec elements = elements_at(inputs, x)
-  prove (row.flatten(x, depth).opacity == full) == has_surface(elements, key_of(depth))
+  proof row_merging.empty_rows_change_nothing(merged.steps_of(x), rows, x, limits)
+  spec elements = elements_at(rows, x)
+  prove (merged.flatten(x, depth).opacity == full) == has_surface(elements, key_of(depth))
 
   proof_only(
-    (row.flatten(x, depth).opacity == full)
-      == any input in inputs { input.flatten(x, depth).opacity == full }
+    (merged.flatten(x, depth).opacity == full)
+      == any row in rows { row.flatten(x, depth).opacity == full }
   )
 }
 
@@ -304,14 +304,14 @@ pub fn empty_row_makes_no_difference(
 
   claim result
 
-  inputs = unpack_all(packed_rows) catch _ { return true }
+  rows = unpack_all(packed_rows) catch _ { return true }
   row = Row.unpack(empty) catch _ { return true }
-  if not row.header.is_empty or row.width() != inputs[0].width() { return true }
+  if not row.header.is_empty or row.width() != rows[0].width() { return true }
 
   var longer = copy packed_rows
   longer.insert(at, empty)
   all = unpack_all(longer) catch _ { return false }
-  proof row_merging.empty_row_is_left_out(all, inputs, at)
+  proof row_merging.empty_row_is_left_out(all, rows, at)
   (merge_rows(longer, limits) catch _ { none })
     == (merge_rows(packed_rows, limits) catch _ { none })
 }
@@ -328,19 +328,19 @@ pub spec fn keeps_total_error(row: Row, x: Int, samples: [ExactSample], allowanc
     )
 }
 
-spec fn keep_total_errors(inputs: [Row], x: Int, renders: [[ExactSample]], allowance: Int) -> Bool {
-  renders.size == inputs.size
-    and every i, input in inputs { keeps_total_error(input, x, renders[i], allowance) }
+spec fn keep_total_errors(rows: [Row], x: Int, renders: [[ExactSample]], allowance: Int) -> Bool {
+  renders.size == rows.size
+    and every i, row in rows { keeps_total_error(row, x, renders[i], allowance) }
 }
 
 // Several rows leave a merge with no allowance, since their total errors have room for it.
-spec fn allowance_after(inputs: [Row], allowance: Int) -> Int {
-  if without_empty(inputs).size > 1 { 0 } else { allowance }
+spec fn allowance_after(rows: [Row], allowance: Int) -> Int {
+  if without_empty(rows).size > 1 { 0 } else { allowance }
 }
 
-// If its inputs keep their total errors, a merged row keeps its own, measured from all their
-// samples together. It can then be an input itself, so this covers any number of merges. `renders`
-// has, for each input, the samples that went into its pixel `x`.
+// If some rows keep their total errors, their merge keeps its own, measured from all their samples
+// together. It can then be merged again, so this covers any number of merges. `renders` has, for
+// each row, the samples that went into its pixel `x`.
 pub fn merge_keeps_total_error(
   packed_rows: [List<u8>],
   limits: Limits,
@@ -352,13 +352,13 @@ pub fn merge_keeps_total_error(
 
   claim succeeds and result
 
-  Merge { inputs, row } = merge_of(packed_rows, limits) else return proof_only(true)
-  if not (0 <= x < row.width()) { return proof_only(true) }
+  Merge { rows, merged } = merge_of(packed_rows, limits) else return proof_only(true)
+  if not (0 <= x < merged.width()) { return proof_only(true) }
 
-  proof merged_row_is_near_renders(row, inputs, limits, x, renders, allowance)
+  proof merged_row_is_near_renders(merged, rows, limits, x, renders, allowance)
   proof_only(
-    if keep_total_errors(inputs, x, renders, allowance) {
-      keeps_total_error(row, x, together(renders), allowance_after(inputs, allowance))
+    if keep_total_errors(rows, x, renders, allowance) {
+      keeps_total_error(merged, x, together(renders), allowance_after(rows, allowance))
     }
   )
 }

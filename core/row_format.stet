@@ -32,7 +32,7 @@ pub data RowHeader {
   width: Size,
   // What its steps were thinned within.
   limits: Limits,
-  // How far it may be from the samples that were rendered. A merged row has its inputs' errors too.
+  // How far it may be from the samples that were rendered. That includes the errors of past merges.
   total_error: Limits,
   // Whether nothing but clear samples was rendered in it, so that it's exact whatever its limits
   // are. The steps can't tell us that, since faint samples may leave none.

@@ -13,7 +13,7 @@ import ./row_format { RowHeader }
 import ./row_packer { RowPacker }
 import ./rows { Row }
 import ./thinning { grid_for, is_close }
-import ./total_errors { Brightness, Input, is_total_error, swing }
+import ./total_errors { Brightness, RowSummary, is_total_error, swing }
 
 // An input has the wrong size if it differs from the first. A picture is too large at 2^56 bytes.
 pub type MergeProblem =
@@ -53,10 +53,10 @@ BadMerge is Shown {
 }
 
 // The curves that the rows have for one pixel.
-pub spec fn elements_at(inputs: [Row], x: Int) -> [[Step]] { inputs.map(row => row.steps_of(x)) }
+pub spec fn elements_at(rows: [Row], x: Int) -> [[Step]] { rows.map(row => row.steps_of(x)) }
 
 // The rows that count in a merge.
-pub spec fn without_empty(inputs: [Row]) -> [Row] { inputs.filter(row => not row.header.is_empty) }
+pub spec fn without_empty(rows: [Row]) -> [Row] { rows.filter(row => not row.header.is_empty) }
 
 // Whether `steps` can be packed, and keep every rule of a merged pixel but being few.
 pub spec fn follow_merge(steps: [Step], elements: [[Step]], limits: Limits) -> Bool {
@@ -83,14 +83,14 @@ pub spec fn stand_for_merge(steps: [Step], elements: [[Step]], limits: Limits) -
 // Empty rows are checked, and then left out. At the same depth, the row that's listed first is in
 // front.
 pub fn merge_rows(packed_rows: [List<u8>], limits: Limits) -> List<u8> fails BadMerge {
-  var inputs = unpack_all(packed_rows)
-  width = inputs[0].width()
+  var rows = unpack_all(packed_rows)
+  width = rows[0].width()
 
   // An empty row changes no color, but the total errors would grow by its limits. Whether a row has
   // steps can't decide this, since the errors have to cover samples that were too faint to keep.
-  inputs.retain(row => not row.header.is_empty)
-  if inputs.is_empty() { return RowPacker.empty(width, limits).finish() }
-  pack_merged_pixels(inputs, limits).finish()
+  rows.retain(row => not row.header.is_empty)
+  if rows.is_empty() { return RowPacker.empty(width, limits).finish() }
+  pack_merged_pixels(rows, limits).finish()
 }
 
 internal fn unpack_all(packed_rows: [List<u8>]) -> List<Row> fails BadMerge {
@@ -109,67 +109,67 @@ internal fn unpack_all(packed_rows: [List<u8>]) -> List<Row> fails BadMerge {
 
   if packed_rows.is_empty() { fail BadMerge { problem: :no_inputs } }
 
-  var inputs = List<Row>()
+  var rows = List<Row>()
   for input, bytes in packed_rows {
-    invariant inputs.size == input and every row in inputs { row.width() == inputs[0].width() }
-    invariant every i in 0..input { Row.unpack(packed_rows[i]) returns row and row == inputs[i] }
+    invariant rows.size == input and every row in rows { row.width() == rows[0].width() }
+    invariant every i in 0..input { Row.unpack(packed_rows[i]) returns row and row == rows[i] }
 
     row = Row.unpack(bytes) catch reason { fail BadMerge { problem: :damaged(reason), input } }
-    if input > 0 and row.width() != inputs[0].width() {
+    if input > 0 and row.width() != rows[0].width() {
       fail BadMerge { problem: :wrong_width, input }
     }
 
-    inputs.push(row)
+    rows.push(row)
   }
 
-  inputs
+  rows
 }
 
-pub spec fn can_merge(inputs: [Row]) -> Bool {
-  inputs.size > 0 and every row in inputs { row.width() == inputs[0].width() }
+pub spec fn can_merge(rows: [Row]) -> Bool {
+  rows.size > 0 and every row in rows { row.width() == rows[0].width() }
 }
 
 // Whether the merged color or the total color error would pass max_level.
-pub spec fn is_out_of_range(inputs: [Row], limits: Limits) -> Bool {
-  require inputs.size > 0
+pub spec fn is_out_of_range(rows: [Row], limits: Limits) -> Bool {
+  require rows.size > 0
 
-  total_errors.total_color_error(inputs.map(input_of), limits) > max_level
-    or any x in 0..inputs[0].width() {
-      any depth: Key { merged_color(elements_at(inputs, x), depth) is none }
+  total_errors.total_color_error(rows.map(summary_of), limits) > max_level
+    or any x in 0..rows[0].width() {
+      any depth: Key { merged_color(elements_at(rows, x), depth) is none }
     }
 }
 
 // Merges each pixel of rows that count, and thins it into a packer.
-fn pack_merged_pixels(inputs: [Row], limits: Limits) -> RowPacker fails BadMerge {
-  proved require can_merge(inputs)
+fn pack_merged_pixels(rows: [Row], limits: Limits) -> RowPacker fails BadMerge {
+  proved require can_merge(rows)
 
-  claim fails == is_out_of_range(inputs, limits)
+  claim fails == is_out_of_range(rows, limits)
   claim if succeeds {
     result.header.limits == limits
       and not result.header.is_empty
-      and is_total_error(result.header.total_error, inputs.map(input_of), limits)
-      and result.pixels.size == inputs[0].width()
-      and every x, steps in result.pixels { stand_for_merge(steps, elements_at(inputs, x), limits) }
+      and is_total_error(result.header.total_error, rows.map(summary_of), limits)
+      and result.pixels.size == rows[0].width()
+      and every x, steps in result.pixels { stand_for_merge(steps, elements_at(rows, x), limits) }
   }
 
-  total_error = total_errors.after_merging(inputs.map(input_of), limits)
+  total_error = total_errors.after_merging(rows.map(summary_of), limits)
     else fail BadMerge { problem: :error_too_large }
   header = RowHeader { width: 0, limits, total_error, is_empty: false }
   var packer = RowPacker.with_header(header), curve = List<Step>()
-  for x in 0..inputs[0].width() {
+  for x in 0..rows[0].width() {
     invariant packer.header == RowHeader { ..header, width: x }
 
-    elements = inputs.map(row => row.curve(x))
-    prove elements == elements_at(inputs, x)
+    elements = rows.map(row => row.curve(x))
+    prove elements == elements_at(rows, x)
     merge_curves(elements, edit curve) catch _ { fail BadMerge { problem: :too_bright, pixel: x } }
     packer.add_curve(curve)
-    proof thinning_stands_for_merge(packer.pixels[x], curve, elements_at(inputs, x), limits)
+    proof thinning_stands_for_merge(packer.pixels[x], curve, elements_at(rows, x), limits)
   }
 
   packer
 }
 
-internal fn input_of(row: Row) -> Input {
+internal fn summary_of(row: Row) -> RowSummary {
   claim result.total_error == row.total_error
   claim every x in 0..row.width() {
     every channel: Channel { swing(row.steps_of(x), channel) <= result.brightness }
@@ -186,5 +186,5 @@ internal fn input_of(row: Row) -> Input {
     brightness = max(brightness, total_errors.brightness_of(row.curve(x)))
   }
 
-  Input { total_error: row.total_error, brightness }
+  RowSummary { total_error: row.total_error, brightness }
 }

@@ -125,18 +125,18 @@ fn haze() -> List<u8> {
 }
 
 test "one row among empty ones is thinned again, wherever it's listed" {
-  var inputs = List.filled(5, empty(655))
-  inputs.insert(each(0..=5), fire(655))
-  expect merge_rows(inputs, one_percent) == merge_rows([fire(655)], one_percent)
+  var packed_rows = List.filled(5, empty(655))
+  packed_rows.insert(each(0..=5), fire(655))
+  expect merge_rows(packed_rows, one_percent) == merge_rows([fire(655)], one_percent)
 
-  row = unpacked_merge(inputs, one_percent)
+  row = unpacked_merge(packed_rows, one_percent)
   expect row.flatten(0) == color(1_966_050, 0, 0, 0) and row.total_error == limits_of(1310)
 }
 
 test "rows of clear samples add nothing to the total errors" {
-  inputs = [fire(655)] + List.filled(5, packed([[gray(1.0, 0.0, 0.0)]], one_percent))
-  expect unpacked_merge(inputs, one_percent).total_error == limits_of(1310)
-  expect merge_rows(inputs, one_percent) == merge_rows([fire(655)], one_percent)
+  packed_rows = [fire(655)] + List.filled(5, packed([[gray(1.0, 0.0, 0.0)]], one_percent))
+  expect unpacked_merge(packed_rows, one_percent).total_error == limits_of(1310)
+  expect merge_rows(packed_rows, one_percent) == merge_rows([fire(655)], one_percent)
 }
 
 // This was packed from one clear sample, before such a row was empty.
@@ -204,8 +204,8 @@ fn refusal_of_rows(packed_rows: [List<u8>], limits: Limits = zero_limits) -> Bad
   panic("the rows were merged")
 }
 
-fn refusal_of_pictures(inputs: [List<u8>], limits: Limits = zero_limits) -> BadMerge {
-  _ = merge_pictures(inputs, limits) catch e { return e }
+fn refusal_of_pictures(pictures: [List<u8>], limits: Limits = zero_limits) -> BadMerge {
+  _ = merge_pictures(pictures, limits) catch e { return e }
   panic("the pictures were merged")
 }
 

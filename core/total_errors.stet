@@ -1,7 +1,7 @@
 // Says how far a merged row may be from the samples that were rendered.
 //
-// Each input brings its own error, and 1 more because that's measured from a rounded color. An
-// error in one input's opacity also dims the others' light wrongly, as far as they're bright.
+// Each row brings its own error, and 1 more because that's measured from a rounded color. An
+// error in one row's opacity also dims the others' light wrongly, as far as they're bright.
 // Rounding the merged color adds less than 1, and thinning it adds the new limit.
 
 import ./colors { Color, Limits, full, max_level }
@@ -11,8 +11,8 @@ import ./merged_colors { Channel }
 // How far one channel moves in one pixel, up or down, in a Color's units.
 pub type Brightness = i128 where it >= 0
 
-// What counts of a row that's merged. Its brightness is that of its brightest pixel.
-pub data Input { total_error: Limits, brightness: Brightness }
+// All that the formula needs to know of a row. Its brightness is that of its brightest pixel.
+pub data RowSummary { total_error: Limits, brightness: Brightness }
 
 // The sizes of one channel's steps, added up.
 pub spec fn swing(curve: [Step], channel: Channel) -> Int {
@@ -44,95 +44,101 @@ pub fn brightness_of(curve: [Step]) -> Brightness {
   max(red, max(green, blue))
 }
 
-pub spec fn color_errors(inputs: [Input]) -> Int { inputs.sum(input => input.total_error.color) }
-
-pub spec fn opacity_errors(inputs: [Input]) -> Int {
-  inputs.sum(input => input.total_error.opacity)
+pub spec fn color_errors(summaries: [RowSummary]) -> Int {
+  summaries.sum(summary => summary.total_error.color)
 }
 
-pub spec fn brightnesses(inputs: [Input]) -> Int { inputs.sum(input => input.brightness) }
+pub spec fn opacity_errors(summaries: [RowSummary]) -> Int {
+  summaries.sum(summary => summary.total_error.opacity)
+}
 
-// For every pair of different inputs, in both orders, the first's brightness times (the second's
+pub spec fn brightnesses(summaries: [RowSummary]) -> Int {
+  summaries.sum(summary => summary.brightness)
+}
+
+// For every pair of different rows, in both orders, the first's brightness times (the second's
 // opacity error plus 1). It's in 65535ths of a unit.
-pub spec fn dimming_errors(inputs: [Input]) -> Int {
+pub spec fn dimming_errors(summaries: [RowSummary]) -> Int {
   claim result >= 0
 
-  last = inputs.last() else return 0
-  others = inputs[..inputs.size - 1]
+  last = summaries.last() else return 0
+  others = summaries[..summaries.size - 1]
   dimming_errors(others)
     + brightnesses(others) * (last.total_error.opacity + 1)
     + last.brightness * (opacity_errors(others) + others.size)
 }
 
-// What merging adds to the inputs' own errors by rounding, before it thins.
-pub spec fn rounding_error(inputs: [Input]) -> Int {
-  if inputs.size == 1 { 0 } else { inputs.size + 1 }
+// What merging adds to the rows' own errors by rounding, before it thins.
+pub spec fn rounding_error(summaries: [RowSummary]) -> Int {
+  if summaries.size == 1 { 0 } else { summaries.size + 1 }
 }
 
-pub spec fn total_color_error(inputs: [Input], limits: Limits) -> Int {
+pub spec fn total_color_error(summaries: [RowSummary], limits: Limits) -> Int {
   limits.color
-    + color_errors(inputs)
-    + rounding_error(inputs)
-    + (dimming_errors(inputs) + full - 1) / full
+    + color_errors(summaries)
+    + rounding_error(summaries)
+    + (dimming_errors(summaries) + full - 1) / full
 }
 
-pub spec fn is_total_error(error: Limits, inputs: [Input], limits: Limits) -> Bool {
-  error.color == total_color_error(inputs, limits)
-    and error.opacity == min(limits.opacity + opacity_errors(inputs) + rounding_error(inputs), full)
+pub spec fn is_total_error(error: Limits, summaries: [RowSummary], limits: Limits) -> Bool {
+  error.color == total_color_error(summaries, limits)
+    and error.opacity
+      == min(limits.opacity + opacity_errors(summaries) + rounding_error(summaries), full)
 }
 
 // The total errors are small enough to be useful.
-pub proof fn total_error_is_small(error: Limits, inputs: [Input], limits: Limits) {
-  require inputs.size > 0, is_total_error(error, inputs, limits)
+pub proof fn total_error_is_small(error: Limits, summaries: [RowSummary], limits: Limits) {
+  require summaries.size > 0, is_total_error(error, summaries, limits)
 
-  claim if inputs.size == 1 {
-    error.color <= inputs[0].total_error.color + limits.color
-      and error.opacity <= inputs[0].total_error.opacity + limits.opacity
+  claim if summaries.size == 1 {
+    error.color <= summaries[0].total_error.color + limits.color
+      and error.opacity <= summaries[0].total_error.opacity + limits.opacity
   }
 
   claim full * error.color
-    <= full * (limits.color + color_errors(inputs) + 2 * inputs.size) + dimming_errors(inputs)
-  claim error.opacity <= limits.opacity + opacity_errors(inputs) + 2 * inputs.size
+    <= full * (limits.color + color_errors(summaries) + 2 * summaries.size)
+      + dimming_errors(summaries)
+  claim error.opacity <= limits.opacity + opacity_errors(summaries) + 2 * summaries.size
 }
 
-proof fn dimming_errors_grow(inputs: [Input], count: Int) {
-  require 0 <= count <= inputs.size
+proof fn dimming_errors_grow(summaries: [RowSummary], count: Int) {
+  require 0 <= count <= summaries.size
 
-  claim dimming_errors(inputs[..count]) <= dimming_errors(inputs)
+  claim dimming_errors(summaries[..count]) <= dimming_errors(summaries)
 
-  if count < inputs.size { dimming_errors_grow(inputs[..inputs.size - 1], count) }
+  if count < summaries.size { dimming_errors_grow(summaries[..summaries.size - 1], count) }
 }
 
-// Returns the total error of a row that's merged from `inputs` and thinned within `limits`, or none
-// if the color's would pass max_level.
-pub fn after_merging(inputs: [Input], limits: Limits) -> Limits? {
+// Returns the total error of a row that's merged from these rows and thinned within `limits`, or
+// none if the color's would pass max_level.
+pub fn after_merging(summaries: [RowSummary], limits: Limits) -> Limits? {
   claim if result is some(error) {
-    is_total_error(error, inputs, limits)
+    is_total_error(error, summaries, limits)
       and limits.color <= error.color
       and limits.opacity <= error.opacity
   } else {
-    total_color_error(inputs, limits) > max_level
+    total_color_error(summaries, limits) > max_level
   }
 
   // A row alone isn't dimmed or rounded.
-  if inputs is [only] {
+  if summaries is [only] {
     return thinned(only.total_error.color, only.total_error.opacity, limits)
   }
 
   // `dimming` is in 65535ths of a unit. If it overflows, it's far past max_level.
   var color: i128 = 0, opacity: i128 = 0, brightness: i128 = 0, dimming: i128 = 0
-  for at, input in inputs {
-    invariant color == color_errors(inputs[..at]) + at and at <= color <= at * (max_level + 1)
-    invariant opacity == opacity_errors(inputs[..at]) + at and at <= opacity <= at * (full + 1)
-    invariant brightness == brightnesses(inputs[..at]) and brightness >= 0
-    invariant dimming == dimming_errors(inputs[..at])
+  for at, summary in summaries {
+    invariant color == color_errors(summaries[..at]) + at and at <= color <= at * (max_level + 1)
+    invariant opacity == opacity_errors(summaries[..at]) + at and at <= opacity <= at * (full + 1)
+    invariant brightness == brightnesses(summaries[..at]) and brightness >= 0
+    invariant dimming == dimming_errors(summaries[..at])
 
-    proof dimming_errors_grow(inputs, at + 1)
-    opacity_error = input.total_error.opacity + 1
+    proof dimming_errors_grow(summaries, at + 1)
+    opacity_error = summary.total_error.opacity + 1
     dimming = try dimming.checked_add(try brightness.checked_mul(opacity_error))
-    dimming = try dimming.checked_add(try input.brightness.checked_mul(opacity))
-    brightness = try brightness.checked_add(input.brightness)
-    color += input.total_error.color + 1
+    dimming = try dimming.checked_add(try summary.brightness.checked_mul(opacity))
+    brightness = try brightness.checked_add(summary.brightness)
+    color += summary.total_error.color + 1
     opacity += opacity_error
   }
 

@@ -2,8 +2,8 @@ import random
 import ./fixtures { any_limits }
 import /tests/helpers { zero_limits }
 
-fn input(color: Int, opacity: Int, brightness: Brightness) -> Input {
-  Input { total_error: Limits { color, opacity }, brightness }
+fn summary(color: Int, opacity: Int, brightness: Brightness) -> RowSummary {
+  RowSummary { total_error: Limits { color, opacity }, brightness }
 }
 
 test "brightness counts steps up and down, in the channel that moves most" {
@@ -16,43 +16,44 @@ test "brightness counts steps up and down, in the channel that moves most" {
 }
 
 test "a row alone gains just the new limits" {
-  expect after_merging([input(655, 257, 1 << 80)], Limits { color: 3276, opacity: 3276 })
+  expect after_merging([summary(655, 257, 1 << 80)], Limits { color: 3276, opacity: 3276 })
     == Limits { color: 3931, opacity: 3533 }
 }
 
 test "one row's opacity error counts as far as the other rows are bright" {
-  expect after_merging([input(10, 99, 2 * full), input(20, 9, 30 * full)], Limits {
+  expect after_merging([summary(10, 99, 2 * full), summary(20, 9, 30 * full)], Limits {
     color: 5,
     opacity: 7,
   }) == Limits { color: 5 + 30 + 3 + 2 * 10 + 30 * 100, opacity: 7 + 108 + 3 }
 }
 
 test "the opacity's error stops at 65535" {
-  inputs = List.filled(each(1, 2), input(0, 40_000, 0))
-  expect after_merging(inputs, Limits { color: 0, opacity: 40_000 })?.opacity == full
+  summaries = List.filled(each(1, 2), summary(0, 40_000, 0))
+  expect after_merging(summaries, Limits { color: 0, opacity: 40_000 })?.opacity == full
 }
 
 test "the color's error may reach 2^36, but not pass it" {
-  expect after_merging([input(max_level, 0, 0)], zero_limits)?.color == max_level
-  expect after_merging([input(max_level, 0, 0)], Limits { color: 1, opacity: 0 }) is none
-  expect after_merging([input(max_level - 3, 0, 0), input(0, 0, 0)], zero_limits)?.color
+  expect after_merging([summary(max_level, 0, 0)], zero_limits)?.color == max_level
+  expect after_merging([summary(max_level, 0, 0)], Limits { color: 1, opacity: 0 }) is none
+  expect after_merging([summary(max_level - 3, 0, 0), summary(0, 0, 0)], zero_limits)?.color
     == max_level
-  expect after_merging([input(max_level - 3, 0, 0), input(0, 0, 1)], zero_limits) is none
-  expect after_merging(List.filled(3, input(0, full, 1 << each(60, 110, 126))), zero_limits) is none
+  expect after_merging([summary(max_level - 3, 0, 0), summary(0, 0, 1)], zero_limits) is none
+  expect after_merging(List.filled(3, summary(0, full, 1 << each(60, 110, 126))), zero_limits)
+    is none
 }
 
 test "the total errors are as small as the ticket asks" (seed: u64) {
   var rng = random.new(seed)
   limits = any_limits(edit rng)
-  inputs = List.filled_by(rng.between(2, 6), _ => {
-    Input { total_error: any_limits(edit rng), brightness: rng.below(1 << rng.below(34)) }
+  summaries = List.filled_by(rng.between(2, 6), _ => {
+    RowSummary { total_error: any_limits(edit rng), brightness: rng.below(1 << rng.below(34)) }
   })
 
   var color = limits.color, opacity = limits.opacity, pairs = 0
-  for i, first in inputs {
+  for i, first in summaries {
     color += first.total_error.color + 2
     opacity += first.total_error.opacity + 2
-    for j, second in inputs {
+    for j, second in summaries {
       if i != j {
         pairs += Int(first.brightness) * (second.total_error.opacity + 1)
       }
@@ -60,7 +61,7 @@ test "the total errors are as small as the ticket asks" (seed: u64) {
   }
 
   color += pairs / full
-  if after_merging(inputs, limits) is some(found) {
+  if after_merging(summaries, limits) is some(found) {
     expect found.color <= color and found.opacity <= opacity
   } else {
     expect color > max_level

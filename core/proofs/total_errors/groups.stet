@@ -86,11 +86,11 @@ proof fn all_light_is_left(samples: [ExactSample], depth: Int) {
   if samples.size > 0 { all_light_is_left(samples[..samples.size - 1], depth) }
 }
 
-spec fn bounds_for(input: Input) -> Bounds {
+spec fn bounds_for(summary: RowSummary) -> Bounds {
   Bounds {
-    color: full * (input.total_error.color + 1),
-    opacity: input.total_error.opacity + 1,
-    brightness: input.brightness,
+    color: full * (summary.total_error.color + 1),
+    opacity: summary.total_error.opacity + 1,
+    brightness: summary.brightness,
   }
 }
 
@@ -143,16 +143,16 @@ proof fn one_element_moves_by_its_swing(group: Group, depth: Int) {
   }
 }
 
-proof fn one_element_is_within(group: Group, input: Input) {
-  require group.elements.size == 1, is_described_by(group.elements[0], group.samples, input)
+proof fn one_element_is_within(group: Group, summary: RowSummary) {
+  require group.elements.size == 1, is_described_by(group.elements[0], group.samples, summary)
 
-  claim group.is_within(bounds_for(input))
+  claim group.is_within(bounds_for(summary))
 
   spec curve = group.elements[0]
   spec unit = denominator(group.samples)
   prove group.scale() == full * unit
   prove every depth in -max_key - 1..max_key + 1 {
-    group.is_within_at(bounds_for(input), depth)
+    group.is_within_at(bounds_for(summary), depth)
   } by {
     one_element_moves_by_its_swing(group, depth)
     if depth < -max_key {

@@ -11,21 +11,25 @@ import ../../curves { is_curve }
 import ../../merged_colors { added_at, added_up_to, let_through, passed, rise }
 import ../../renders { denominator, emitted_at, light_left }
 import ../../total_errors {
-  Input, brightnesses, color_errors, dimming_errors, opacity_errors, swing,
+  RowSummary, brightnesses, color_errors, dimming_errors, opacity_errors, swing,
 }
 
 // The element stands for these samples as well as its row says. A total error is measured from a
 // rounded color, so it may be 1 further from the exact one.
-spec fn is_described_by(curve: [Step], samples: [ExactSample], input: Input) -> Bool {
+spec fn is_described_by(curve: [Step], samples: [ExactSample], summary: RowSummary) -> Bool {
   is_curve(curve)
-    and is_near(curve, samples, input.total_error.color + 1, input.total_error.opacity + 1)
-    and every channel: Channel { swing(curve, channel) <= input.brightness }
+    and is_near(curve, samples, summary.total_error.color + 1, summary.total_error.opacity + 1)
+    and every channel: Channel { swing(curve, channel) <= summary.brightness }
 }
 
-spec fn are_described_by(elements: [[Step]], renders: [[ExactSample]], inputs: [Input]) -> Bool {
+spec fn are_described_by(
+  elements: [[Step]],
+  renders: [[ExactSample]],
+  summaries: [RowSummary],
+) -> Bool {
   renders.size == elements.size
-    and inputs.size == elements.size
-    and every i, curve in elements { is_described_by(curve, renders[i], inputs[i]) }
+    and summaries.size == elements.size
+    and every i, curve in elements { is_described_by(curve, renders[i], summaries[i]) }
 }
 
 // `steps` are within `limits` of the merged color at every depth.
@@ -41,13 +45,13 @@ proof fn merge_is_near_renders(
   steps: [Step],
   elements: [[Step]],
   renders: [[ExactSample]],
-  inputs: [Input],
+  summaries: [RowSummary],
   limits: Limits,
   error: Limits,
 ) {
-  require elements.size > 1, are_described_by(elements, renders, inputs)
+  require elements.size > 1, are_described_by(elements, renders, summaries)
   require is_thinned_merge(steps, elements, limits),
-    total_errors.is_total_error(error, inputs, limits)
+    total_errors.is_total_error(error, summaries, limits)
 
   claim is_near(steps, together(renders), error.color, error.opacity)
 
@@ -56,7 +60,7 @@ proof fn merge_is_near_renders(
     is_near_at(color_up_to(steps, depth), samples, depth, error.color, error.opacity)
   } by {
     spec color = merged_color(elements, depth) else Color {}
-    merged_color_is_near(color, elements, renders, inputs, depth)
+    merged_color_is_near(color, elements, renders, summaries, depth)
     thinning_adds_limits(
       color_up_to(steps, depth),
       color,
@@ -64,7 +68,7 @@ proof fn merge_is_near_renders(
       depth,
       limits,
       error.color - limits.color,
-      opacity_errors(inputs) + inputs.size + 1,
+      opacity_errors(summaries) + summaries.size + 1,
     )
   }
 }
@@ -162,15 +166,16 @@ proof fn merged_color_is_near(
   color: Color,
   elements: [[Step]],
   renders: [[ExactSample]],
-  inputs: [Input],
+  summaries: [RowSummary],
   depth: Key,
 ) {
   require elements.size > 0,
-    are_described_by(elements, renders, inputs),
+    are_described_by(elements, renders, summaries),
     merged_color(elements, depth) == color
 
-  spec color_error = color_errors(inputs) + inputs.size + (dimming_errors(inputs) + full - 1) / full
-  spec opacity_error = opacity_errors(inputs) + inputs.size
+  spec color_error =
+    color_errors(summaries) + summaries.size + (dimming_errors(summaries) + full - 1) / full
+  spec opacity_error = opacity_errors(summaries) + summaries.size
   claim is_near_at(color, together(renders), depth, color_error + 1, opacity_error + 1)
 
   spec samples = together(renders)
@@ -181,7 +186,7 @@ proof fn merged_color_is_near(
     (channel.of(color) * unit - full * emitted_up_to(samples, channel, depth)).abs()
       <= (color_error + 1) * unit
   } by {
-    group_is_near(elements, renders, inputs, channel, depth)
+    group_is_near(elements, renders, summaries, channel, depth)
     rounding_adds_one(
       channel.of(color),
       added_up_to(elements, channel, depth),
@@ -192,7 +197,7 @@ proof fn merged_color_is_near(
     )
   }
 
-  group_is_near(elements, renders, inputs, :red, depth)
+  group_is_near(elements, renders, summaries, :red, depth)
   rounding_adds_one(
     full - color.opacity,
     let_through(elements, depth),
@@ -236,30 +241,31 @@ proof fn rounding_adds_one(
   claim (rounded * unit - full * truth).abs() <= (error + 1) * unit
 }
 
-// Before it's rounded, the merged color has just the errors that its inputs bring.
+// Before it's rounded, the merged color has just the errors that its rows bring.
 proof fn group_is_near(
   elements: [[Step]],
   renders: [[ExactSample]],
-  inputs: [Input],
+  summaries: [RowSummary],
   channel: Channel,
   depth: Key,
 ) {
-  require elements.size > 0, are_described_by(elements, renders, inputs)
+  require elements.size > 0, are_described_by(elements, renders, summaries)
 
   spec samples = together(renders)
   spec unit = denominator(samples)
   spec scale = full.power(elements.size - 1)
-  spec color_error = color_errors(inputs) + inputs.size + (dimming_errors(inputs) + full - 1) / full
+  spec color_error =
+    color_errors(summaries) + summaries.size + (dimming_errors(summaries) + full - 1) / full
   claim (
     added_up_to(elements, channel, depth) * unit
       - full * emitted_up_to(samples, channel, depth) * scale
   ).abs() <= color_error * scale * unit
   claim (let_through(elements, depth) * unit - full * light_left(samples, depth) * scale).abs()
-    <= (opacity_errors(inputs) + inputs.size) * scale * unit
+    <= (opacity_errors(summaries) + summaries.size) * scale * unit
 
   spec group = Group { elements, samples, channel }
-  errors_add_up(elements, renders, inputs, channel)
-  prove group.is_within_at(bounds_of(inputs), depth)
+  errors_add_up(elements, renders, summaries, channel)
+  prove group.is_within_at(bounds_of(summaries), depth)
 
   // The group's amounts are the claim's, over one denominator.
   prove group.scale() == full * scale * unit
@@ -267,38 +273,38 @@ proof fn group_is_near(
   prove group.true_level(depth) == full * emitted_up_to(samples, channel, depth) * scale
   prove group.light(depth) == let_through(elements, depth) * unit
   prove group.true_light(depth) == full * light_left(samples, depth) * scale
-  prove bounds_of(inputs).color * group.scale() <= full * color_error * group.scale()
+  prove bounds_of(summaries).color * group.scale() <= full * color_error * group.scale()
 }
 
-spec fn bounds_of(inputs: [Input]) -> Bounds {
+spec fn bounds_of(summaries: [RowSummary]) -> Bounds {
   Bounds {
-    color: full * (color_errors(inputs) + inputs.size) + dimming_errors(inputs),
-    opacity: opacity_errors(inputs) + inputs.size,
-    brightness: brightnesses(inputs),
+    color: full * (color_errors(summaries) + summaries.size) + dimming_errors(summaries),
+    opacity: opacity_errors(summaries) + summaries.size,
+    brightness: brightnesses(summaries),
   }
 }
 
 proof fn errors_add_up(
   elements: [[Step]],
   renders: [[ExactSample]],
-  inputs: [Input],
+  summaries: [RowSummary],
   channel: Channel,
 ) {
-  require elements.size > 0, are_described_by(elements, renders, inputs)
+  require elements.size > 0, are_described_by(elements, renders, summaries)
 
-  claim Group { elements, samples: together(renders), channel }.is_within(bounds_of(inputs))
+  claim Group { elements, samples: together(renders), channel }.is_within(bounds_of(summaries))
 
   spec last = elements.size - 1
   spec back = Group { elements: [elements[last]], samples: renders[last], channel }
-  one_element_is_within(back, inputs[last])
+  one_element_is_within(back, summaries[last])
   if last > 0 {
     spec front = Group { elements: elements[..last], samples: together(renders[..last]), channel }
-    errors_add_up(elements[..last], renders[..last], inputs[..last], channel)
+    errors_add_up(elements[..last], renders[..last], summaries[..last], channel)
     prove front.joined(back) == Group { elements, samples: together(renders), channel }
-    prove bounds_of(inputs[..last]).joined(bounds_for(inputs[last])) == bounds_of(inputs)
-    joining_adds_errors(front, back, bounds_of(inputs[..last]), bounds_for(inputs[last]))
+    prove bounds_of(summaries[..last]).joined(bounds_for(summaries[last])) == bounds_of(summaries)
+    joining_adds_errors(front, back, bounds_of(summaries[..last]), bounds_for(summaries[last]))
   } else {
     prove back == Group { elements, samples: together(renders), channel }
-    prove bounds_for(inputs[last]) == bounds_of(inputs)
+    prove bounds_for(summaries[last]) == bounds_of(summaries)
   }
 }

@@ -39,30 +39,32 @@ proof fn packed_pixel_is_near_render(
 }
 
 proof fn merged_row_is_near_renders(
-  row: Row,
-  inputs: [Row],
+  merged: Row,
+  rows: [Row],
   limits: Limits,
   x: Int,
   renders: [[ExactSample]],
   allowance: Int,
 ) {
-  require is_merge_of(row, inputs, limits), 0 <= x < row.width(), allowance == 0 or allowance == 1
+  require is_merge_of(merged, rows, limits),
+    0 <= x < merged.width(),
+    allowance == 0 or allowance == 1
 
-  spec left = allowance_after(inputs, allowance)
-  claim if keep_total_errors(inputs, x, renders, allowance) {
-    keeps_total_error(row, x, together(renders), left)
+  spec left = allowance_after(rows, allowance)
+  claim if keep_total_errors(rows, x, renders, allowance) {
+    keeps_total_error(merged, x, together(renders), left)
   }
 
-  if keep_total_errors(inputs, x, renders, allowance) {
-    spec steps = row.steps_of(x)
-    spec counted = renders_without_empty(inputs, renders)
-    spec color_error = row.total_error.color + left
-    spec opacity_error = row.total_error.opacity + left
-    empty_rows_have_only_clear_samples(inputs, x, renders, allowance)
-    if row.header.is_empty {
+  if keep_total_errors(rows, x, renders, allowance) {
+    spec steps = merged.steps_of(x)
+    spec counted = renders_without_empty(rows, renders)
+    spec color_error = merged.total_error.color + left
+    spec opacity_error = merged.total_error.opacity + left
+    empty_rows_have_only_clear_samples(rows, x, renders, allowance)
+    if merged.header.is_empty {
       no_steps_are_exact(steps, together(counted), color_error, opacity_error)
     } else {
-      total_errors_add_up(row, without_empty(inputs), x, counted, allowance)
+      total_errors_add_up(merged, without_empty(rows), x, counted, allowance)
     }
 
     clear_samples.change_no_error(
@@ -75,86 +77,91 @@ proof fn merged_row_is_near_renders(
   }
 }
 
-// `inputs` are just the rows that count.
+// `rows` are just the rows that count.
 proof fn total_errors_add_up(
-  row: Row,
-  inputs: [Row],
+  merged: Row,
+  rows: [Row],
   x: Int,
   renders: [[ExactSample]],
   allowance: Int,
 ) {
-  spec limits = row.limits
-  spec elements = elements_at(inputs, x)
-  spec steps = row.steps_of(x)
+  spec limits = merged.limits
+  spec elements = elements_at(rows, x)
+  spec steps = merged.steps_of(x)
 
   require allowance == 0 or allowance == 1
-  require inputs.size > 0, every input in inputs { 0 <= x < input.width() }
-  require keep_total_errors(inputs, x, renders, allowance), not row.header.is_empty
-  require is_total_error(row.total_error, inputs.map(input_of), limits)
+  require rows.size > 0, every row in rows { 0 <= x < row.width() }
+  require keep_total_errors(rows, x, renders, allowance), not merged.header.is_empty
+  require is_total_error(merged.total_error, rows.map(summary_of), limits)
   require stand_for_merge(steps, elements, limits)
 
-  claim keeps_total_error(row, x, together(renders), if inputs.size > 1 { 0 } else { allowance })
+  claim keeps_total_error(merged, x, together(renders), if rows.size > 1 { 0 } else { allowance })
 
-  if inputs.size == 1 {
-    prove elements == [inputs[0].steps_of(x)] and together(renders) == renders[0]
+  if rows.size == 1 {
+    prove elements == [rows[0].steps_of(x)] and together(renders) == renders[0]
     thinning_again_adds_limits(
       steps,
       elements[0],
       renders[0],
       limits,
-      inputs[0].total_error.color + allowance,
-      inputs[0].total_error.opacity + allowance,
+      rows[0].total_error.color + allowance,
+      rows[0].total_error.opacity + allowance,
     )
     larger_errors_hold(
       steps,
       renders[0],
-      inputs[0].total_error.color + allowance + limits.color,
-      min(inputs[0].total_error.opacity + allowance + limits.opacity, full),
-      row.total_error.color + allowance,
-      row.total_error.opacity + allowance,
+      rows[0].total_error.color + allowance + limits.color,
+      min(rows[0].total_error.opacity + allowance + limits.opacity, full),
+      merged.total_error.color + allowance,
+      merged.total_error.opacity + allowance,
     )
   } else {
-    prove every i, input in inputs {
-      is_described_by(elements[i], renders[i], input_of(input))
-    } by {
+    prove every i, row in rows { is_described_by(elements[i], renders[i], summary_of(row)) } by {
       larger_errors_hold(
         elements[i],
         renders[i],
-        input.total_error.color + allowance,
-        input.total_error.opacity + allowance,
-        input.total_error.color + 1,
-        input.total_error.opacity + 1,
+        row.total_error.color + allowance,
+        row.total_error.opacity + allowance,
+        row.total_error.color + 1,
+        row.total_error.opacity + 1,
       )
     }
 
-    merge_is_near_renders(steps, elements, renders, inputs.map(input_of), limits, row.total_error)
+    merge_is_near_renders(
+      steps,
+      elements,
+      renders,
+      rows.map(summary_of),
+      limits,
+      merged.total_error,
+    )
   }
 }
 
 // The renders of the rows that aren't empty.
-spec fn renders_without_empty(inputs: [Row], renders: [[ExactSample]]) -> [[ExactSample]] {
-  require renders.size == inputs.size
+spec fn renders_without_empty(rows: [Row], renders: [[ExactSample]]) -> [[ExactSample]] {
+  require renders.size == rows.size
 
-  last = inputs.last() else return []
-  front = renders_without_empty(inputs[..inputs.size - 1], renders[..inputs.size - 1])
-  if last.header.is_empty { front } else { front + [renders[inputs.size - 1]] }
+  last = rows.last() else return []
+  front = renders_without_empty(rows[..rows.size - 1], renders[..rows.size - 1])
+  if last.header.is_empty { front } else { front + [renders[rows.size - 1]] }
 }
 
 // Leaving out the empty rows loses no other sample.
 proof fn empty_rows_have_only_clear_samples(
-  inputs: [Row],
+  rows: [Row],
   x: Int,
   renders: [[ExactSample]],
   allowance: Int,
 ) {
-  require keep_total_errors(inputs, x, renders, allowance)
+  require keep_total_errors(rows, x, renders, allowance)
 
-  spec rest = renders_without_empty(inputs, renders)
+  spec rest = renders_without_empty(rows, renders)
   claim without_clear(together(rest)) == without_clear(together(renders))
-  claim keep_total_errors(without_empty(inputs), x, rest, allowance)
+  claim keep_total_errors(without_empty(rows), x, rest, allowance)
 
-  if inputs.last() is some(last) {
-    spec front = inputs[..inputs.size - 1]
+  if rows.last() is some(last) {
+    spec front = rows[..rows.size - 1]
     empty_rows_have_only_clear_samples(front, x, renders[..front.size], allowance)
   }
 }
