@@ -3,6 +3,7 @@
 import deepthin { Color, Index, Limits, Row, Sample, flatten_row, full, join_rows, merge_rows }
 import ../core/fixtures { gray }
 import ./helpers { one_percent, packed, zero_limits }
+import ./model { true_color }
 
 fn glow(depth: F32, red: F32) -> Sample { Sample { depth, red, green: 0.0, blue: 0.0, alpha: 0.0 } }
 
@@ -57,4 +58,18 @@ test "two rows of the same size can change places unnoticed" {
   index = Index.read(swapped)
   expect flatten_row(index.row(swapped, 0)) == [Color { blue: full, opacity: full }]
   expect flatten_row(index.row(swapped, 1)) == [Color { red: full, opacity: full }]
+}
+
+fn samples_of_wall_behind(alpha: F32, level: F32) -> List<Sample> {
+  pixel = [gray(1.0, 0.0, alpha), gray(2.0, level, 1.0)]
+  Row.unpack(packed([pixel], one_percent)).samples(0)
+}
+
+test "a wall comes back brighter or dimmer, to make up for the rounded smoke in front of it" {
+  kept = samples_of_wall_behind(0.995, 1.0)
+  expect [kept[1].red, kept[1].green, kept[1].blue].all(level => (level - 1.286).abs() < 0.001)
+  expect true_color(kept, 2.0) == Color { red: 328, green: 328, blue: 328, opacity: full }
+
+  expect (samples_of_wall_behind(0.999, 1.0)[1].red - 0.26).abs() < 0.005
+  expect samples_of_wall_behind(0.995, 65_504.0)[1].red.round() == 84_173.0
 }
