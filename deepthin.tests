@@ -1,7 +1,6 @@
 // Tries the public calls together. The tests of each job are in tests/.
 
-import ./core/damage { add_checksum }
-import ./core/fixtures { gray }
+import ./core/fixtures { glow, gray, sealed }
 import ./tests/helpers { packed, zero_limits }
 
 fn words_of<T, E: Shown>(call: fn() -> T fails E) -> Text {
@@ -17,8 +16,7 @@ test "a row can be read from a file a piece at a time" {
 }
 
 test "each kind of refusal is put in words" {
-  var newer: List<u8> = [4, 1, 0, 0, 1]
-  add_checksum(edit newer)
+  newer = sealed([4, 1, 0, 0, 1])
   expect words_of(() => Row.unpack(newer)) == "the data is in version 4 of the format, not 1 to 3"
 
   row = packed([[gray(1.0, 0.2, 0.5)]], zero_limits)
@@ -29,6 +27,6 @@ test "each kind of refusal is put in words" {
     == "a row isn't as wide as its picture"
   expect words_of(() => merge_pictures([join_rows([row]) + [0]], zero_limits))
     == "input 0: the data wasn't written by this package"
-  expect words_of(() => packed([[Sample { ..gray(1.0, 0.0, 0.0), red: 2e6 }]], zero_limits))
+  expect words_of(() => packed([[glow(1.0, 2e6)]], zero_limits))
     == "the color adds up to more than a million times white"
 }

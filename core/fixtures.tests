@@ -12,6 +12,12 @@ pub fn gray(depth: F32, level: F32, alpha: F32) -> Sample {
   Sample { depth, red: level, green: level, blue: level, alpha }
 }
 
+pub fn sample(depth: F32, red: F32, green: F32, blue: F32, alpha: F32) -> Sample {
+  Sample { depth, red, green, blue, alpha }
+}
+
+pub fn glow(depth: F32, red: F32) -> Sample { sample(depth, red, 0.0, 0.0, 0.0) }
+
 pub fn curve_of(samples: [Sample]) -> List<Step> {
   var curve = List<Step>()
   accumulate(samples, edit curve)

@@ -1,42 +1,26 @@
-import codec
 import random
-import ./colors { Color, full, max_level }
-import ./damage { add_checksum }
-import ./fixtures { any_pixel, gray }
-import ./picture_merging { merge_pictures }
+import ./fixtures { glow, gray, sample, sealed }
+import ./merge_fixtures {
+  any_row, blue_smoke, empty, fire, flicker, haze, red_smoke, row_of, smoke, wall, with_any_tail,
+}
 import ./pictures { Index, join_rows }
 import ./row_reader { flatten_row }
-import ./samples { Sample }
 import /tests/helpers { limits_of, one_percent, packed, zero_limits }
-
-fn sample(depth: F32, red: F32, green: F32, blue: F32, alpha: F32) -> Sample {
-  Sample { depth, red, green, blue, alpha }
-}
 
 fn color(red: Int, green: Int, blue: Int, opacity: Int) -> Color {
   Color { red, green, blue, opacity }
 }
 
-// A row of one pixel, with limits of 0.
-fn row_of(samples: [Sample]) -> List<u8> { packed([samples], zero_limits) }
-
 fn unpacked_merge(packed_rows: [List<u8>], limits: Limits = zero_limits) -> Row {
   Row.unpack(merge_rows(packed_rows, limits))
 }
 
-fn smoke() -> List<u8> { row_of([gray(1.0, 0.2, 0.2), gray(3.0, 0.2, 0.2)]) }
-
-fn wall(depth: F32) -> List<u8> { row_of([sample(depth, 0.0, 1.0, 0.0, 1.0)]) }
-
-fn red_smoke() -> List<u8> {
-  row_of([sample(1.0, 0.2, 0.0, 0.0, 0.2), sample(3.0, 0.2, 0.0, 0.0, 0.2)])
+fn refusal_of_rows(packed_rows: [List<u8>], limits: Limits = zero_limits) -> BadMerge {
+  _ = merge_rows(packed_rows, limits) catch e { return e }
+  panic("the rows were merged")
 }
 
-fn blue_smoke() -> List<u8> {
-  row_of([sample(2.0, 0.0, 0.0, 0.4, 0.4), sample(4.0, 0.0, 0.0, 0.4, 0.4)])
-}
-
-fn glow(depth: F32, red: F32) -> Sample { sample(depth, red, 0.0, 0.0, 0.0) }
+fn in_words(refusal: BadMerge) -> Text { "{refusal}" }
 
 test "a wall in the middle of smoke ends the pixel, in either order" {
   row = unpacked_merge(if each(true, false) { [smoke(), wall(2.0)] } else { [wall(2.0), smoke()] })
@@ -73,7 +57,7 @@ test "merged smoke isn't solid, and a wall that's merged later keeps its depth" 
 }
 
 test "the total error covers a fire that thinned smoke dims too much" {
-  thinned = packed([[gray(1.0, 0.0, 0.009), gray(3.0, 0.0, 0.009)]], one_percent)
+  thinned = haze()
   expect Row.unpack(thinned).samples(0).size == 1
   expect flatten_row(thinned, 1.0) == [Color { opacity: 1174 }]
 
@@ -104,10 +88,6 @@ test "rows with no pixels can be merged" {
   expect unpacked_merge([packed([], zero_limits), packed([], limits_of(9))]).width() == 0
 }
 
-fn empty(limit: Int, width: Size = 1) -> List<u8> {
-  packed(List.filled(width, []), limits_of(limit))
-}
-
 test "empty rows merge to an empty row with the new limits" {
   width = each(0, 1, 100)
   expect merge_rows([empty(0, width), empty(655, width), empty(3276, width)], limits_of(257))
@@ -116,12 +96,6 @@ test "empty rows merge to an empty row with the new limits" {
   loosest = Limits { color: max_level, opacity: full }
   expect merge_rows(List.filled(each(1, 2), packed([[]], loosest)), loosest)
     == packed([[]], loosest)
-}
-
-fn fire(limit: Int = 0) -> List<u8> { packed([[glow(2.0, 30.0)]], limits_of(limit)) }
-
-fn haze() -> List<u8> {
-  packed([[gray(1.0, 0.0, 0.009), gray(3.0, 0.0, 0.009)]], one_percent)
 }
 
 test "one row among empty ones is thinned again, wherever it's listed" {
@@ -139,14 +113,10 @@ test "rows of clear samples add nothing to the total errors" {
   expect merge_rows(packed_rows, one_percent) == merge_rows([fire(655)], one_percent)
 }
 
-// This was packed from one clear sample, before such a row was empty.
-const old_clear_row = "01018f058f050139311cf1"
-
-test "a row counts if any sample isn't clear, or if it was saved as counting" {
+test "a row counts if any sample isn't clear" {
   other = each(
     packed([[gray(1.0, 0.0, 0.0), gray(1.0, 0.0, 1e-9)]], one_percent),
     packed([[glow(1.0, 1.0), glow(1.0, -1.0)]], one_percent),
-    codec.from_hex(old_clear_row) else panic("it's written in hex"),
   )
 
   expect unpacked_merge([fire(655), other], one_percent).total_error
@@ -172,19 +142,6 @@ test "an empty row's limits can't make the total error too large" {
   expect unpacked_merge([loosest, fire()]).total_error == zero_limits
 }
 
-test "a row with only some empty pixels counts, and gives the bytes that it always has" {
-  right = packed([[], [sample(5.0, 0.0, 1.0, 0.0, 1.0)]], one_percent)
-  left = packed([[glow(2.0, 30.0)], []], zero_limits)
-  bytes = merge_rows([right, left], zero_limits)
-  expect Row.unpack(bytes).total_error == Limits { color: 20_339, opacity: 658 }
-  expect codec.hex(bytes)
-    == "02020000f39e0192051e00002cfedf01000000030000000100feff0300fcff0700"
-      + "c0e2ff0e00d0ff1f0000003000002800b5b21698"
-}
-
-// At depth 2, the samples are 590 units redder than the row, which has no steps.
-fn flicker() -> List<u8> { packed([[glow(1.0, 0.009), glow(3.0, -0.009)]], one_percent) }
-
 test "a row whose samples left no steps still counts" {
   expect unpacked_merge([flicker(), fire()]).total_error == Limits { color: 20_338, opacity: 658 }
 
@@ -197,16 +154,6 @@ test "a merge that leaves no steps isn't empty, if any of its rows had samples" 
   stepless = merge_rows([empty(0), flicker()], zero_limits)
   expect Row.unpack(stepless).samples(0).is_empty()
   expect unpacked_merge([stepless, fire()]).total_error == Limits { color: 20_338, opacity: 658 }
-}
-
-fn refusal_of_rows(packed_rows: [List<u8>], limits: Limits = zero_limits) -> BadMerge {
-  _ = merge_rows(packed_rows, limits) catch e { return e }
-  panic("the rows were merged")
-}
-
-fn refusal_of_pictures(pictures: [List<u8>], limits: Limits = zero_limits) -> BadMerge {
-  _ = merge_pictures(pictures, limits) catch e { return e }
-  panic("the pictures were merged")
 }
 
 test "a refusal of rows names its problem, and its input or pixel" {
@@ -235,134 +182,20 @@ test "an empty row is still checked, and a refusal counts it" {
   }
 
   // This has a good checksum, but one of its two pixels is missing.
-  var forged: List<u8> = [3, 2, 0, 0, 1]
-  add_checksum(edit forged)
+  forged = sealed([3, 2, 0, 0, 1])
   expect refusal_of_rows([empty(0, width: 2), forged])
     == BadMerge { problem: :damaged(:malformed), input: 1 }
 }
 
-fn smoke_picture() -> List<u8> { join_rows([smoke(), red_smoke()]) }
-
-fn wall_picture() -> List<u8> { join_rows([wall(2.0), blue_smoke()]) }
-
-test "a merged picture is made of the merged rows" {
-  limits = limits_of(each(0, 30_000))
-  expect merge_pictures([smoke_picture(), wall_picture()], limits) == join_rows([
-    merge_rows([smoke(), wall(2.0)], limits),
-    merge_rows([red_smoke(), blue_smoke()], limits),
-  ])
-  expect merge_pictures([join_rows([]), join_rows([])], limits) == join_rows([])
-}
-
-test "pictures leave out their empty rows, row by row" {
-  picture =
-    merge_pictures([join_rows([fire(), empty(655)]), join_rows([empty(655), haze()])], zero_limits)
-  index = Index.read(picture)
-  expect Row.unpack(index.row(picture, 0)).total_error == zero_limits
-  expect Row.unpack(index.row(picture, 1)).total_error == one_percent
-}
-
-// This was written before version 3, from the samples of `empty(655)` above those of `flicker()`.
-const old_picture = "44504c3101000000000000000200000000000000e41569620b00000000000000"
-  + "1600000000000000a9a47eef01018f058f050139311cf101018f058f050139311cf1"
-
-test "a picture from before empty rows were marked merges as it did" {
-  saved = codec.from_hex(old_picture) else panic("it's written in hex")
-  index = Index.read(saved)
-  expect index.row(saved, 0) == index.row(saved, 1)
-
-  picture = merge_pictures([saved, join_rows([fire(), fire()])], zero_limits)
-  expect codec.hex(Index.read(picture).row(picture, each(0, 1)))
-    == "02010000f29e0192051e00002cfedf010000000300000034ac4ec7"
-}
-
-test "a flipped bit in a picture is refused, with its input and its row" {
-  index = Index.read(wall_picture())
-  for bit in 0..8 * wall_picture().size {
-    var damaged = wall_picture()
-    damaged[bit / 8] ^= u8(1 << (bit % 8))
-    refusal = refusal_of_pictures([smoke_picture(), damaged])
-    expect refusal.problem is :damaged(_) and refusal.input == 1 and refusal.pixel is none
-    expect refusal.row == [0, 1].find_last_where(y => index.row_range(y).0 <= bit / 8)
-  }
-}
-
-test "a refusal of pictures names its problem, and its input, row or pixel" {
-  expect refusal_of_pictures([]) == BadMerge { problem: :no_inputs }
-  expect refusal_of_pictures([join_rows([smoke()]), wall_picture()])
-    == BadMerge { problem: :wrong_height, input: 1 }
-
-  wide = packed([[], []], zero_limits)
-  expect refusal_of_pictures([wall_picture(), wall_picture(), join_rows([wide, wide])])
-    == BadMerge { problem: :wrong_width, input: 2 }
-  expect refusal_of_pictures([wall_picture()[..wall_picture().size - 1]])
-    == BadMerge { problem: :damaged(:truncated), input: 0, row: 1 }
-
-  bright = join_rows([wide, wide, packed([[], [glow(1.0, 600_000.0)]], zero_limits)])
-  expect refusal_of_pictures([bright, bright])
-    == BadMerge { problem: :too_bright, row: 2, pixel: 1 }
-
-  rough = join_rows([smoke(), packed([[glow(1.0, 1.0)]], Limits { color: max_level, opacity: 0 })])
-  expect refusal_of_pictures([rough], limits_of(1))
-    == BadMerge { problem: :error_too_large, row: 1 }
-}
-
-test "two pictures in one file are refused, and so is a picture of no rows with a byte added" {
-  file = each(join_rows([empty(655)]) + join_rows([fire(655)]), join_rows([]) + [0])
-  expect refusal_of_pictures([file], one_percent)
-    == BadMerge { problem: :damaged(:malformed), input: 0 }
-}
-
-test "a picture with a byte added can't be merged, but its index and its row can be read" {
-  picture = join_rows([fire(655)])
-  longer = picture + [0]
-  expect Index.read(longer).row(longer, 0) == fire(655)
-  expect refusal_of_pictures([picture, longer], one_percent)
-    == BadMerge { problem: :damaged(:malformed), input: 1 }
-}
-
-fn any_row(edit rng: random.Rng) -> List<u8> {
-  packed([any_pixel(edit rng, max_samples: 3)], one_percent)
-}
-
-// Adds zeros, noise, a second copy, or a checksum that makes the whole look sound.
-fn with_any_tail(edit rng: random.Rng, bytes: [u8]) -> List<u8> {
-  var longer = copy bytes
-  match rng.below(4) {
-    0 => longer.grow_by(rng.between(1, 9), 0)
-    1 => longer.append(List.filled_by(rng.between(1, 40), _ => u8(rng.below(256))))
-    2 => longer.extend(bytes)
-    else => add_checksum(edit longer)
-  }
-
-  longer
-}
-
-test "a merge refuses any row or picture that goes on past its end" (seed: u64) {
+test "a merge refuses any row that goes on past its end" (seed: u64) {
   var rng = random.new(seed)
   count = rng.between(1, 4)
   input = rng.below(count)
-
   var packed_rows = List.filled_by(count, _ => any_row(edit rng))
   packed_rows[input] = with_any_tail(edit rng, packed_rows[input])
   expect refusal_of_rows(packed_rows) is BadMerge { problem: :damaged(_), .. }
   expect refusal_of_rows(packed_rows).input == input
-
-  height = rng.below(3)
-  var files = List.filled_by(count, _ => join_rows(List.filled_by(height, _ => any_row(edit rng))))
-  expect Index.read(merge_pictures(files, zero_limits)).height() == height
-  files[input] = with_any_tail(edit rng, files[input])
-  expect refusal_of_pictures(files) == BadMerge { problem: :damaged(:malformed), input }
 }
-
-test "a row whose steps are forged is refused" {
-  var forged: List<u8> = [1, 1, 0, 0, 3]
-  add_checksum(edit forged)
-  expect refusal_of_pictures([smoke_picture(), join_rows([smoke(), forged])])
-    == BadMerge { problem: :damaged(:malformed), input: 1, row: 1 }
-}
-
-fn in_words(refusal: BadMerge) -> Text { "{refusal}" }
 
 test "a refusal is put in words" {
   expect in_words(BadMerge { problem: :no_inputs }) == "there's nothing to merge"

@@ -1,15 +1,18 @@
 // Pins the answers that README.md and NOTES.md warn of, since each could surprise a user.
 
 import deepthin { Color, Index, Limits, Row, Sample, flatten_row, full, join_rows, merge_rows }
-import ../core/fixtures { gray }
+import ../core/fixtures { glow, gray }
+import ../core/merge_fixtures { fire, haze }
 import ./helpers { one_percent, packed, zero_limits }
 import ./model { true_color }
 
-fn glow(depth: F32, red: F32) -> Sample { Sample { depth, red, green: 0.0, blue: 0.0, alpha: 0.0 } }
+fn samples_of_wall_behind(alpha: F32, level: F32) -> List<Sample> {
+  pixel = [gray(1.0, 0.0, alpha), gray(2.0, level, 1.0)]
+  Row.unpack(packed([pixel], one_percent)).samples(0)
+}
 
 test "packing a row's samples again starts its total errors afresh" {
-  smoke = packed([[gray(1.0, 0.0, 0.009), gray(3.0, 0.0, 0.009)]], one_percent)
-  merged = Row.unpack(merge_rows([smoke, packed([[glow(2.0, 30.0)]], zero_limits)], zero_limits))
+  merged = Row.unpack(merge_rows([haze(), fire()], zero_limits))
   expect merged.total_error == Limits { color: 20_338, opacity: 658 }
 
   again = Row.unpack(packed([merged.samples(0)], zero_limits))
@@ -58,11 +61,6 @@ test "two rows of the same size can change places unnoticed" {
   index = Index.read(swapped)
   expect flatten_row(index.row(swapped, 0)) == [Color { blue: full, opacity: full }]
   expect flatten_row(index.row(swapped, 1)) == [Color { red: full, opacity: full }]
-}
-
-fn samples_of_wall_behind(alpha: F32, level: F32) -> List<Sample> {
-  pixel = [gray(1.0, 0.0, alpha), gray(2.0, level, 1.0)]
-  Row.unpack(packed([pixel], one_percent)).samples(0)
 }
 
 test "a wall comes back brighter or dimmer, to make up for the rounded smoke in front of it" {
