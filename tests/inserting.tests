@@ -1,10 +1,10 @@
 // Compares `flatten_with` with the plain model.
 
-import deepthin { Color, Limits, Row, Sample, full }
+import deepthin { Color, Limits, Row, full }
 import random
 import ../core/fixtures { any_limits, any_pixel, gray }
 import ./helpers { packed, zero_limits }
-import ./model { depths_to_try, true_color, true_color_with }
+import ./model { depths_to_try, true_color_with }
 
 pub fn any_object(edit rng: random.Rng) -> Color {
   brightest = [0, 100, full, 1000 * full][rng.below(4)]
@@ -22,30 +22,6 @@ pub fn is_near_with(error: Int, level: Int, opacity: Int, limits: Limits) -> Boo
   full * error.abs() <= opacity * limits.color + level.abs() * (limits.opacity + 1) + 3 * full / 2
 }
 
-test "an inserted object looks as it would among the original samples" (seed: u64) {
-  var rng = random.new(seed)
-  limits = any_limits(edit rng)
-  samples = any_pixel(edit rng, max_samples: 24)
-  row = Row.unpack(packed([samples], limits))
-  for depth in depths_to_try(samples) {
-    // The object is solid or only glows, since no other alpha is exact both as a float and in
-    // 65535ths.
-    alpha = rng.below(2)
-    object = Color { red: 2 * full, green: full, blue: 0, opacity: alpha * full }
-    as_sample = Sample { depth, red: 2.0, green: 1.0, blue: 0.0, alpha: F32(alpha) }
-    truth = true_color(samples + [as_sample], F32.infinity())
-    found = row.flatten_with(0, object, depth)
-
-    // The model rounds once, at the end. The package has already rounded the color and the opacity.
-    color_error = alpha * limits.color + 1
-    opacity_error = limits.opacity + 1
-    expect (found.red - truth.red).abs() <= color_error + 2 * opacity_error
-    expect (found.green - truth.green).abs() <= color_error + opacity_error
-    expect (found.blue - truth.blue).abs() <= color_error
-    expect found.opacity == truth.opacity
-  }
-}
-
 test "an object of any color and opacity looks as it would among the original samples" (seed: u64) {
   var rng = random.new(seed)
   limits = if rng.chance(0.5) { zero_limits } else { any_limits(edit rng) }
@@ -53,14 +29,20 @@ test "an object of any color and opacity looks as it would among the original sa
   row = Row.unpack(packed(pixels, limits))
   for x, samples in pixels {
     for depth in depths_to_try(samples) {
-      object = any_object(edit rng)
-      truth = true_color_with(samples, object, depth)
-      found = row.flatten_with(x, object, depth)
-      expect is_near_with(found.red - truth.red, object.red, object.opacity, limits)
-      expect is_near_with(found.green - truth.green, object.green, object.opacity, limits)
-      expect is_near_with(found.blue - truth.blue, object.blue, object.opacity, limits)
-      expect (found.opacity - truth.opacity).abs() <= 1
-      expect (found.opacity == full) == (truth.opacity == full)
+      // Generated objects are seldom solid, or only a glow.
+      plain = Color { red: 2 * full, green: full, blue: 0, opacity: rng.below(2) * full }
+      for object in [plain, any_object(edit rng)] {
+        truth = true_color_with(samples, object, depth)
+        found = row.flatten_with(x, object, depth)
+        expect is_near_with(found.red - truth.red, object.red, object.opacity, limits)
+        expect is_near_with(found.green - truth.green, object.green, object.opacity, limits)
+        expect is_near_with(found.blue - truth.blue, object.blue, object.opacity, limits)
+        expect (found.opacity == full) == (truth.opacity == full)
+
+        // Only a translucent object has the opacity rounded a second time.
+        rounding = if 0 < object.opacity < full { 1 } else { 0 }
+        expect (found.opacity - truth.opacity).abs() <= rounding
+      }
     }
   }
 }

@@ -6,13 +6,20 @@ import ./samples
 // A sample or an object, in floats that are precise enough for either.
 data Layer { depth: F32, red: F64, green: F64, blue: F64, alpha: F64 }
 
+// A Color whose levels may be out of range.
+data Sums { red: Int, green: Int, blue: Int, opacity: Int }
+
+fn Sums.color(self) -> Color {
+  Color { red: @red, green: @green, blue: @blue, opacity: @opacity }
+}
+
 fn layer_of(sample: Sample) -> Layer {
   Sample { depth, red, green, blue, alpha } = sample
   Layer { depth, red, green, blue, alpha }
 }
 
 pub fn true_color(samples: [Sample], up_to: F32) -> Color {
-  composited(samples.filter(sample => sample.depth <= up_to).map(layer_of))
+  composited(samples.filter(sample => sample.depth <= up_to).map(layer_of)).color()
 }
 
 pub fn true_color_with(samples: [Sample], object: Color, depth: F32) -> Color {
@@ -24,11 +31,11 @@ pub fn true_color_with(samples: [Sample], object: Color, depth: F32) -> Color {
     alpha: F64(object.opacity) / 65_535.0,
   }
 
-  composited(samples.map(layer_of) + [layer])
+  composited(samples.map(layer_of) + [layer]).color()
 }
 
 // Picks the nearest layer that's left each time.
-fn composited(take layers: List<Layer>) -> Color {
+fn composited(take layers: List<Layer>) -> Sums {
   var left = layers
   var red = 0.0, green = 0.0, blue = 0.0, light = 65_535.0, is_solid = false
   while not left.is_empty() {
@@ -46,20 +53,13 @@ fn composited(take layers: List<Layer>) -> Color {
   }
 
   opacity = if is_solid { 65_535 } else { 65_535 - max(whole(light), 1) }
-  Color { red: whole(red), green: whole(green), blue: whole(blue), opacity }
+  Sums { red: whole(red), green: whole(green), blue: whole(blue), opacity }
 }
 
-// The red, green and blue of samples that are in depth order, even if those don't fit a Color.
+// The red, green and blue of all the samples, even if those don't fit a Color.
 pub fn levels_of(samples: [Sample]) -> [Int; 3] {
-  var red = 0.0, green = 0.0, blue = 0.0, light = 65_535.0
-  for sample in samples {
-    red += light * F64(sample.red)
-    green += light * F64(sample.green)
-    blue += light * F64(sample.blue)
-    light *= 1.0 - F64(sample.alpha)
-  }
-
-  [whole(red), whole(green), whole(blue)]
+  Sums { red, green, blue, .. } = composited(samples.map(layer_of))
+  [red, green, blue]
 }
 
 fn whole(x: F64) -> Int {

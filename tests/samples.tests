@@ -118,24 +118,6 @@ test "compositing the samples gives the row's colors" (seed: u64) {
   for x in 0..row.width() { expect_samples_give_colors(row, x) }
 }
 
-test "a sample only misses the row's color if no float would give it" (seed: u64) {
-  var rng = random.new(seed)
-  pixels = random_and_round_pixels(edit rng)
-  row = Row.unpack(packed(pixels, any_limits(edit rng)))
-  for x in 0..row.width() {
-    kept = row.samples(x)
-    for at, sample in kept {
-      color = row.flatten(x, sample.depth)
-      found = true_color(kept, sample.depth)
-      darker = true_color(kept[..at] + [nudged(sample, -F32.infinity())], sample.depth)
-      brighter = true_color(kept[..at] + [nudged(sample, F32.infinity())], sample.depth)
-      expect found.red == color.red or darker.red < color.red < brighter.red
-      expect found.green == color.green or darker.green < color.green < brighter.green
-      expect found.blue == color.blue or darker.blue < color.blue < brighter.blue
-    }
-  }
-}
-
 test "no float would bring a pixel's samples nearer to its flattened color" (seed: u64) {
   var rng = random.new(seed)
   pixels = random_and_round_pixels(edit rng) + List.filled_by(8, _ => any_brightest_pixel(edit rng))
