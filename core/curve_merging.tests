@@ -13,8 +13,8 @@ fn step(depth: Key, red: Level, opacity: Int) -> Step {
   Step { depth, color: Color { red, opacity } }
 }
 
-// The ticket's words, in exact fractions. It takes all the steps in order, and works out each one's
-// dimming afresh.
+// The merged color as README.md defines it, in exact fractions. It takes all the steps in order,
+// and works out each one's dimming afresh.
 fn plainly_merged(elements: [List<Step>]) -> List<Step> {
   var steps = List<(Int, Step)>()
   for i, curve in elements { steps.extend(curve.map(each_step => (Int(i), each_step))) }

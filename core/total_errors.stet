@@ -86,7 +86,7 @@ pub spec fn is_total_error(error: Limits, summaries: [RowSummary], limits: Limit
       == min(limits.opacity + opacity_errors(summaries) + rounding_error(summaries), full)
 }
 
-// The total errors are small enough to be useful.
+// The total errors are no larger than NOTES.md says, so they're small enough to be useful.
 pub proof fn total_error_is_small(error: Limits, summaries: [RowSummary], limits: Limits) {
   require summaries.size > 0, is_total_error(error, summaries, limits)
 
@@ -95,10 +95,10 @@ pub proof fn total_error_is_small(error: Limits, summaries: [RowSummary], limits
       and error.opacity <= summaries[0].total_error.opacity + limits.opacity
   }
 
-  claim full * error.color
-    <= full * (limits.color + color_errors(summaries) + 2 * summaries.size)
-      + dimming_errors(summaries)
-  claim error.opacity <= limits.opacity + opacity_errors(summaries) + 2 * summaries.size
+  // The dimming is rounded up to a whole unit.
+  claim full * (error.color - limits.color - color_errors(summaries) - summaries.size - 1)
+    < dimming_errors(summaries) + full
+  claim error.opacity <= limits.opacity + opacity_errors(summaries) + summaries.size + 1
 }
 
 proof fn dimming_errors_grow(summaries: [RowSummary], count: Int) {

@@ -42,17 +42,17 @@ test "the color's error may reach 2^36, but not pass it" {
     is none
 }
 
-test "the total errors are as small as the ticket asks" (seed: u64) {
+test "the total errors of several rows are those of the formula in NOTES.md" (seed: u64) {
   var rng = random.new(seed)
   limits = any_limits(edit rng)
   summaries = List.filled_by(rng.between(2, 6), _ => {
     RowSummary { total_error: any_limits(edit rng), brightness: rng.below(1 << rng.below(34)) }
   })
 
-  var color = limits.color, opacity = limits.opacity, pairs = 0
+  var color = limits.color + 1, opacity = limits.opacity + 1, pairs = 0
   for i, first in summaries {
-    color += first.total_error.color + 2
-    opacity += first.total_error.opacity + 2
+    color += first.total_error.color + 1
+    opacity += first.total_error.opacity + 1
     for j, second in summaries {
       if i != j {
         pairs += Int(first.brightness) * (second.total_error.opacity + 1)
@@ -60,9 +60,9 @@ test "the total errors are as small as the ticket asks" (seed: u64) {
     }
   }
 
-  color += pairs / full
+  color += pairs.ceil_div(full)
   if after_merging(summaries, limits) is some(found) {
-    expect found.color <= color and found.opacity <= opacity
+    expect found.color == color and found.opacity == min(opacity, full)
   } else {
     expect color > max_level
   }
