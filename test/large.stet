@@ -35,6 +35,15 @@ fn a_million_samples_from_back_to_front() {
   check(bytes.size < 200, "a smooth curve takes few bytes")
 }
 
+// The README warns of this. In exact fractions, the faint samples would add 3.3 units.
+fn a_million_faint_samples_behind_a_bright_one() {
+  bright = Sample { depth: 0.0, red: 1e6, green: 0.0, blue: 0.0, alpha: 0.0 }
+  faint = List.filled(1_000_000, Sample { ..bright, depth: 1.0, red: 5e-11 })
+  row = Row.unpack(packed([[bright] + faint], zero_limits))
+  check(row.flatten(0).red == 65_535_000_000, "64-bit floats lose the faint samples")
+  check(row.total_error == zero_limits, "the total errors don't cover them")
+}
+
 fn rows_of_an_8k_frame() {
   frame = Frame { width: 7680, height: 4320 }
   rows = [0, 2000, 4319].map(y => frame.render_row(y))
@@ -200,6 +209,7 @@ fn crowds_of_many_shapes() {
 
 fn main() {
   a_million_samples_from_back_to_front()
+  a_million_faint_samples_behind_a_bright_one()
   rows_of_an_8k_frame()
   two_merged_pixels_of_a_million_steps()
   a_thousand_merged_rows()
