@@ -29,15 +29,6 @@ pub spec fn color_up_to(curve: [Step], depth: Int) -> Color {
   if last.depth <= depth { last.color } else { color_up_to(curve[..curve.size - 1], depth) }
 }
 
-pub proof fn is_ordered(curve: [Step], front: Int, back: Int) {
-  require is_curve(curve), 0 <= front < back < curve.size
-
-  claim curve[front].depth < curve[back].depth
-  claim curve[front].color.opacity <= curve[back].color.opacity
-
-  if front + 1 < back { is_ordered(curve, front, back - 1) }
-}
-
 pub proof fn starts_clear(curve: [Step], depth: Int) {
   require depth < -depths.max_key
 

@@ -83,9 +83,6 @@ pub fn join_rows(packed_rows: [List<u8>]) -> List<u8> fails Damaged {
   spec index = picture
   for y, row in packed_rows {
     invariant picture.size == offset_of(packed_rows, y) and picture[..index.size] == index
-    invariant every i in 0..y {
-      appears_at(picture, packed_rows[i], offset_of(packed_rows, i))
-    }
 
     picture.extend(row)
   }

@@ -120,7 +120,6 @@ inline fn RowPacker.add_kept(edit self) {
   proved require not @header.is_empty or @kept.is_empty()
 
   @coder.put(edit @bits, @kept)
-  proof row_format.later_pixels_are_ignored(@header.grid(), @pixels, @kept, @header.width)
   @pixels = proof_only(@pixels + [@kept])
   @header.width += 1
 }

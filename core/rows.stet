@@ -58,7 +58,6 @@ pub fn Row.unpack(row: [u8]) -> Row fails Damaged {
   var all_steps = List<Step>(), ends = List<Size>(), steps = List<Step>()
   for x in 0..header.width {
     invariant ends.size == x and holds_curves(all_steps, ends)
-    invariant reader.header == header and not reader.only_last
     invariant every pixels: List<List<Step>> {
       if start.is_at(pixels, 0) {
         reader.is_at(pixels, x) and every i in 0..x { steps_at(all_steps, ends, i) == pixels[i] }

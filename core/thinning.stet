@@ -7,7 +7,7 @@
 part proofs/thinning, proofs/fewest
 
 import ./colors { Color, Level, Limits, full }
-import ./curves { Step, color_between, color_up_to, is_ordered, is_curve, total }
+import ./curves { Step, color_between, color_up_to, is_curve, total }
 
 pub type Shift = Int where 0 <= it <= 36
 

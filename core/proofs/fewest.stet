@@ -147,7 +147,6 @@ proof fn one_step_is_too_few(
 
   if other[count + 1].depth > curve[next].depth {
     prove every i in at..next + 1 { is_close(other[count].color, curve[i].color, limits) } by {
-      if at < i { is_ordered(curve, at, i) }
       is_close_to_step(other, curve, i, limits)
       color_between(other, count + 1, curve[i].depth)
     }

@@ -51,16 +51,6 @@ pub spec fn encoding_before(grid: Grid, pixels: [List<Step>], x: Int) -> [Int] {
   encoding_before(grid, pixels, x - 1) + coder_before(grid, pixels, x - 1).encoding(pixels[x - 1])
 }
 
-pub proof fn later_pixels_are_ignored(grid: Grid, pixels: [List<Step>], next: [Step], x: Int) {
-  require can_pack_all(grid, pixels), grid.can_pack(next), 0 <= x <= pixels.size
-  decreases x
-
-  claim coder_before(grid, pixels + [next], x) == coder_before(grid, pixels, x)
-  claim encoding_before(grid, pixels + [next], x) == encoding_before(grid, pixels, x)
-
-  if x > 0 { later_pixels_are_ignored(grid, pixels, next, x - 1) }
-}
-
 pub proof fn pixels_come_in_order(grid: Grid, pixels: [List<Step>], x: Int) {
   require can_pack_all(grid, pixels), 0 <= x <= pixels.size
   decreases pixels.size - x

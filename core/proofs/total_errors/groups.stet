@@ -161,7 +161,6 @@ proof fn one_element_is_within(group: Group, summary: RowSummary) {
     }
 
     prove group.light(depth) == passed(curve, depth) * unit
-    prove group.true_light(depth) == full * light_left(group.samples, depth)
     prove group.true_level(depth) == full * emitted_up_to(group.samples, group.channel, depth)
   }
 }

@@ -32,7 +32,6 @@ proof fn packed_pixel_is_near_render(
       is_near_at(color_up_to(steps, depth), render, depth, limits.color + 1, limits.opacity + 1)
     }
   } by {
-    prove not depth_of(depth).is_nan() and key_of(depth_of(depth)) == depth
     spec truth = true_color(samples, depth_of(depth)) else Color {}
     thinning_adds_limits(color_up_to(steps, depth), truth, render, depth, limits, 1, 1)
   }
