@@ -89,8 +89,13 @@ pub fn merge_rows(packed_rows: [List<u8>], limits: Limits) -> List<u8> fails Bad
   // An empty row changes no color, but the total errors would grow by its limits. Whether a row has
   // steps can't decide this, since the errors have to cover samples that were too faint to keep.
   rows.retain(row => not row.header.is_empty)
-  if rows.is_empty() { return RowPacker.empty(width, limits).finish() }
-  pack_merged_pixels(rows, limits).finish()
+  packer = if rows.is_empty() {
+    RowPacker.empty(width, limits)
+  } else {
+    pack_merged_pixels(rows, limits)
+  }
+
+  packer.finish()
 }
 
 internal fn unpack_all(packed_rows: [List<u8>]) -> List<Row> fails BadMerge {
